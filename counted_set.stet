@@ -40,6 +40,13 @@ pub fn CountedSet.add(edit self, key: i128) -> Bool {
   true
 }
 
+// Returns false if the key wasn't a member.
+pub fn CountedSet.remove(edit self, key: i128) -> Bool {
+  if not @root.remove(key, @max_width) { return false }
+  if edit @root.body is :branch(children) and children.size == 1 { @root = children.remove(0) }
+  true
+}
+
 fn leaf_of(take keys: List<i128>) -> Node {
   Node { first: keys.first() else 0, size: keys.size, body: :leaf(keys) }
 }
@@ -113,10 +120,41 @@ fn Node.add(edit self, key: i128, max_width: Width) -> Bool {
   true
 }
 
+// This can leave the node too narrow, which its parent mends.
+fn Node.remove(edit self, key: i128, max_width: Width) -> Bool {
+  match edit @body {
+    :leaf(keys) => {
+      at = keys.partition_point(other => other < key)
+      if keys.get(at) != key { return false }
+      _ = keys.remove(at)
+      if keys.first() is some(least) { @first = least }
+    }
+    :branch(children) => {
+      at = child_for(children, key)
+      if not children[at].remove(key, max_width) { return false }
+      merge_if_narrow(edit children, at, max_width)
+      @first = children[0].first
+    }
+  }
+
+  @size -= 1
+  true
+}
+
 fn split_if_wide(edit nodes: List<Node>, at: Int, max_width: Width) {
   if nodes[at].width() <= max_width { return }
   upper = nodes[at].split_off_half()
   nodes.insert(at + 1, upper)
+}
+
+// A node is merged at a quarter of the limit and not at half, so that adding and removing one key
+// doesn't split and merge it each time.
+fn merge_if_narrow(edit nodes: List<Node>, at: Int, max_width: Width) {
+  if nodes[at].width() >= max_width / 4 { return }
+  lower = max(at - 1, 0)
+  upper = nodes.remove(lower + 1)
+  nodes[lower].append(upper)
+  split_if_wide(edit nodes, lower, max_width)
 }
 
 // Moves the upper half of a node's keys or children to a new node.
@@ -128,4 +166,19 @@ fn Node.split_off_half(edit self) -> Node {
 
   @size -= upper.size
   upper
+}
+
+// Takes over the keys or children of the next sibling.
+fn Node.append(edit self, take upper: Node) {
+  @size += upper.size
+  match edit @body {
+    :leaf(keys) => {
+      :leaf(more) = take upper.body else panic("a leaf's siblings are leaves")
+      keys.append(more)
+    }
+    :branch(children) => {
+      :branch(more) = take upper.body else panic("a branch's siblings are branches")
+      children.append(more)
+    }
+  }
 }

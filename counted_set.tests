@@ -63,3 +63,39 @@ test "a deep tree stays balanced and right as it grows" {
   expect set.checked_height() >= 3
   for key in -1..=800 { expect_same_answers(set, keys, key) }
 }
+
+test "a deep tree stays balanced and right as it shrinks to nothing" {
+  var set = CountedSet.new(8), model = even_numbers(200, each(Order.all))
+  for key in model { _ = set.add(key) }
+  for key in even_numbers(200, each(Order.all)) {
+    expect set.remove(key) and not set.remove(key) and not set.remove(key + 1)
+    model.retain(other => other != key)
+    expect set.checked_height() <= 4
+    for probe in [key - 1, key, key + 1, 199] { expect_same_answers(set, model, probe) }
+  }
+
+  expect set.checked_height() == 1 and set.root.size == 0
+}
+
+// A step covers a range of keys, so that a few steps make a deep tree.
+type Step = add(u8, u8) | remove(u8, u8)
+
+test "any mix of adds and removes agrees with a plain list" (steps: List<Step>) {
+  var set = CountedSet.new(8), model = Set<i128>()
+  for step in steps {
+    match step {
+      :add(low, high) => for key in low..=high {
+        expect set.add(key) == not model.has(key)
+        model.add(key)
+      }
+      :remove(low, high) => for key in low..=high {
+        expect set.remove(key) == model.has(key)
+        model.swap_remove(key)
+      }
+    }
+
+    expect set.checked_height() <= 4
+  }
+
+  for key in -1..=256 by 3 { expect_same_answers(set, model.keys(), key) }
+}
