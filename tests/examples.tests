@@ -1,0 +1,51 @@
+import lineboard { Board, Direction, NotInLine, Point }
+
+const low = Int.min_value()
+const high = Int.max_value()
+
+fn board_of(points: [Point]) -> Board<Text> {
+  var board = Board<Text>.new()
+  for point in points { board.place(point, "x") }
+  board
+}
+
+test "an empty board has nothing in any direction" {
+  board = board_of([])
+  expect board.first_from(Point(0, 0), each(Direction.all)) is none
+  expect board.count_between(Point(low, low), Point(high, high)) == 0
+}
+
+test "a rook sees the nearest piece, and the next one once that's gone" {
+  var board = board_of([Point(0, 0), Point(5, 0), Point(9, 0), Point(3, 1)])
+  expect board.first_from(Point(0, 0), :right) == Point(5, 0)
+  expect board.first_from(Point(0, 0), :left) is none
+  board.remove(Point(5, 0))
+  expect board.first_from(Point(0, 0), :right) == Point(9, 0)
+  expect board.first_from(Point(9, 0), :right) is none
+}
+
+test "a count leaves out both ends, and needs a straight line" {
+  board = board_of([Point(0, 0), Point(2, 2), Point(3, 3), Point(7, 7), Point(3, 4)])
+  expect board.count_between(Point(0, 0), Point(7, 7)) == 2
+  expect board.count_between(Point(8, 8), Point(0, 0)) == 3
+  expect board.count_between(Point(2, 2), Point(2, 2)) == 0
+  expect board.count_between(Point(0, 0), Point(3, 4)) fails NotInLine { .. }
+}
+
+// A walk would take centuries.
+test "the whole board is crossed at once" {
+  board = board_of([Point(low, low), Point(high, high), Point(low, high), Point(high, low)])
+  expect board.first_from(Point(low, low), :right) == Point(high, low)
+  expect board.first_from(Point(low, high), :up) == Point(low, low)
+  expect board.first_from(Point(high, high), :up_left) == Point(low, low)
+  expect board.first_from(Point(low, high), :up_right) == Point(high, low)
+  expect board.count_between(Point(low, high), Point(high, low)) == 0
+}
+
+test "a line doesn't carry on at the opposite edge" {
+  board = board_of([Point(low, 1), Point(1, low), Point(1, high)])
+  expect board.first_from(Point(high, 0), :right) is none
+  expect board.first_from(Point(0, high), :down) is none
+  expect board.first_from(Point(0, high), :down_right) is none
+  expect board.first_from(Point(0, low), :up_right) is none
+}
