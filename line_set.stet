@@ -11,6 +11,12 @@ pub fn LineSet.add(edit self, point: Point) { _ = @positions.add(position(point,
 
 pub fn LineSet.remove(edit self, point: Point) { _ = @positions.remove(position(point, @axis)) }
 
+// Adds a cell if it's missing, and otherwise removes it.
+pub fn LineSet.toggle(edit self, point: Point) {
+  key = position(point, @axis)
+  if not @positions.remove(key) { _ = @positions.add(key) }
+}
+
 // Returns the nearest member on the start's line, apart from the start itself. The sign is 1 to
 // look forward, and -1 to look backward.
 pub fn LineSet.nearest(self, start: Point, sign: Int) -> Point? {

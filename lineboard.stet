@@ -5,7 +5,7 @@
 
 pub module
 
-import ./geometry { shared_axis }
+import ./geometry { moved, shared_axis }
 import ./line_set { LineSet }
 
 pub type Point = geometry.Point
@@ -15,6 +15,19 @@ pub type Direction = geometry.Direction
 pub type Board<T: Equal + Copy + Owned> {
   pub readonly cells: Map<Point, T>,  // The occupied cells, in no particular order.
   occupied: [LineSet; 4],             // The same cells, for each axis.
+
+  // Two neighbors are "linked" if they hold equal values. For each axis, this has the cells that
+  // are linked on just one side, which are the two ends of each run that's longer than one cell.
+  run_ends: [LineSet; 4],
+}
+
+// A stretch of equal values along a line, with no gap. It includes both ends, which are the same
+// for a lone cell. `first` is the left end, or in a column, the top one.
+pub data Run { axis: Axis, first: Point, last: Point }
+
+// Returns the number of cells in the run.
+pub fn Run.length(self) -> Int {
+  if @axis == :column { @last.y - @first.y + 1 } else { @last.x - @first.x + 1 }
 }
 
 // Two cells don't share a row, a column or a diagonal.
@@ -24,7 +37,9 @@ NotInLine is Shown {
   fn text(self) -> Text { "{@a} and {@b} aren't on the same row, column or diagonal" }
 }
 
-pub fn Board.new() -> Board<T> { Board { cells: Map(), occupied: empty_sets() } }
+pub fn Board.new() -> Board<T> {
+  Board { cells: Map(), occupied: empty_sets(), run_ends: empty_sets() }
+}
 
 fn empty_sets() -> [LineSet; 4] {
   [LineSet(:row), LineSet(:column), LineSet(:diagonal), LineSet(:anti_diagonal)]
@@ -44,16 +59,50 @@ pub fn Board.count_between(self, a: Point, b: Point) -> Int fails NotInLine {
   @occupied[Int(axis)].count_between(a, b)
 }
 
-// Puts a value in a cell, in place of any that's there.
-pub fn Board.place(edit self, point: Point, take value: T) {
-  if @cells.put(point, value) is none {
-    for edit set in @occupied { set.add(point) }
-  }
+// Returns the whole run that a cell is in, or none if the cell is empty.
+pub fn Board.run_through(self, point: Point, axis: Axis) -> Run? {
+  if not @cells.has(point) { return none }
+  Run { axis, first: @end_of_run(point, axis, -1), last: @end_of_run(point, axis, 1) }
 }
 
+// Puts a value in a cell, in place of any that's there.
+pub fn Board.place(edit self, point: Point, take value: T) { @write(point, value) }
+
 // Empties a cell.
-pub fn Board.remove(edit self, point: Point) {
-  if @cells.swap_remove(point) is not none {
+pub fn Board.remove(edit self, point: Point) { @write(point, none) }
+
+// Returns the next cell forward or backward, if it holds the given value.
+fn Board.neighbor_holding(self, value: read T?, point: Point, axis: Axis, sign: Int) -> Point? {
+  wanted = try value
+  next = try moved(point, axis, sign)
+  if (try @cells.get(next)) == wanted { next } else { none }
+}
+
+// Returns the forward or backward end of an occupied cell's run.
+fn Board.end_of_run(self, point: Point, axis: Axis, sign: Int) -> Point {
+  if @neighbor_holding(@cells.get(point), point, axis, sign) is none { return point }
+  @run_ends[Int(axis)].nearest(point, sign) else panic("every run has two ends")
+}
+
+fn Board.write(edit self, point: Point, take value: T?) {
+  for axis in Axis.all {
+    for sign in [-1, 1] {
+      unlinked = @neighbor_holding(@cells.get(point), point, axis, sign)
+      linked = @neighbor_holding(value, point, axis, sign)
+
+      // Making or cutting a link changes, for both of its cells, whether they have exactly one.
+      if linked != unlinked and (linked else unlinked) is some(neighbor) {
+        @run_ends[Int(axis)].toggle(point)
+        @run_ends[Int(axis)].toggle(neighbor)
+      }
+    }
+  }
+
+  if take value is some(placed) {
+    if @cells.put(point, placed) is none {
+      for edit set in @occupied { set.add(point) }
+    }
+  } else if @cells.swap_remove(point) is not none {
     for edit set in @occupied { set.remove(point) }
   }
 }

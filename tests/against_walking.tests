@@ -1,4 +1,4 @@
-import lineboard { Board, Direction, NotInLine, Point }
+import lineboard { Axis, Board, Direction, NotInLine, Point }
 import ./walking { Model }
 
 const side = 5
@@ -30,6 +30,10 @@ fn expect_same_answers(board: Board<Int>, model: Model, point: Point) {
   expect board.get(point) == model.cells.get(point)
   for direction in Direction.all {
     expect board.first_from(point, direction) == model.first_from(point, direction)
+  }
+
+  for axis in Axis.all {
+    expect board.run_through(point, axis) == model.run_through(point, axis)
   }
 
   for other in model.points() {

@@ -1,4 +1,4 @@
-import lineboard { Board, Direction, NotInLine, Point }
+import lineboard { Axis, Board, Direction, NotInLine, Point, Run }
 
 const low = Int.min_value()
 const high = Int.max_value()
@@ -48,4 +48,46 @@ test "a line doesn't carry on at the opposite edge" {
   expect board.first_from(Point(0, high), :down) is none
   expect board.first_from(Point(0, high), :down_right) is none
   expect board.first_from(Point(0, low), :up_right) is none
+}
+
+fn row(first: Int, last: Int) -> Run {
+  Run { axis: :row, first: Point(first, 0), last: Point(last, 0) }
+}
+
+// Each letter is a value in row 0, starting at x = 0, and a dot is an empty cell.
+fn board_with_row(letters: Str) -> Board<Text> {
+  var board = Board<Text>.new()
+  for x, letter in letters.char_list() {
+    if letter != '.' { board.place(Point(x, 0), "{letter}") }
+  }
+
+  board
+}
+
+test "a run stops at a gap or at another value" {
+  board = board_with_row("xxxoo.ox")
+  expect board.run_through(Point(each(0..=2), 0), :row) == row(0, 2)
+  expect board.run_through(Point(4, 0), :row) == row(3, 4)
+  expect board.run_through(Point(5, 0), :row) is none
+  expect board.run_through(Point(6, 0), :row) == row(6, 6)
+}
+
+test "a run's length counts both ends, on every axis" {
+  board = board_of(List.filled_by(9, i => Point(i % 3, i / 3)))
+  expect board.run_through(Point(1, 1), each(Axis.all))?.length() == 3
+  expect board.run_through(Point(0, 0), :anti_diagonal)?.length() == 1
+}
+
+test "runs at opposite edges stay apart" {
+  board = board_of([Point(high - 1, 0), Point(high, 0), Point(low, 1), Point(low + 1, 1)])
+  expect board.run_through(Point(high, 0), :row) == row(high - 1, high)
+  expect board.run_through(Point(low, 1), :row)?.length() == 2
+  expect board.run_through(Point(high, 0), :diagonal)?.length() == 1
+}
+
+test "a value that doesn't equal itself is always a run of its own" {
+  var board = Board<F64>.new()
+  for x in 0..3 { board.place(Point(x, 0), 1.0) }
+  for x in [1, 2, 1] { board.place(Point(x, 0), 0.0 / 0.0) }
+  for x in 0..3 { expect board.run_through(Point(x, 0), :row) == row(x, x) }
 }

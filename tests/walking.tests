@@ -1,7 +1,7 @@
 // A board that answers by walking from cell to cell. It's written from the spec, and uses only the
 // package's data types.
 
-import lineboard { Direction, Point }
+import lineboard { Axis, Direction, Point, Run }
 
 // Walks are kept short by putting all the cells in a small square, whose top left cell is `corner`.
 // The square may be at an edge of the board.
@@ -48,4 +48,28 @@ pub fn Model.count_between(self, a: Point, b: Point) -> Int? {
   }
 
   none
+}
+
+// The directions of a run's first and last cells.
+table ways(axis: Axis) -> (Direction, Direction) {
+  :row           => (:left, :right)
+  :column        => (:up, :down)
+  :diagonal      => (:up_left, :down_right)
+  :anti_diagonal => (:down_left, :up_right)
+}
+
+fn Model.last_equal(self, start: Point, direction: Direction) -> Point {
+  var last = start
+  for point in @walk(start, direction) {
+    if @cells.get(point) != @cells.get(start) { break }
+    last = point
+  }
+
+  last
+}
+
+pub fn Model.run_through(self, point: Point, axis: Axis) -> Run? {
+  if not @cells.has(point) { return none }
+  (backward, forward) = ways(axis)
+  Run { axis, first: @last_equal(point, backward), last: @last_equal(point, forward) }
 }
