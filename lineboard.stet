@@ -30,6 +30,19 @@ pub fn Run.length(self) -> Int {
   if @axis == :column { @last.y - @first.y + 1 } else { @last.x - @first.x + 1 }
 }
 
+// What a write did. Each list has at most one entry for each axis, and they're all empty if the
+// cell's value stayed the same.
+pub data Report<T> {
+  previous: T?,              // What the cell held before.
+  created: List<Run> = [],   // The new value's runs that are only this cell.
+  joined: List<Split> = [],  // The new value's longer runs, and the ones that they replace.
+  broken: List<Split> = [],  // The previous value's runs, and what's left of them.
+}
+
+// A run, and its parts on each side of the cell that was written. A part is none if the run ends at
+// that cell. `leading` is the part that has the run's first cell.
+pub data Split { whole: Run, leading: Run?, trailing: Run? }
+
 // Two cells don't share a row, a column or a diagonal.
 pub data NotInLine { a: Point, b: Point }
 
@@ -66,10 +79,52 @@ pub fn Board.run_through(self, point: Point, axis: Axis) -> Run? {
 }
 
 // Puts a value in a cell, in place of any that's there.
-pub fn Board.place(edit self, point: Point, take value: T) { @write(point, value) }
+pub fn Board.place(edit self, point: Point, take value: T) -> ignorable Report<T> {
+  report = @preview_place(point, value)
+  @write(point, value)
+  report
+}
 
 // Empties a cell.
-pub fn Board.remove(edit self, point: Point) { @write(point, none) }
+pub fn Board.remove(edit self, point: Point) -> ignorable Report<T> {
+  report = @preview_remove(point)
+  @write(point, none)
+  report
+}
+
+// Returns the report that `place` would.
+pub fn Board.preview_place(self, point: Point, value: T) -> Report<T> {
+  if @cells.get(point) is some(previous) and previous == value { return Report { previous } }
+  var report = @preview_remove(point)
+  for axis in Axis.all {
+    split = @split_at(point, axis, value)
+    if split.leading is none and split.trailing is none {
+      report.created.push(split.whole)
+    } else {
+      report.joined.push(split)
+    }
+  }
+
+  report
+}
+
+// Returns the report that `remove` would.
+pub fn Board.preview_remove(self, point: Point) -> Report<T> {
+  previous = @cells.get(point) else return Report { previous: none }
+  Report { previous, broken: Axis.all.map(axis => @split_at(point, axis, previous)) }
+}
+
+// Returns the run that a cell would be in if it held the value, whatever it holds now.
+fn Board.split_at(self, point: Point, axis: Axis, value: T) -> Split {
+  leading = @neighbor_holding(value, point, axis, -1)
+    .map(last => { Run { axis, first: @end_of_run(last, axis, -1), last } })
+
+  trailing = @neighbor_holding(value, point, axis, 1)
+    .map(first => { Run { axis, first, last: @end_of_run(first, axis, 1) } })
+
+  whole = Run { axis, first: leading?.first else point, last: trailing?.last else point }
+  Split { whole, leading, trailing }
+}
 
 // Returns the next cell forward or backward, if it holds the given value.
 fn Board.neighbor_holding(self, value: read T?, point: Point, axis: Axis, sign: Int) -> Point? {

@@ -1,4 +1,4 @@
-import lineboard { Axis, Board, Direction, NotInLine, Point }
+import lineboard { Axis, Board, Direction, NotInLine, Point, Report, Run, Split }
 import ./walking { Model }
 
 const side = 5
@@ -14,16 +14,24 @@ table Start | coordinate: Int {
   high_edge | Int.max_value() - (side - 1)
 }
 
-fn write_both(edit board: Board<Int>, edit model: Model, point: Point, value: Int?) {
-  if value is some(placed) {
-    board.place(point, placed)
-    model.cells[point] = placed
+fn write_both(edit board: Board<Int>, edit model: Model, point: Point, value: Int?) -> Report<Int> {
+  preview = if value is some(placed) {
+    board.preview_place(point, placed)
   } else {
-    board.remove(point)
-    _ = model.cells.swap_remove(point)
+    board.preview_remove(point)
   }
 
   expect board.cells == model.cells
+  report = if value is some(placed) {
+    model.cells[point] = placed
+    board.place(point, placed)
+  } else {
+    _ = model.cells.swap_remove(point)
+    board.remove(point)
+  }
+
+  expect report == preview and board.cells == model.cells
+  report
 }
 
 fn expect_same_answers(board: Board<Int>, model: Model, point: Point) {
@@ -49,8 +57,49 @@ test "every answer matches a walk" (left: Start, top: Start, writes: List<Write>
   corner = Point(left.coordinate, top.coordinate)
   var board = Board<Int>.new(), model = Model { corner, side }
   for write in writes {
-    write_both(edit board, edit model, Point(corner.x + write.x, corner.y + write.y), write.value)
+    _ = write_both(
+      edit board,
+      edit model,
+      Point(corner.x + write.x, corner.y + write.y),
+      write.value,
+    )
   }
 
   for point in model.points() { expect_same_answers(board, model, point) }
+}
+
+fn parts(split: Split) -> List<Run> { [split.leading, split.trailing].filter_map(part => part) }
+
+// Someone who only reads the reports should always know every run on the board.
+fn follow(edit runs: Set<Run>, report: Report<Int>) {
+  ended = report.broken.map(split => split.whole) + report.joined.flat_map(parts)
+  begun = report.created + report.joined.map(split => split.whole) + report.broken.flat_map(parts)
+  for run in ended {
+    expect runs.has(run)
+    runs.swap_remove(run)
+  }
+
+  for run in begun {
+    expect not runs.has(run)
+    runs.add(run)
+  }
+}
+
+test "reports name exactly the runs that changed" (left: Start, top: Start, writes: List<Write>) {
+  corner = Point(left.coordinate, top.coordinate)
+  var board = Board<Int>.new(), model = Model { corner, side }, runs = Set<Run>()
+  for write in writes {
+    point = Point(corner.x + write.x, corner.y + write.y)
+    previous = model.cells.get(point)
+    report = write_both(edit board, edit model, point, write.value)
+    follow(edit runs, report)
+    expect runs == model.runs() and report.previous == previous
+
+    changed = previous != write.value
+    expect report.broken.size == if changed and previous is not none { 4 } else { 0 }
+    expect report.created.size + report.joined.size
+      == if changed and write.value is not none { 4 } else { 0 }
+    expect report.created.all(run => run.first == point and run.last == point)
+    expect report.joined.all(split => not parts(split).is_empty())
+  }
 }

@@ -1,4 +1,4 @@
-import lineboard { Axis, Board, Direction, NotInLine, Point, Run }
+import lineboard { Axis, Board, Direction, NotInLine, Point, Report, Run, Split }
 
 const low = Int.min_value()
 const high = Int.max_value()
@@ -90,4 +90,51 @@ test "a value that doesn't equal itself is always a run of its own" {
   for x in 0..3 { board.place(Point(x, 0), 1.0) }
   for x in [1, 2, 1] { board.place(Point(x, 0), 0.0 / 0.0) }
   for x in 0..3 { expect board.run_through(Point(x, 0), :row) == row(x, x) }
+}
+
+test "a lone cell creates a run on each axis" {
+  var board = board_of([])
+  point = Point(3, 4)
+  created = Axis.all.map(axis => Run { axis, first: point, last: point })
+  expect board.place(point, "x") == Report { previous: none, created }
+}
+
+test "filling a gap joins the runs on both sides" {
+  var board = board_with_row("xx.xo")
+  report = board.place(Point(2, 0), "x")
+  expect report.joined == [Split { whole: row(0, 3), leading: row(0, 1), trailing: row(3, 3) }]
+  expect report.created.map(run => run.axis) == [:column, :diagonal, :anti_diagonal]
+  expect report.broken.is_empty()
+}
+
+test "a removal breaks a run into what's left" {
+  var board = board_with_row("xxxxx")
+  expect board.remove(Point(1, 0)).broken[0]
+    == Split { whole: row(0, 4), leading: row(0, 0), trailing: row(2, 4) }
+  expect board.remove(Point(4, 0)).broken[0]
+    == Split { whole: row(2, 4), leading: row(2, 3), trailing: none }
+  expect board.remove(Point(0, 0)).broken[0]
+    == Split { whole: row(0, 0), leading: none, trailing: none }
+}
+
+test "an overwrite breaks one run and joins another" {
+  var board = board_with_row("xxxoo")
+  report = board.place(Point(2, 0), "o")
+  expect report.previous == "x"
+  expect report.broken[0] == Split { whole: row(0, 2), leading: row(0, 1), trailing: none }
+  expect report.joined == [Split { whole: row(2, 4), leading: none, trailing: row(3, 4) }]
+}
+
+test "a write that changes nothing reports no runs" {
+  var board = board_with_row("xxx")
+  expect board.place(Point(1, 0), "x") == Report { previous: "x" }
+  expect board.remove(Point(3, 0)) == Report { previous: none }
+}
+
+test "a preview leaves the board as it was" {
+  var board = board_with_row("xx.x")
+  before = copy board
+  preview = board.preview_place(Point(2, 0), "x")
+  expect board.cells == before.cells and board.run_through(Point(0, 0), :row) == row(0, 1)
+  expect board.place(Point(2, 0), "x") == preview
 }

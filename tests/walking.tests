@@ -73,3 +73,8 @@ pub fn Model.run_through(self, point: Point, axis: Axis) -> Run? {
   (backward, forward) = ways(axis)
   Run { axis, first: @last_equal(point, backward), last: @last_equal(point, forward) }
 }
+
+// Returns every run on the board.
+pub fn Model.runs(self) -> Set<Run> {
+  Set.of(@cells.keys().flat_map(point => Axis.all.filter_map(axis => @run_through(point, axis))))
+}
