@@ -1,4 +1,5 @@
 import lineboard { Axis, Board, Direction, NotInLine, Point, Report, Run, Split }
+import random
 import ./walking { Model }
 
 const side = 5
@@ -101,5 +102,55 @@ test "reports name exactly the runs that changed" (left: Start, top: Start, writ
       == if changed and write.value is not none { 4 } else { 0 }
     expect report.created.all(run => run.first == point and run.last == point)
     expect report.joined.all(split => not parts(split).is_empty())
+  }
+}
+
+// The generated tests have too few cells to need more than one node in an index.
+test "a large board matches a walk as it fills and empties" {
+  set_time_limit(120s)
+  corner = Point(-40, -40)
+  var board = Board<Int>.new(), model = Model { corner, side: 80 }, rng = random.new(1)
+  points = model.points()
+  for percent_placed in [95, 50, 0] {
+    for _ in 0..15_000 {
+      point = points[rng.below(points.size)]
+      if rng.below(100) < percent_placed {
+        value = Int(rng.below(4) == 0)
+        board.place(point, value)
+        model.cells[point] = value
+      } else {
+        board.remove(point)
+        _ = model.cells.swap_remove(point)
+      }
+    }
+
+    expect board.cells == model.cells
+    for _ in 0..300 {
+      point = points[rng.below(points.size)]
+      for axis in Axis.all {
+        expect board.run_through(point, axis) == model.run_through(point, axis)
+      }
+
+      for direction in Direction.all {
+        expect board.first_from(point, direction) == model.first_from(point, direction)
+        other = rng.choice(model.walk(point, direction)) else continue
+        expect board.count_between(point, other) == model.count_between(point, other)
+      }
+    }
+  }
+}
+
+// Stepping through the run on each call would take billions of steps, and pass the time limit.
+test "a long run is cut, mended and counted without walking it" {
+  set_time_limit(120s)
+  length = 100_000
+  var board = Board<Int>.new()
+  for x in 0..length { board.place(Point(x, 0), 1) }
+  whole = Run { axis: :row, first: Point(0, 0), last: Point(length - 1, 0) }
+  for x in 1..length {
+    point = Point(x, 0)
+    expect board.remove(point).broken[0].whole == whole
+    expect board.place(point, 1).joined[0].whole == whole
+    expect board.count_between(whole.first, point) == x - 1
   }
 }
