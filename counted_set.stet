@@ -4,32 +4,92 @@
 // It's a B+ tree whose nodes know their sizes. The library's SortedSet has no such totals, so it
 // takes linear time to count a range.
 
+part proofs/counted_set
+
 // A node's width is how many keys or children it has. Tests lower the limit to get deep trees.
 type Width = Int where it >= 8
 
 pub type CountedSet { root: Node, max_width: Width }
+  claim is_ascending(keys_of(@root))
+  claim @root.body is :leaf(_) or @root.width() >= 2
 
 // `first` is the least key in the node, and `size` is how many it has, at any depth. Only the root
 // can be empty, and then `first` means nothing.
 type Node { first: i128, size: Size, body: Body }
+  claim match @body {
+    :leaf(keys) => @size == keys.size and (keys.is_empty() or @first == keys[0])
+    :branch(children) => are_children(children)
+      and @first == children[0].first
+      and @size == children.sum(child => child.size)
+  }
 
 type Body = leaf(List<i128>) | branch(List<Node>)
 
+// The members in ascending order, which is what the claims are about.
+pub spec fn CountedSet.members(self) -> [i128] {
+  claim is_ascending(result)
+
+  keys_of(@root)
+}
+
+pub spec fn is_ascending(keys: [i128]) -> Bool {
+  every i in 0..keys.size, j in i + 1..keys.size { keys[i] < keys[j] }
+}
+
+// Whether `found` is the least of the keys that are greater than `key`, or none if none is.
+pub spec fn is_next(keys: [i128], key: i128, found: i128?) -> Bool {
+  match found {
+    some(next) => keys.has(next)
+      and next > key
+      and every other in keys { other <= key or other >= next }
+    none => every other in keys { other <= key }
+  }
+}
+
+// Whether `found` is the greatest of the keys that are less than `key`, or none if none is.
+pub spec fn is_previous(keys: [i128], key: i128, found: i128?) -> Bool {
+  match found {
+    some(previous) => keys.has(previous)
+      and previous < key
+      and every other in keys { other >= key or other <= previous }
+    none => every other in keys { other >= key }
+  }
+}
+
 pub fn CountedSet.new(max_width: Width = 64) -> CountedSet {
+  claim result.members().is_empty()
+
   CountedSet { root: leaf_of([]), max_width }
 }
 
 // Returns the least member that's greater than the key.
-pub fn CountedSet.after(self, key: i128) -> i128? { @root.after(key) }
+pub fn CountedSet.after(self, key: i128) -> i128? {
+  claim is_next(@members(), key, result)
+
+  @root.after(key)
+}
 
 // Returns the greatest member that's less than the key.
-pub fn CountedSet.before(self, key: i128) -> i128? { @root.before(key) }
+pub fn CountedSet.before(self, key: i128) -> i128? {
+  claim is_previous(@members(), key, result)
+
+  @root.before(key)
+}
 
 // Returns how many members are less than the key.
-pub fn CountedSet.count_below(self, key: i128) -> Int { @root.count_below(key) }
+pub fn CountedSet.count_below(self, key: i128) -> Int {
+  claim result == @members().count(other => other < key)
+
+  @root.count_below(key)
+}
 
 // Returns false if the key was already a member.
 pub fn CountedSet.add(edit self, key: i128) -> Bool {
+  claim result == not (old self).members().has(key)
+  claim every other: i128 {
+    @members().has(other) == (other == key or (old self).members().has(other))
+  }
+
   if not @root.add(key, @max_width) { return false }
   if @root.width() > @max_width {
     var halves: List<Node> = [replace(edit @root, leaf_of([]))]
@@ -42,6 +102,11 @@ pub fn CountedSet.add(edit self, key: i128) -> Bool {
 
 // Returns false if the key wasn't a member.
 pub fn CountedSet.remove(edit self, key: i128) -> Bool {
+  claim result == (old self).members().has(key)
+  claim every other: i128 {
+    @members().has(other) == (other != key and (old self).members().has(other))
+  }
+
   if not @root.remove(key, @max_width) { return false }
   if edit @root.body is :branch(children) and children.size == 1 { @root = children.remove(0) }
   true
@@ -52,6 +117,8 @@ fn leaf_of(take keys: List<i128>) -> Node {
 }
 
 fn branch_of(take children: List<Node>) -> Node {
+  proved require are_children(children)
+
   Node { first: children[0].first, size: total_size(children), body: :branch(children) }
 }
 
@@ -66,34 +133,60 @@ fn Node.width(self) -> Int {
 
 // Returns the index of the child that has the key, or that should get it.
 fn child_for(children: [Node], key: i128) -> Int {
-  max(children.partition_point(child => child.first <= key) - 1, 0)
+  proved require are_children(children), is_ascending(keys_in(children))
+  claim 0 <= result < children.size
+  claim every other in keys_in(children[..result]) { other < key }
+  claim every other in keys_in(children[result + 1..]) { other > key }
+  claim result == 0 or children[result].first <= key
+
+  at = max(children.partition_point(child => child.first <= key) - 1, 0)
+  proof child_is_in_order(children, at)
+  at
 }
 
 fn Node.after(self, key: i128) -> i128? {
+  proved require is_ascending(keys_of(self))
+  claim is_next(keys_of(self), key, result)
+
   match @body {
     :leaf(keys) => keys.get(keys.partition_point(other => other <= key))
     :branch(children) => {
       at = child_for(children, key)
+      proof child_is_in_order(children, at)
       children[at].after(key) else children.get(at + 1)?.first
     }
   }
 }
 
 fn Node.before(self, key: i128) -> i128? {
+  proved require is_ascending(keys_of(self))
+  claim is_previous(keys_of(self), key, result)
+
   match @body {
     :leaf(keys) => keys.get(keys.partition_point(other => other < key) - 1)
     :branch(children) => {
+      proof child_is_in_order(children, 0)
+      proof summary_is_right(self)
       if key <= @first { return none }
-      children[child_for(children, key - 1)].before(key)
+      at = child_for(children, key - 1)
+      proof child_is_in_order(children, at)
+      children[at].before(key)
     }
   }
 }
 
 fn Node.count_below(self, key: i128) -> Int {
+  proved require is_ascending(keys_of(self))
+  claim result == keys_of(self).count(other => other < key)
+
   match @body {
     :leaf(keys) => keys.partition_point(other => other < key)
     :branch(children) => {
       at = child_for(children, key)
+      proof child_is_in_order(children, at)
+      proof total_is_right(children[..at])
+      prove keys_in(children[..at]).count(other => other < key) == keys_in(children[..at]).size
+      prove keys_in(children[at + 1..]).count(other => other < key) == 0
       total_size(children[..at]) + children[at].count_below(key)
     }
   }
@@ -101,6 +194,12 @@ fn Node.count_below(self, key: i128) -> Int {
 
 // This can leave the node too wide, which its parent mends.
 fn Node.add(edit self, key: i128, max_width: Width) -> Bool {
+  proved require is_ascending(keys_of(self))
+  claim result == not keys_of(old self).has(key)
+  claim if result { is_with(keys_of(self), keys_of(old self), key) } else { self == old self }
+  claim @width() >= (old self).width()
+  claim (@body is :leaf(_)) == (old @body is :leaf(_))
+
   match edit @body {
     :leaf(keys) => {
       at = keys.partition_point(other => other < key)
@@ -110,8 +209,13 @@ fn Node.add(edit self, key: i128, max_width: Width) -> Bool {
     }
     :branch(children) => {
       at = child_for(children, key)
+      proof child_is_in_order(children, at)
+      spec before = children
       if not children[at].add(key, max_width) { return false }
+      proof child_gained(children, before, at, key)
       split_if_wide(edit children, at, max_width)
+      proof total_is_right(before)
+      proof total_is_right(children)
       @first = children[0].first
     }
   }
@@ -122,6 +226,11 @@ fn Node.add(edit self, key: i128, max_width: Width) -> Bool {
 
 // This can leave the node too narrow, which its parent mends.
 fn Node.remove(edit self, key: i128, max_width: Width) -> Bool {
+  proved require is_ascending(keys_of(self)), @body is :leaf(_) or @width() >= 2
+  claim result == keys_of(old self).has(key)
+  claim if result { is_with(keys_of(old self), keys_of(self), key) } else { self == old self }
+  claim @width() >= (old self).width() - 1
+
   match edit @body {
     :leaf(keys) => {
       at = keys.partition_point(other => other < key)
@@ -131,8 +240,13 @@ fn Node.remove(edit self, key: i128, max_width: Width) -> Bool {
     }
     :branch(children) => {
       at = child_for(children, key)
+      proof child_is_in_order(children, at)
+      spec before = children
       if not children[at].remove(key, max_width) { return false }
+      proof child_gained(before, children, at, key)
       merge_if_narrow(edit children, at, max_width)
+      proof total_is_right(before)
+      proof total_is_right(children)
       @first = children[0].first
     }
   }
@@ -142,6 +256,10 @@ fn Node.remove(edit self, key: i128, max_width: Width) -> Bool {
 }
 
 fn split_if_wide(edit nodes: List<Node>, at: Int, max_width: Width) {
+  proved require are_children(nodes), 0 <= at < nodes.size
+  claim are_children(nodes) and keys_in(nodes) == keys_in(old nodes)
+  claim nodes.size == old nodes.size + Int((old nodes)[at].width() > max_width)
+
   if nodes[at].width() <= max_width { return }
   upper = nodes[at].split_off_half()
   nodes.insert(at + 1, upper)
@@ -150,15 +268,33 @@ fn split_if_wide(edit nodes: List<Node>, at: Int, max_width: Width) {
 // A node is merged at a quarter of the limit and not at half, so that adding and removing one key
 // doesn't split and merge it each time.
 fn merge_if_narrow(edit nodes: List<Node>, at: Int, max_width: Width) {
+  proved require nodes.size >= 2, 0 <= at < nodes.size
+  proved require every i, node in nodes {
+    node.width() >= if i == at { 1 } else { 2 }
+  }
+
+  claim are_children(nodes) and keys_in(nodes) == keys_in(old nodes)
+  claim nodes.size >= old nodes.size - 1
+
   if nodes[at].width() >= max_width / 4 { return }
   lower = max(at - 1, 0)
   upper = nodes.remove(lower + 1)
   nodes[lower].append(upper)
+  proof keys_around(nodes, lower)
+  proof keys_around(old nodes, lower)
+  proof keys_around((old nodes)[lower + 1..], 0)
+  prove nodes[..lower] == (old nodes)[..lower]
+  prove nodes[lower + 1..] == (old nodes)[lower + 1..][1..]
+  prove keys_in(nodes) == keys_in(old nodes)
   split_if_wide(edit nodes, lower, max_width)
 }
 
 // Moves the upper half of a node's keys or children to a new node.
 fn Node.split_off_half(edit self) -> Node {
+  proved require @width() >= 4
+  claim keys_of(self) + keys_of(result) == keys_of(old self)
+  claim @width() >= 2 and result.width() >= 2
+
   upper = match edit @body {
     :leaf(keys) => leaf_of(keys.split_off(keys.size / 2))
     :branch(children) => branch_of(children.split_off(children.size / 2))
@@ -170,6 +306,10 @@ fn Node.split_off_half(edit self) -> Node {
 
 // Takes over the keys or children of the next sibling.
 fn Node.append(edit self, take upper: Node) {
+  proved require @width() >= 1
+  claim keys_of(self) == keys_of(old self) + keys_of(old upper)
+  claim @width() == (old self).width() + (old upper).width()
+
   @size += upper.size
   match edit @body {
     :leaf(keys) => {
