@@ -37,6 +37,8 @@ pub fn Point.step(self, direction: Direction) -> Point? {
 // Returns the cell that's some steps forward, or backward if they're negative. It's none if one of
 // its coordinates wouldn't fit in an Int.
 pub fn moved(start: Point, axis: Axis, steps: i128) -> Point? {
+  claim result == cell_at(start, axis, steps)
+
   if not -line_size < steps < line_size { return none }
   x = try Int.of(start.x + steps * axis.dx)
   y = try Int.of(start.y + steps * axis.dy)
@@ -45,6 +47,12 @@ pub fn moved(start: Point, axis: Axis, steps: i128) -> Point? {
 
 // Returns an axis on which two cells share a line, if there is one.
 pub fn shared_axis(a: Point, b: Point) -> Axis? {
+  claim if result is some(axis) {
+    in_line(a, b, axis)
+  } else {
+    every axis: Axis { not in_line(a, b, axis) }
+  }
+
   across = i128(b.x) - a.x
   down = i128(b.y) - a.y
   if down == 0 { return :row }
@@ -71,4 +79,58 @@ pub fn position(point: Point, axis: Axis) -> i128 {
   }
 
   line * line_size + (i128(along) - Int.min_value())
+}
+
+// The rest of this file is for claims, and is never compiled.
+
+pub spec fn in_line(a: Point, b: Point, axis: Axis) -> Bool {
+  match axis {
+    :row => a.y == b.y
+    :column => a.x == b.x
+    :diagonal => b.x - a.x == b.y - a.y
+    :anti_diagonal => b.x - a.x == a.y - b.y
+  }
+}
+
+// How many steps forward lead from a to b, if they're in line.
+pub spec fn steps_to(a: Point, b: Point, axis: Axis) -> Int {
+  if axis == :column { b.y - a.y } else { b.x - a.x }
+}
+
+// The same, but counting backward if the sign is negative.
+pub spec fn distance(a: Point, b: Point, axis: Axis, sign: Int) -> Int {
+  if sign > 0 { steps_to(a, b, axis) } else { steps_to(b, a, axis) }
+}
+
+// Whether a walk from the start would come to the point.
+pub spec fn is_ahead(start: Point, point: Point, axis: Axis, sign: Int) -> Bool {
+  in_line(start, point, axis) and distance(start, point, axis, sign) > 0
+}
+
+// The cell that's some steps forward, or none if that's off the board.
+pub spec fn cell_at(start: Point, axis: Axis, steps: Int) -> Point? {
+  claim if result is some(point) {
+    in_line(start, point, axis) and steps_to(start, point, axis) == steps
+  }
+
+  (x, y) = match axis {
+    :row => (start.x + steps, start.y)
+    :column => (start.x, start.y + steps)
+    :diagonal => (start.x + steps, start.y + steps)
+    :anti_diagonal => (start.x + steps, start.y - steps)
+  }
+
+  if min(x, y) < Int.min_value() or max(x, y) > Int.max_value() { none } else { Point { x, y } }
+}
+
+// The numbers of steps that lead from a to each cell that's strictly between it and b.
+pub spec fn steps_between(a: Point, b: Point, axis: Axis) -> [Int] {
+  range_list(min(steps_to(a, b, axis), 0) + 1, max(steps_to(a, b, axis), 0))
+}
+
+pub proof fn positions_follow_lines(a: Point, b: Point, axis: Axis) {
+  claim (position(a, axis) == position(b, axis)) == (a == b)
+  claim if in_line(a, b, axis) {
+    position(b, axis) - position(a, axis) == steps_to(a, b, axis)
+  }
 }

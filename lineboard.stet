@@ -5,7 +5,11 @@
 
 pub module
 
-import ./geometry { moved, shared_axis }
+part definitions, proofs/lineboard
+
+import ./geometry {
+  cell_at, distance, in_line, is_ahead, moved, shared_axis, steps_between, steps_to,
+}
 import ./line_set { LineSet }
 
 pub type Point = geometry.Point
@@ -20,6 +24,13 @@ pub type Board<T: Equal + Copy + Owned> {
   // are linked on just one side, which are the two ends of each run that's longer than one cell.
   run_ends: [LineSet; 4],
 }
+  claim every axis: Axis {
+    @occupied[Int(axis)].axis == axis and @run_ends[Int(axis)].axis == axis
+  }
+  claim every axis: Axis, point: Point { @occupied[Int(axis)].has(point) == @cells.has(point) }
+  claim every axis: Axis, point: Point {
+    @run_ends[Int(axis)].has(point) == is_run_end(@cells, point, axis)
+  }
 
 // A stretch of equal values along a line, with no gap. It includes both ends, which are the same
 // for a lone cell. `first` is the left end, or in a column, the top one.
@@ -51,6 +62,8 @@ NotInLine is Shown {
 }
 
 pub fn Board.new() -> Board<T> {
+  claim result.cells.is_empty()
+
   Board { cells: Map(), occupied: empty_sets(), run_ends: empty_sets() }
 }
 
@@ -63,23 +76,47 @@ pub fn Board.get(self, point: Point) -> read T? { @cells.get(point) }
 
 // Returns the first occupied cell in a direction. The start is skipped, and needn't be occupied.
 pub fn Board.first_from(self, start: Point, direction: Direction) -> Point? {
+  spec axis = direction.axis
+  spec sign = direction.sign
+  claim if result is some(found) { @cells.has(found) and is_ahead(start, found, axis, sign) }
+  claim every other: Point {
+    if @cells.has(other) and is_ahead(start, other, axis, sign) {
+      result is some(found) and distance(found, other, axis, sign) >= 0
+    }
+  }
+
   @occupied[Int(direction.axis)].nearest(start, direction.sign)
 }
 
 // Counts the occupied cells between two others, in either order. Those two aren't counted.
 pub fn Board.count_between(self, a: Point, b: Point) -> Int fails NotInLine {
+  claim succeeds == any axis: Axis { in_line(a, b, axis) }
+  claim every axis: Axis {
+    if succeeds and in_line(a, b, axis) {
+      result == steps_between(a, b, axis)
+        .count(steps => cell_at(a, axis, steps) is some(point) and @cells.has(point))
+    }
+  }
+
   axis = shared_axis(a, b) else fail NotInLine { a, b }
   @occupied[Int(axis)].count_between(a, b)
 }
 
 // Returns the whole run that a cell is in, or none if the cell is empty.
 pub fn Board.run_through(self, point: Point, axis: Axis) -> Run? {
+  claim (result is none) == (@cells.get(point) is none)
+  claim if result is some(run) {
+    run.axis == axis and covers(run, point) and is_run(@cells, run)
+  }
+
   if not @cells.has(point) { return none }
   Run { axis, first: @end_of_run(point, axis, -1), last: @end_of_run(point, axis, 1) }
 }
 
 // Puts a value in a cell, in place of any that's there.
 pub fn Board.place(edit self, point: Point, take value: T) -> ignorable Report<T> {
+  claim is_write(old @cells, @cells, point, some(old value))
+
   report = @preview_place(point, value)
   @write(point, value)
   report
@@ -87,6 +124,8 @@ pub fn Board.place(edit self, point: Point, take value: T) -> ignorable Report<T
 
 // Empties a cell.
 pub fn Board.remove(edit self, point: Point) -> ignorable Report<T> {
+  claim is_write(old @cells, @cells, point, none)
+
   report = @preview_remove(point)
   @write(point, none)
   report
@@ -116,41 +155,42 @@ pub fn Board.preview_remove(self, point: Point) -> Report<T> {
 
 // Returns the run that a cell would be in if it held the value, whatever it holds now.
 fn Board.split_at(self, point: Point, axis: Axis, value: T) -> Split {
-  leading = @neighbor_holding(value, point, axis, -1)
+  leading = neighbor_holding(@cells, value, point, axis, -1)
     .map(last => { Run { axis, first: @end_of_run(last, axis, -1), last } })
 
-  trailing = @neighbor_holding(value, point, axis, 1)
+  trailing = neighbor_holding(@cells, value, point, axis, 1)
     .map(first => { Run { axis, first, last: @end_of_run(first, axis, 1) } })
 
   whole = Run { axis, first: leading?.first else point, last: trailing?.last else point }
   Split { whole, leading, trailing }
 }
 
-// Returns the next cell forward or backward, if it holds the given value.
-fn Board.neighbor_holding(self, value: read T?, point: Point, axis: Axis, sign: Int) -> Point? {
-  wanted = try value
-  next = try moved(point, axis, sign)
-  if (try @cells.get(next)) == wanted { next } else { none }
-}
-
 // Returns the forward or backward end of an occupied cell's run.
 fn Board.end_of_run(self, point: Point, axis: Axis, sign: Int) -> Point {
-  if @neighbor_holding(@cells.get(point), point, axis, sign) is none { return point }
+  proved require sign == 1 or sign == -1
+  claim result == walk_to_end(@cells, point, axis, sign)
+
+  if neighbor_holding(@cells, @cells.get(point), point, axis, sign) is none { return point }
+  proof walk_ends_at_a_run_end(@cells, point, axis, sign)
   @run_ends[Int(axis)].nearest(point, sign) else panic("every run has two ends")
 }
 
 fn Board.write(edit self, point: Point, take value: T?) {
-  for axis in Axis.all {
-    for sign in [-1, 1] {
-      unlinked = @neighbor_holding(@cells.get(point), point, axis, sign)
-      linked = @neighbor_holding(value, point, axis, sign)
+  claim is_write(old @cells, @cells, point, old value)
 
-      // Making or cutting a link changes, for both of its cells, whether they have exactly one.
-      if linked != unlinked and (linked else unlinked) is some(neighbor) {
-        @run_ends[Int(axis)].toggle(point)
-        @run_ends[Int(axis)].toggle(neighbor)
-      }
+  for at, edit ends in @run_ends {
+    invariant every axis: Axis { @run_ends[Int(axis)].axis == axis }
+    invariant every axis: Axis, other: Point {
+      @run_ends[Int(axis)].has(other)
+        == if Int(axis) < at {
+          is_end_after(@cells, point, value, axis, other)
+        } else {
+          is_run_end(@cells, other, axis)
+        }
     }
+
+    relink(edit ends, @cells, point, value, -1)
+    relink(edit ends, @cells, point, value, 1)
   }
 
   if take value is some(placed) {
@@ -160,4 +200,48 @@ fn Board.write(edit self, point: Point, take value: T?) {
   } else if @cells.swap_remove(point) is not none {
     for edit set in @occupied { set.remove(point) }
   }
+
+  prove every axis: Axis, other: Point {
+    is_run_end(@cells, other, axis) == is_end_after(old @cells, point, old value, axis, other)
+  } by {
+    ends_after_a_write(old @cells, @cells, point, old value, axis, other)
+  }
+}
+
+// Updates the ends of runs on one side of a cell that's about to get a new value.
+fn relink<T: Equal + Copy + Owned>(
+  edit ends: LineSet,
+  cells: Map<Point, T>,
+  point: Point,
+  value: read T?,
+  sign: Int,
+) {
+  proved require sign == 1 or sign == -1
+  claim ends.axis == old ends.axis
+  claim every other: Point {
+    ends.has(other)
+      == ((old ends).has(other) != is_relinked(cells, point, value, ends.axis, sign, other))
+  }
+
+  unlinked = neighbor_holding(cells, cells.get(point), point, ends.axis, sign)
+  linked = neighbor_holding(cells, value, point, ends.axis, sign)
+
+  // Making or cutting a link changes, for both of its cells, whether they have exactly one.
+  if linked != unlinked and (linked else unlinked) is some(neighbor) {
+    ends.toggle(point)
+    ends.toggle(neighbor)
+  }
+}
+
+// Returns the next cell forward or backward, if it holds the given value.
+fn neighbor_holding<T: Equal + Copy + Owned>(
+  cells: Map<Point, T>,
+  value: read T?,
+  point: Point,
+  axis: Axis,
+  sign: Int,
+) -> Point? {
+  wanted = try value
+  next = try moved(point, axis, sign)
+  if (try cells.get(next)) == wanted { next } else { none }
 }
