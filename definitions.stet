@@ -42,3 +42,75 @@ pub spec fn is_run<T: Equal + Copy>(cells: Map<Point, T>, run: Run) -> Bool {
     and not is_linked(cells, run.first, run.axis, -1)
     and not is_linked(cells, run.last, run.axis, 1)
 }
+
+// Whether a split's whole is a run through the point on one board, and its parts are runs on the
+// other that make up the rest of it.
+pub spec fn is_split<T: Equal + Copy>(
+  joined: Map<Point, T>,
+  parted: Map<Point, T>,
+  point: Point,
+  split: Split,
+) -> Bool {
+  whole = split.whole
+  leads = match split.leading {
+    none => whole.first == point
+    some(part) => is_run(parted, part)
+      and part == Run { ..whole, last: part.last }
+      and cell_at(point, whole.axis, -1) == part.last
+  }
+
+  trails = match split.trailing {
+    none => whole.last == point
+    some(part) => is_run(parted, part)
+      and part == Run { ..whole, first: part.first }
+      and cell_at(point, whole.axis, 1) == part.first
+  }
+
+  is_run(joined, whole) and covers(whole, point) and leads and trails
+}
+
+// Whether a report is true of a write. On each axis, a value that leaves the cell breaks one run,
+// and a value that arrives creates or joins one.
+pub spec fn is_report<T: Equal + Copy>(
+  before: Map<Point, T>,
+  after: Map<Point, T>,
+  point: Point,
+  report: Report<T>,
+) -> Bool {
+  changed = before.get(point) != after.get(point)
+  identical(report.previous, before.get(point))
+    and (every split in report.broken { is_split(before, after, point, split) })
+    and (every run in report.created {
+      is_run(after, run) and run.first == point and run.last == point
+    })
+    and (every split in report.joined {
+      is_split(after, before, point, split) and split.whole.first != split.whole.last
+    })
+    and every axis: Axis {
+      report.broken.count(split => split.whole.axis == axis) == Int(changed and before.has(point))
+        and report.created.count(run => run.axis == axis)
+            + report.joined.count(split => split.whole.axis == axis)
+          == Int(changed and after.has(point))
+    }
+}
+
+// Whether a report names every run, anywhere on the board, that appeared or disappeared.
+pub spec fn names_every_change<T: Equal + Copy>(
+  before: Map<Point, T>,
+  after: Map<Point, T>,
+  report: Report<T>,
+) -> Bool {
+  every run: Run {
+    is_run(before, run) == is_run(after, run) or names(report, run)
+  }
+}
+
+pub spec fn names<T: Equal + Copy>(report: Report<T>, run: Run) -> Bool {
+  report.created.has(run)
+    or (any split in report.joined { split_names(split, run) })
+    or any split in report.broken { split_names(split, run) }
+}
+
+pub spec fn split_names(split: Split, run: Run) -> Bool {
+  split.whole == run or split.leading == run or split.trailing == run
+}

@@ -116,26 +116,42 @@ pub fn Board.run_through(self, point: Point, axis: Axis) -> Run? {
 // Puts a value in a cell, in place of any that's there.
 pub fn Board.place(edit self, point: Point, take value: T) -> ignorable Report<T> {
   claim is_write(old @cells, @cells, point, some(old value))
+  claim is_report(old @cells, @cells, point, result)
+  claim names_every_change(old @cells, @cells, result)
+  claim identical(result, (old self).preview_place(point, old value))
 
   report = @preview_place(point, value)
   @write(point, value)
+  proof forecast_comes_true(old @cells, @cells, point, some(old value), report)
+  proof report_is_complete(old @cells, @cells, point, some(old value), report)
   report
 }
 
 // Empties a cell.
 pub fn Board.remove(edit self, point: Point) -> ignorable Report<T> {
   claim is_write(old @cells, @cells, point, none)
+  claim is_report(old @cells, @cells, point, result)
+  claim names_every_change(old @cells, @cells, result)
+  claim identical(result, (old self).preview_remove(point))
 
   report = @preview_remove(point)
   @write(point, none)
+  proof forecast_comes_true(old @cells, @cells, point, none, report)
+  proof report_is_complete(old @cells, @cells, point, none, report)
   report
 }
 
 // Returns the report that `place` would.
 pub fn Board.preview_place(self, point: Point, value: T) -> Report<T> {
+  claim is_forecast(@cells, point, some(value), result)
+
   if @cells.get(point) is some(previous) and previous == value { return Report { previous } }
   var report = @preview_remove(point)
-  for axis in Axis.all {
+  for at, axis in Axis.all {
+    invariant identical(report.previous, @cells.get(point))
+      and are_breaks(@cells, point, report.broken)
+    invariant are_gains(@cells, point, value, at, report.created, report.joined)
+
     split = @split_at(point, axis, value)
     if split.leading is none and split.trailing is none {
       report.created.push(split.whole)
@@ -149,12 +165,16 @@ pub fn Board.preview_place(self, point: Point, value: T) -> Report<T> {
 
 // Returns the report that `remove` would.
 pub fn Board.preview_remove(self, point: Point) -> Report<T> {
+  claim is_forecast(@cells, point, none, result)
+
   previous = @cells.get(point) else return Report { previous: none }
   Report { previous, broken: Axis.all.map(axis => @split_at(point, axis, previous)) }
 }
 
 // Returns the run that a cell would be in if it held the value, whatever it holds now.
 fn Board.split_at(self, point: Point, axis: Axis, value: T) -> Split {
+  claim result == walked_split(@cells, point, axis, value)
+
   leading = neighbor_holding(@cells, value, point, axis, -1)
     .map(last => { Run { axis, first: @end_of_run(last, axis, -1), last } })
 
