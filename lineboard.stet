@@ -24,13 +24,8 @@ pub type Board<T: Equal + Copy + Owned> {
   // are linked on just one side, which are the two ends of each run that's longer than one cell.
   run_ends: [LineSet; 4],
 }
-  claim every axis: Axis {
-    @occupied[Int(axis)].axis == axis and @run_ends[Int(axis)].axis == axis
-  }
-  claim every axis: Axis, point: Point { @occupied[Int(axis)].has(point) == @cells.has(point) }
-  claim every axis: Axis, point: Point {
-    @run_ends[Int(axis)].has(point) == is_run_end(@cells, point, axis)
-  }
+  claim indexes_cells(@occupied, @cells)
+  claim indexes_run_ends(@run_ends, @cells)
 
 // A stretch of equal values along a line, with no gap. It includes both ends, which are the same
 // for a lone cell. `first` is the left end, or in a column, the top one.
@@ -198,33 +193,52 @@ fn Board.end_of_run(self, point: Point, axis: Axis, sign: Int) -> Point {
 fn Board.write(edit self, point: Point, take value: T?) {
   claim is_write(old @cells, @cells, point, old value)
 
-  for at, edit ends in @run_ends {
-    invariant every axis: Axis { @run_ends[Int(axis)].axis == axis }
+  update_run_ends(edit @run_ends, @cells, point, value)
+  store(edit @cells, edit @occupied, point, value)
+  proof ends_follow_a_write(@run_ends, old @cells, @cells, point, old value)
+}
+
+fn store<T: Equal + Copy + Owned>(
+  edit cells: Map<Point, T>,
+  edit occupied: [LineSet; 4],
+  point: Point,
+  take value: T?,
+) {
+  proved require indexes_cells(occupied, cells)
+  claim indexes_cells(occupied, cells) and is_write(old cells, cells, point, old value)
+
+  if take value is some(placed) {
+    if cells.put(point, placed) is none {
+      for edit set in occupied { set.add(point) }
+    }
+  } else if cells.swap_remove(point) is not none {
+    for edit set in occupied { set.remove(point) }
+  }
+}
+
+// This has to come before the value is stored, since it compares the old one with the new.
+fn update_run_ends<T: Equal + Copy + Owned>(
+  edit run_ends: [LineSet; 4],
+  cells: Map<Point, T>,
+  point: Point,
+  value: read T?,
+) {
+  proved require indexes_run_ends(run_ends, cells)
+  claim indexes_ends_after(run_ends, cells, point, value)
+
+  for at, edit ends in run_ends {
+    invariant every axis: Axis { run_ends[Int(axis)].axis == axis }
     invariant every axis: Axis, other: Point {
-      @run_ends[Int(axis)].has(other)
+      run_ends[Int(axis)].has(other)
         == if Int(axis) < at {
-          is_end_after(@cells, point, value, axis, other)
+          is_end_after(cells, point, value, axis, other)
         } else {
-          is_run_end(@cells, other, axis)
+          is_run_end(cells, other, axis)
         }
     }
 
-    relink(edit ends, @cells, point, value, -1)
-    relink(edit ends, @cells, point, value, 1)
-  }
-
-  if take value is some(placed) {
-    if @cells.put(point, placed) is none {
-      for edit set in @occupied { set.add(point) }
-    }
-  } else if @cells.swap_remove(point) is not none {
-    for edit set in @occupied { set.remove(point) }
-  }
-
-  prove every axis: Axis, other: Point {
-    is_run_end(@cells, other, axis) == is_end_after(old @cells, point, old value, axis, other)
-  } by {
-    ends_after_a_write(old @cells, @cells, point, old value, axis, other)
+    relink(edit ends, cells, point, value, -1)
+    relink(edit ends, cells, point, value, 1)
   }
 }
 

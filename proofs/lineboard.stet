@@ -2,6 +2,17 @@
 
 part of lineboard
 
+spec fn indexes_cells<T: Equal + Copy>(sets: [LineSet; 4], cells: Map<Point, T>) -> Bool {
+  (every axis: Axis { sets[Int(axis)].axis == axis })
+    and every axis: Axis, point: Point { sets[Int(axis)].has(point) == cells.has(point) }
+}
+
+spec fn indexes_run_ends<T: Equal + Copy>(sets: [LineSet; 4], cells: Map<Point, T>) -> Bool {
+  (every axis: Axis { sets[Int(axis)].axis == axis }) and every axis: Axis, point: Point {
+    sets[Int(axis)].has(point) == is_run_end(cells, point, axis)
+  }
+}
+
 spec fn is_run_end<T: Equal + Copy>(cells: Map<Point, T>, point: Point, axis: Axis) -> Bool {
   is_linked(cells, point, axis, -1) != is_linked(cells, point, axis, 1)
 }
@@ -83,6 +94,34 @@ proof fn ends_after_a_write<T: Equal + Copy>(
 ) {
   require is_write(before, after, point, value)
   claim is_run_end(after, other, axis) == is_end_after(before, point, value, axis, other)
+}
+
+spec fn indexes_ends_after<T: Equal + Copy>(
+  sets: [LineSet; 4],
+  cells: Map<Point, T>,
+  point: Point,
+  value: T?,
+) -> Bool {
+  (every axis: Axis { sets[Int(axis)].axis == axis }) and every axis: Axis, other: Point {
+    sets[Int(axis)].has(other) == is_end_after(cells, point, value, axis, other)
+  }
+}
+
+proof fn ends_follow_a_write<T: Equal + Copy>(
+  sets: [LineSet; 4],
+  before: Map<Point, T>,
+  after: Map<Point, T>,
+  point: Point,
+  value: T?,
+) {
+  require is_write(before, after, point, value), indexes_ends_after(sets, before, point, value)
+  claim indexes_run_ends(sets, after)
+
+  prove every axis: Axis, other: Point {
+    is_run_end(after, other, axis) == is_end_after(before, point, value, axis, other)
+  } by {
+    ends_after_a_write(before, after, point, value, axis, other)
+  }
 }
 
 // The run that a cell would be in if it held the value, as found by walking.
