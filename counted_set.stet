@@ -166,7 +166,6 @@ fn Node.before(self, key: i128) -> i128? {
     :leaf(keys) => keys.get(keys.partition_point(other => other < key) - 1)
     :branch(children) => {
       proof child_is_in_order(children, 0)
-      proof summary_is_right(self)
       if key <= @first { return none }
       at = child_for(children, key - 1)
       proof child_is_in_order(children, at)
@@ -209,13 +208,11 @@ fn Node.add(edit self, key: i128, max_width: Width) -> Bool {
     }
     :branch(children) => {
       at = child_for(children, key)
-      proof child_is_in_order(children, at)
       spec before = children
       if not children[at].add(key, max_width) { return false }
       proof child_gained(children, before, at, key)
       split_if_wide(edit children, at, max_width)
       proof total_is_right(before)
-      proof total_is_right(children)
       @first = children[0].first
     }
   }
@@ -240,13 +237,11 @@ fn Node.remove(edit self, key: i128, max_width: Width) -> Bool {
     }
     :branch(children) => {
       at = child_for(children, key)
-      proof child_is_in_order(children, at)
       spec before = children
       if not children[at].remove(key, max_width) { return false }
       proof child_gained(before, children, at, key)
       merge_if_narrow(edit children, at, max_width)
       proof total_is_right(before)
-      proof total_is_right(children)
       @first = children[0].first
     }
   }
@@ -283,9 +278,6 @@ fn merge_if_narrow(edit nodes: List<Node>, at: Int, max_width: Width) {
   proof keys_around(nodes, lower)
   proof keys_around(old nodes, lower)
   proof keys_around((old nodes)[lower + 1..], 0)
-  prove nodes[..lower] == (old nodes)[..lower]
-  prove nodes[lower + 1..] == (old nodes)[lower + 1..][1..]
-  prove keys_in(nodes) == keys_in(old nodes)
   split_if_wide(edit nodes, lower, max_width)
 }
 

@@ -22,24 +22,12 @@ pub fn LineSet.add(edit self, point: Point) {
   claim @axis == old @axis
   claim every other: Point { @has(other) == (other == point or (old self).has(other)) }
 
-  prove every other: Point {
-    (position(other, @axis) == position(point, @axis)) == (other == point)
-  } by {
-    positions_follow_lines(other, point, @axis)
-  }
-
   _ = @positions.add(position(point, @axis))
 }
 
 pub fn LineSet.remove(edit self, point: Point) {
   claim @axis == old @axis
   claim every other: Point { @has(other) == (other != point and (old self).has(other)) }
-
-  prove every other: Point {
-    (position(other, @axis) == position(point, @axis)) == (other == point)
-  } by {
-    positions_follow_lines(other, point, @axis)
-  }
 
   _ = @positions.remove(position(point, @axis))
 }
@@ -48,12 +36,6 @@ pub fn LineSet.remove(edit self, point: Point) {
 pub fn LineSet.toggle(edit self, point: Point) {
   claim @axis == old @axis
   claim every other: Point { @has(other) == ((other == point) != (old self).has(other)) }
-
-  prove every other: Point {
-    (position(other, @axis) == position(point, @axis)) == (other == point)
-  } by {
-    positions_follow_lines(other, point, @axis)
-  }
 
   key = position(point, @axis)
   if not @positions.remove(key) { _ = @positions.add(key) }
@@ -69,14 +51,6 @@ pub fn LineSet.nearest(self, start: Point, sign: Int) -> Point? {
     }
   }
 
-  prove every other: Point {
-    if in_line(start, other, @axis) {
-      position(other, @axis) - position(start, @axis) == steps_to(start, other, @axis)
-    }
-  } by {
-    positions_follow_lines(start, other, @axis)
-  }
-
   here = position(start, @axis)
   there = try if sign > 0 { @positions.after(here) } else { @positions.before(here) }
 
@@ -90,6 +64,7 @@ pub fn LineSet.count_between(self, a: Point, b: Point) -> Int {
   claim result == steps_between(a, b, @axis)
     .count(steps => cell_at(a, @axis, steps) is some(point) and @has(point))
 
+  // This is why two counts of positions give the answer.
   proof positions_follow_lines(a, b, @axis)
   proof if a != b {
     counts_by_steps(self, a, b, min(steps_to(a, b, @axis), 0) + 1, max(steps_to(a, b, @axis), 0))
@@ -115,8 +90,6 @@ proof fn counts_by_steps(set: LineSet, a: Point, b: Point, low: Int, high: Int) 
   if low < high {
     counts_by_steps(set, a, b, low, high - 1)
     one_more_below(keys, start + high - 1)
-    prove cell_at(a, set.axis, high - 1) is not none
-    if cell_at(a, set.axis, high - 1) is some(point) { positions_follow_lines(a, point, set.axis) }
   }
 }
 

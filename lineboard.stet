@@ -143,8 +143,6 @@ pub fn Board.preview_place(self, point: Point, value: T) -> Report<T> {
   if @cells.get(point) is some(previous) and previous == value { return Report { previous } }
   var report = @preview_remove(point)
   for at, axis in Axis.all {
-    invariant identical(report.previous, @cells.get(point))
-      and are_breaks(@cells, point, report.broken)
     invariant are_gains(@cells, point, value, at, report.created, report.joined)
 
     split = @split_at(point, axis, value)

@@ -59,14 +59,6 @@ proof fn keys_around(nodes: [Node], at: Int) {
   claim keys_in(nodes) == keys_in(nodes[..at]) + keys_of(nodes[at]) + keys_in(nodes[at + 1..])
 }
 
-proof fn parts_ascend(a: [i128], b: [i128], c: [i128]) {
-  require is_ascending(a + b + c)
-  claim is_ascending(a) and is_ascending(b) and is_ascending(c)
-  claim every x in a, y in b { x < y }
-  claim every y in b, z in c { y < z }
-  claim every x in a, z in c { x < z }
-}
-
 // A child's keys are in order, and lie between those of the children on each side.
 proof fn child_is_in_order(children: [Node], at: Int) {
   require are_children(children), is_ascending(keys_in(children)), 0 <= at < children.size
@@ -86,14 +78,8 @@ proof fn child_is_in_order(children: [Node], at: Int) {
     later.is_empty()
   }
 
-  keys_around(children, at)
   summary_is_right(child)
-  parts_ascend(earlier, keys_of(child), later)
-  if at + 1 < children.size {
-    keys_around(children[at + 1..], 0)
-    summary_is_right(children[at + 1])
-    prove later[0] == children[at + 1].first
-  }
+  if at + 1 < children.size { summary_is_right(children[at + 1]) }
 }
 
 proof fn with_in_middle(earlier: [i128], more: [i128], fewer: [i128], later: [i128], key: i128) {
@@ -101,25 +87,6 @@ proof fn with_in_middle(earlier: [i128], more: [i128], fewer: [i128], later: [i1
   require is_ascending(earlier + fewer + later) or is_ascending(earlier + more + later)
   require every other in earlier { other < key }, every other in later { other > key }
   claim is_with(earlier + more + later, earlier + fewer + later, key)
-
-  if is_ascending(earlier + fewer + later) {
-    parts_ascend(earlier, fewer, later)
-  } else {
-    parts_ascend(earlier, more, later)
-  }
-
-  prove every other in fewer { more.has(other) }
-  prove every other in more { other == key or fewer.has(other) }
-  whole_ascends(earlier, more, later)
-  whole_ascends(earlier, fewer, later)
-}
-
-proof fn whole_ascends(a: [i128], b: [i128], c: [i128]) {
-  require is_ascending(a), is_ascending(b), is_ascending(c)
-  require every x in a, y in b { x < y }
-  require every y in b, z in c { y < z }
-  require every x in a, z in c { x < z }
-  claim is_ascending(a + b + c)
 }
 
 // If one child has an extra key in the right place, so does the whole list of children.
@@ -133,7 +100,6 @@ proof fn child_gained(more: [Node], fewer: [Node], at: Int, key: i128) {
   claim is_with(keys_in(more), keys_in(fewer), key)
 
   keys_around(more, at)
-  keys_around(fewer, at)
   with_in_middle(
     keys_in(fewer[..at]),
     keys_of(more[at]),

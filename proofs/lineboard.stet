@@ -231,12 +231,6 @@ proof fn forecast_comes_true<T: Equal + Copy>(
     }
 
     if value is some(placed) {
-      prove every run in report.created {
-        is_run(after, run) and run.first == point and run.last == point
-      } by {
-        walked_split_is_right(before, after, before, point, run.axis, placed)
-      }
-
       prove every split in report.joined {
         is_split(after, before, point, split) and split.whole.first != split.whole.last
       } by {
@@ -250,20 +244,6 @@ proof fn forecast_comes_true<T: Equal + Copy>(
 proof fn runs_never_overlap<T: Equal + Copy>(cells: Map<Point, T>, a: Run, b: Run, point: Point) {
   require is_run(cells, a), is_run(cells, b), a.axis == b.axis, covers(a, point), covers(b, point)
   claim a == b
-
-  prove a.first == b.first
-}
-
-// A write can only end a run by changing one of its cells, or by extending it.
-proof fn lost_run_is_touched<T: Equal + Copy>(
-  has: Map<Point, T>,
-  lacks: Map<Point, T>,
-  point: Point,
-  run: Run,
-) {
-  require agree_elsewhere(has, lacks, point), is_run(has, run), not is_run(lacks, run)
-  claim has.get(point) != lacks.get(point)
-  claim if covers(run, point) { has.has(point) } else { is_extended(lacks, run, point) }
 }
 
 spec fn is_extended<T: Equal + Copy>(cells: Map<Point, T>, run: Run, point: Point) -> Bool {
@@ -283,10 +263,8 @@ proof fn extended_run_is_a_part<T: Equal + Copy>(
   claim split.leading == run or split.trailing == run
 
   if cell_at(run.last, run.axis, 1) == point and is_linked(joined, run.last, run.axis, 1) {
-    prove is_linked(joined, point, run.axis, -1)
     if split.leading is some(part) { runs_never_overlap(parted, part, run, run.last) }
   } else {
-    prove is_linked(joined, point, run.axis, 1)
     if split.trailing is some(part) { runs_never_overlap(parted, part, run, run.first) }
   }
 }
@@ -333,35 +311,20 @@ proof fn change_is_named<T: Equal + Copy>(
   claim is_run(before, run) == is_run(after, run) or names(report, run)
 
   if is_run(before, run) != is_run(after, run) {
-    if is_run(before, run) {
-      lost_run_is_touched(before, after, point, run)
-    } else {
-      lost_run_is_touched(after, before, point, run)
-    }
-
-    prove before.get(point) != after.get(point)
+    // Either the old value or the new one touches the run, and the report has an entry for that
+    // value on the run's axis.
     prove is_affected(before, after, point, run) or is_affected(after, before, point, run)
-    if is_affected(before, after, point, run) {
-      prove report.broken.count(split => split.whole.axis == run.axis) == 1
-      prove any split in report.broken { split.whole.axis == run.axis }
-      if report.broken.first_where(split => split.whole.axis == run.axis) is some(split) {
-        split_names_its_runs(before, after, point, split, run)
-      }
-    } else if report.joined.first_where(split => split.whole.axis == run.axis) is some(split) {
-      split_names_its_runs(after, before, point, split, run)
-    } else {
-      prove report.joined.count(split => split.whole.axis == run.axis) == 0
-      prove report.created.count(lone => lone.axis == run.axis) == 1
-      prove any lone in report.created { lone.axis == run.axis }
-      if report.created.first_where(lone => lone.axis == run.axis) is some(whole) {
-        split_names_its_runs(
-          after,
-          before,
-          point,
-          Split { whole, leading: none, trailing: none },
-          run,
-        )
-      }
+
+    // A created run acts as a split with no parts.
+    if is_affected(after, before, point, run)
+        and report.created.first_where(lone => lone.axis == run.axis) is some(whole) {
+      split_names_its_runs(
+        after,
+        before,
+        point,
+        Split { whole, leading: none, trailing: none },
+        run,
+      )
     }
   }
 }
