@@ -1,4 +1,94 @@
 # lineboard
 
-A sparse board that indexes its occupied cells by row, column and both diagonals. SPEC.md says what
-it's for.
+A Stet package for a sparse board that indexes its occupied cells by row, column and both diagonals.
+It finds the next obstacle, counts what's between two cells and finds a run of equal values, all
+without stepping through cells. Each write reports the runs that it created, joined or broke.
+
+## Using it
+Add it to your program with `stet add PATH-TO-THIS-FOLDER games/lineboard`.
+
+```stet
+import games/lineboard { Board, Point }
+
+type Stone = black | white
+
+fn main() {
+  var board = Board<Stone>.new()
+  for x in [0, 1, 3] { board.place(Point(x, 0), :black) }
+  board.place(Point(5_000_000_000, 0), :white)
+
+  if board.first_from(Point(3, 0), :right) is some(hit) {
+    Console.print("{hit}")  // (5000000000, 0)
+  }
+
+  Console.print("{board.count_between(Point(0, 0), Point(9, 0))}")  // 2
+
+  for join in board.place(Point(2, 0), :black).joined {
+    Console.print("{join.whole.length()} in a {join.whole.axis.name}")  // 4 in a row
+  }
+}
+```
+
+demo/main.stet has a rook, a laser among mirrors and five in a row. Build it with
+`stet build demo/main.stet -o tmp/demo`.
+
+Any pair of Ints is a cell. x grows to the right and y grows downward, and lines don't wrap around.
+A value can be of any type that can be copied and compared with `==`.
+
+| Call | What it gives |
+|-|-|
+| `get(point)` | The cell's value, or none. The read-only Map `cells` has all of them. |
+| `first_from(start, direction)` | The first occupied cell after the start, or none. |
+| `count_between(a, b)` | How many occupied cells are strictly between the two. It fails with `NotInLine` if they share no line. |
+| `run_through(point, axis)` | The whole `Run` that the cell is in, or none if it's empty. |
+| `place(point, value)`, `remove(point)` | A `Report`, after making the change. |
+| `preview_place(point, value)`, `preview_remove(point)` | The same `Report`, with no change. |
+
+A `Direction` is `left`, `right`, `up`, `down`, `up_left`, `up_right`, `down_left` or `down_right`,
+and `point.step(direction)` is the next cell that way. An `Axis` is `row`, `column`, `diagonal` (\\)
+or `anti_diagonal` (/). A `Run` has an `axis`, a `first` and a `last` cell, and a `length()`. A lone
+cell is a run of length 1.
+
+| A report's field | What it holds |
+|-|-|
+| `previous` | The value that the cell held, or none. |
+| `created` | A run of length 1, for each axis on which the new value has no equal neighbor. |
+| `joined` | A `Split` for each other axis: the `whole` new run, and the `leading` and `trailing` runs that it took in. |
+| `broken` | A `Split` for each axis, if a value was replaced or removed: the `whole` old run, and the `leading` and `trailing` parts that are left. |
+
+A part is none if the run ends at the written cell. If a write leaves the cell's value equal to what
+it was, all three lists are empty.
+
+## Cost
+With n occupied cells, each call takes O(log n) time, plus a few hash map operations. Neither the
+distance nor a run's length matters. Each axis has two B+ trees whose nodes know their sizes: one
+of the occupied cells, and one of the ends of runs.
+
+bench/main.stet times a million cells in random order. On a small virtual machine a query took
+about 1 µs and a write 5 to 12 µs, and the program's memory peaked at 230 MB. Spreading the cells
+10^12 apart didn't change that.
+
+## What's proved
+These hold for every call that returns, on any board and at any coordinates, down through the trees.
+They're checked for boards of Int, and the code does nothing with a value but copy and compare it.
+They don't cover a value that isn't equal to itself, such as NaN, which is always a run of its own.
+
+- `first_from` gives the nearest occupied cell ahead, and none only if there isn't one.
+- `count_between` gives the count that a walk would, and fails only if the cells share no line.
+- Every run that's returned or reported holds equal values with no gap, and can't be extended at
+  either end. A run that a write ended is judged on the board as it was before.
+- A report names every run that appeared or disappeared. Each entry is about the written cell, and
+  there's exactly one on each axis for a value that left, and one for a value that arrived.
+- A write changes only its own cell, and returns the same report as its preview. A preview can't
+  change the board, since it's only allowed to read it.
+
+definitions.stet and the end of geometry.stet have the terms that the claims use.
+
+## What's only tested
+- That each direction's name matches the way that it goes, and `get`, `step` and `length`.
+- The cost. Tests check that the trees stay balanced, cross the whole board in one call, and cut and
+  mend a run of 100,000 cells at every point.
+- That no call panics. Some indexes and sums in the trees are checked at run time.
+
+The tests also compare every query and report with a plain board that walks from cell to cell
+(tests/walking.tests), in the middle of the board and at its edges.
