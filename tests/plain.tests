@@ -1,0 +1,77 @@
+// A board with no index, which looks at every cell to answer a question. Unlike the one in
+// walking.tests, it can have cells any distance apart, and it writes whole reports.
+
+import lineboard { Axis, Direction, Point, Report, Run, Split }
+
+pub data Plain<T: Equal + Copy + Owned> { cells: Map<Point, T> = Map() }
+
+// How many steps in a direction lead from the start to the point, if they're in line.
+fn steps_to(start: Point, point: Point, direction: Direction) -> i128? {
+  (dx, dy) = (direction.axis.dx * direction.sign, direction.axis.dy * direction.sign)
+  (across, down) = (i128(point.x) - start.x, i128(point.y) - start.y)
+  steps = if dx != 0 { across * dx } else { down * dy }
+  if across == steps * dx and down == steps * dy { steps } else { none }
+}
+
+pub fn Plain.first_from(self, start: Point, direction: Direction) -> Point? {
+  var first: Point? = none, least = i128.max_value()
+  for point, _ in @cells {
+    if steps_to(start, point, direction) is some(steps) and 0 < steps < least {
+      (first, least) = (point, steps)
+    }
+  }
+
+  first
+}
+
+// Returns none if the two cells aren't in line.
+pub fn Plain.count_between(self, a: Point, b: Point) -> Int? {
+  for direction in Direction.all {
+    if steps_to(a, b, direction) is some(end) and end >= 0 {
+      return @cells.count((point, _) => {
+        steps_to(a, point, direction) is some(steps) and 0 < steps < end
+      })
+    }
+  }
+
+  none
+}
+
+// Returns the cells that hold the value, from the start's neighbor onward.
+fn Plain.part(self, start: Point, axis: Axis, sign: Int, value: T) -> Run? {
+  direction = try Direction.all.first_where(way => way.axis == axis and way.sign == sign)
+  var far = start
+  while far.step(direction) is some(next) and @cells.get(next) == value { far = next }
+  if far == start { return none }
+  near = try start.step(direction)
+  if sign > 0 { Run { axis, first: near, last: far } } else { Run { axis, first: far, last: near } }
+}
+
+fn Plain.split(self, point: Point, axis: Axis, value: T) -> Split {
+  (leading, trailing) = (@part(point, axis, -1, value), @part(point, axis, 1, value))
+  whole = Run { axis, first: leading?.first else point, last: trailing?.last else point }
+  Split { whole, leading, trailing }
+}
+
+pub fn Plain.run_through(self, point: Point, axis: Axis) -> Run? {
+  @split(point, axis, try @cells.get(point)).whole
+}
+
+// Puts a value in a cell, or empties it.
+pub fn Plain.write(edit self, point: Point, value: T?) -> Report<T> {
+  var report = Report<T> { previous: copy @cells.get(point) }
+  if report.previous != value {
+    for axis in Axis.all {
+      if report.previous is some(previous) { report.broken.push(@split(point, axis, previous)) }
+      split = @split(point, axis, value else continue)
+      if split.whole.first == split.whole.last {
+        report.created.push(split.whole)
+      } else {
+        report.joined.push(split)
+      }
+    }
+  }
+
+  if value is some(placed) { @cells[point] = placed } else { _ = @cells.swap_remove(point) }
+  report
+}
