@@ -62,6 +62,12 @@ pub fn CountedSet.new(max_width: Width = 64) -> CountedSet {
   CountedSet { root: leaf_of([]), max_width }
 }
 
+pub fn CountedSet.size(self) -> Size {
+  claim result == @members().size
+
+  @root.size
+}
+
 // Returns the least member that's greater than the key.
 pub fn CountedSet.after(self, key: i128) -> i128? {
   claim is_next(@members(), key, result)

@@ -37,7 +37,7 @@ pub spec fn is_run<T: Equal + Copy>(cells: Map<Point, T>, run: Run) -> Bool {
   covers(run, run.last)
     and cells.has(run.first)
     and (every point: Point {
-      if covers(run, point) { cells.get(point) == cells.get(run.first) }
+      if covers(run, point) and point != run.first { cells.get(point) == cells.get(run.first) }
     })
     and not is_linked(cells, run.first, run.axis, -1)
     and not is_linked(cells, run.last, run.axis, 1)
@@ -113,4 +113,17 @@ pub spec fn names<T: Equal + Copy>(report: Report<T>, run: Run) -> Bool {
 
 pub spec fn split_names(split: Split, run: Run) -> Bool {
   split.whole == run or split.leading == run or split.trailing == run
+}
+
+// Whether an axis's lines have the board's cells and no others, each with the right tag.
+spec fn indexes_cells<T: Equal + Copy + Owned>(
+  index: Index,
+  axis: Axis,
+  cells: Map<Point, T>,
+  palette: Palette<T>,
+) -> Bool {
+  index.cell_count(axis) == cells.size and cells.all((point, value) => {
+    unlisted = if is_linked(cells, point, axis, -1) { continues_run } else { starts_run }
+    index.tag_at(point, axis) == (palette.tag_of(value) else unlisted)
+  })
 }

@@ -45,6 +45,13 @@ pub fn moved(start: Point, axis: Axis, steps: i128) -> Point? {
   Point { x, y }
 }
 
+// The same, for a cell that's known to be on the board.
+pub inline fn ahead(start: Point, axis: Axis, steps: Int) -> Point {
+  claim result == cell_at(start, axis, steps)
+
+  Point(start.x + steps * axis.dx, start.y + steps * axis.dy)
+}
+
 // Returns an axis on which two cells share a line, if there is one.
 pub fn shared_axis(a: Point, b: Point) -> Axis? {
   claim if result is some(axis) {
@@ -65,20 +72,31 @@ pub fn shared_axis(a: Point, b: Point) -> Axis? {
 // The number of cells in a row, which is the number of Ints.
 const line_size: i128 = 1 << 64
 
-// Lays all of an axis's lines end to end, and returns where a cell falls in that order. No two
-// cells have the same position, and a step forward adds 1 to it, so every question about a line
-// becomes one about a range of numbers.
-pub fn position(point: Point, axis: Axis) -> i128 {
-  // There are twice as many diagonals as Ints, so a diagonal's number wraps. The two that share a
-  // number never share an x, so their cells still don't mix.
-  (line, along) = match axis {
-    :row => (point.y, point.x)
-    :column => (point.x, point.y)
-    :diagonal => (point.y -% point.x, point.x)
-    :anti_diagonal => (point.y +% point.x, point.x)
+// Returns the number of the line that a cell is on. There are twice as many diagonals as Ints.
+pub inline fn line_number(point: Point, axis: Axis) -> i128 {
+  match axis {
+    :row => point.y
+    :column => point.x
+    :diagonal => i128(point.y) - point.x
+    :anti_diagonal => i128(point.y) + point.x
   }
+}
 
-  line * line_size + (i128(along) - Int.min_value())
+// Returns where a cell is on its line. A step forward adds 1 to it.
+pub inline fn along(point: Point, axis: Axis) -> Int {
+  if axis == :column { point.y } else { point.x }
+}
+
+// Returns the cell at some place on a line, which has to be on the board.
+pub inline fn point_on(axis: Axis, line: i128, at: Int) -> Point {
+  claim line_number(result, axis) == line and along(result, axis) == at
+
+  match axis {
+    :row => Point(at, Int(line))
+    :column => Point(Int(line), at)
+    :diagonal => Point(at, Int(line + at))
+    :anti_diagonal => Point(at, Int(line - at))
+  }
 }
 
 // The rest of this file is for claims, and is never compiled.
@@ -128,9 +146,7 @@ pub spec fn steps_between(a: Point, b: Point, axis: Axis) -> [Int] {
   range_list(min(steps_to(a, b, axis), 0) + 1, max(steps_to(a, b, axis), 0))
 }
 
-pub proof fn positions_follow_lines(a: Point, b: Point, axis: Axis) {
-  claim (position(a, axis) == position(b, axis)) == (a == b)
-  claim if in_line(a, b, axis) {
-    position(b, axis) - position(a, axis) == steps_to(a, b, axis)
-  }
+pub proof fn numbers_follow_lines(a: Point, b: Point, axis: Axis) {
+  claim in_line(a, b, axis) == (line_number(a, axis) == line_number(b, axis))
+  claim along(b, axis) - along(a, axis) == steps_to(a, b, axis)
 }

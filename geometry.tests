@@ -33,15 +33,19 @@ test "two cells share an axis only if a straight line joins them" {
   expect shared_axis(Point(high, 0), Point(low, 1)) is none
 }
 
-test "no two cells have the same position" {
+test "a cell is found again from its line and its place on it" {
   axis = each(Axis.all)
-  expect Set.of(landmarks().map(point => position(point, axis))).size == landmarks().size
+  for point in landmarks() {
+    expect point_on(axis, line_number(point, axis), along(point, axis)) == point
+  }
 }
 
-test "a step changes the position by one" {
+test "a step moves one place along the same line" {
   direction = each(Direction.all)
+  axis = direction.axis
   for point in landmarks() {
     next = point.step(direction) else continue
-    expect position(next, direction.axis) == position(point, direction.axis) + direction.sign
+    expect line_number(next, axis) == line_number(point, axis)
+    expect along(next, axis) == along(point, axis) + direction.sign
   }
 }

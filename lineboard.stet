@@ -5,12 +5,14 @@
 
 pub module
 
-part definitions, proofs/lineboard
+part definitions
 
 import ./geometry {
-  cell_at, distance, in_line, is_ahead, moved, shared_axis, steps_between, steps_to,
+  ahead, cell_at, distance, in_line, is_ahead, shared_axis, steps_between, steps_to,
 }
-import ./line_set { LineSet }
+import ./index { Index }
+import ./line { Reach, Tag }
+import ./palette { Palette, continues_run, starts_run }
 
 pub type Point = geometry.Point
 pub type Axis = geometry.Axis
@@ -18,14 +20,10 @@ pub type Direction = geometry.Direction
 
 pub type Board<T: Equal + Copy + Owned> {
   pub readonly cells: Map<Point, T>,  // The occupied cells, in no particular order.
-  occupied: [LineSet; 4],             // The same cells, for each axis.
-
-  // Two neighbors are "linked" if they hold equal values. For each axis, this has the cells that
-  // are linked on just one side, which are the two ends of each run that's longer than one cell.
-  run_ends: [LineSet; 4],
+  palette: Palette<T>,
+  index: Index,
 }
-  claim indexes_cells(@occupied, @cells)
-  claim indexes_run_ends(@run_ends, @cells)
+  tested claim every axis: Axis { indexes_cells(@index, axis, @cells, @palette) }
 
 // A stretch of equal values along a line, with no gap. It includes both ends, which are the same
 // for a lone cell. `first` is the left end, or in a column, the top one.
@@ -59,11 +57,7 @@ NotInLine is Shown {
 pub fn Board.new() -> Board<T> {
   claim result.cells.is_empty()
 
-  Board { cells: Map(), occupied: empty_sets(), run_ends: empty_sets() }
-}
-
-fn empty_sets() -> [LineSet; 4] {
-  [LineSet(:row), LineSet(:column), LineSet(:diagonal), LineSet(:anti_diagonal)]
+  Board { cells: Map(), palette: Palette.new(), index: Index.new() }
 }
 
 // Returns a cell's value, or none if it's empty.
@@ -73,84 +67,95 @@ pub fn Board.get(self, point: Point) -> read T? { @cells.get(point) }
 pub fn Board.first_from(self, start: Point, direction: Direction) -> Point? {
   spec axis = direction.axis
   spec sign = direction.sign
-  claim if result is some(found) { @cells.has(found) and is_ahead(start, found, axis, sign) }
-  claim every other: Point {
+  tested claim if result is some(found) { @cells.has(found) and is_ahead(start, found, axis, sign) }
+  tested claim every other: Point {
     if @cells.has(other) and is_ahead(start, other, axis, sign) {
       result is some(found) and distance(found, other, axis, sign) >= 0
     }
   }
 
-  @occupied[Int(direction.axis)].nearest(start, direction.sign)
+  @index.first_from(start, direction)
 }
 
 // Counts the occupied cells between two others, in either order. Those two aren't counted.
 pub fn Board.count_between(self, a: Point, b: Point) -> Int fails NotInLine {
-  claim succeeds == any axis: Axis { in_line(a, b, axis) }
-  claim every axis: Axis {
+  tested claim succeeds == any axis: Axis { in_line(a, b, axis) }
+  tested claim every axis: Axis {
     if succeeds and in_line(a, b, axis) {
       result == steps_between(a, b, axis)
         .count(steps => cell_at(a, axis, steps) is some(point) and @cells.has(point))
     }
   }
 
-  axis = shared_axis(a, b) else fail NotInLine { a, b }
-  @occupied[Int(axis)].count_between(a, b)
+  @index.count_between(a, b, shared_axis(a, b) else fail NotInLine { a, b })
 }
 
 // Returns the whole run that a cell is in, or none if the cell is empty.
 pub fn Board.run_through(self, point: Point, axis: Axis) -> Run? {
-  claim (result is none) == (@cells.get(point) is none)
-  claim if result is some(run) {
+  tested claim (result is none) == (@cells.get(point) is none)
+  tested claim if result is some(run) {
     run.axis == axis and covers(run, point) and is_run(@cells, run)
   }
 
-  if not @cells.has(point) { return none }
-  Run { axis, first: @end_of_run(point, axis, -1), last: @end_of_run(point, axis, 1) }
+  split_at(point, axis, try @index.reach_of_cell(point, axis)).whole
 }
 
 // Puts a value in a cell, in place of any that's there.
 pub fn Board.place(edit self, point: Point, take value: T) -> ignorable Report<T> {
-  claim is_write(old @cells, @cells, point, some(old value))
-  claim is_report(old @cells, @cells, point, result)
-  claim names_every_change(old @cells, @cells, result)
-  claim identical(result, (old self).preview_place(point, old value))
+  tested claim is_write(old @cells, @cells, point, some(old value))
+  tested claim is_report(old @cells, @cells, point, result)
+  tested claim names_every_change(old @cells, @cells, result)
+  tested claim identical(result, (old self).preview_place(point, old value))
 
-  report = @preview_place(point, value)
-  @write(point, value)
-  proof forecast_comes_true(old @cells, @cells, point, some(old value), report)
-  proof report_is_complete(old @cells, @cells, point, some(old value), report)
+  tag = @palette.admit(value)
+  var report = Report { previous: @cells.put(point, value) }
+  if report.previous is some(previous) {
+    if previous == @cells[point] { return report }
+    report.broken = unindex(edit @index, point, @palette.tag_of(previous))
+  }
+
+  for axis in Axis.all {
+    report.add_gain(
+      point,
+      axis,
+      if tag is some(listed) {
+        @index.add(point, axis, listed)
+      } else {
+        @index.add_unlisted(point, axis, @cells)
+      },
+    )
+  }
+
   report
 }
 
 // Empties a cell.
 pub fn Board.remove(edit self, point: Point) -> ignorable Report<T> {
-  claim is_write(old @cells, @cells, point, none)
-  claim is_report(old @cells, @cells, point, result)
-  claim names_every_change(old @cells, @cells, result)
-  claim identical(result, (old self).preview_remove(point))
+  tested claim is_write(old @cells, @cells, point, none)
+  tested claim is_report(old @cells, @cells, point, result)
+  tested claim names_every_change(old @cells, @cells, result)
+  tested claim identical(result, (old self).preview_remove(point))
 
-  report = @preview_remove(point)
-  @write(point, none)
-  proof forecast_comes_true(old @cells, @cells, point, none, report)
-  proof report_is_complete(old @cells, @cells, point, none, report)
-  report
+  previous = @cells.swap_remove(point) else return Report { previous: none }
+  broken = unindex(edit @index, point, @palette.tag_of(previous))
+  Report { previous, broken }
 }
 
 // Returns the report that `place` would.
 pub fn Board.preview_place(self, point: Point, value: T) -> Report<T> {
-  claim is_forecast(@cells, point, some(value), result)
-
   if @cells.get(point) is some(previous) and previous == value { return Report { previous } }
   var report = @preview_remove(point)
-  for at, axis in Axis.all {
-    invariant are_gains(@cells, point, value, at, report.created, report.joined)
-
-    split = @split_at(point, axis, value)
-    if split.leading is none and split.trailing is none {
-      report.created.push(split.whole)
-    } else {
-      report.joined.push(split)
-    }
+  tag = @palette.tag_of(value)
+  for axis in Axis.all {
+    report.add_gain(
+      point,
+      axis,
+      if tag is some(listed) {
+        @index.reach(point, axis, listed)
+      } else {
+        @index.reach_of_unlisted(point, axis, value, @cells)
+      },
+    )
   }
 
   report
@@ -158,122 +163,50 @@ pub fn Board.preview_place(self, point: Point, value: T) -> Report<T> {
 
 // Returns the report that `remove` would.
 pub fn Board.preview_remove(self, point: Point) -> Report<T> {
-  claim is_forecast(@cells, point, none, result)
-
   previous = @cells.get(point) else return Report { previous: none }
-  Report { previous, broken: Axis.all.map(axis => @split_at(point, axis, previous)) }
-}
-
-// Returns the run that a cell would be in if it held the value, whatever it holds now.
-fn Board.split_at(self, point: Point, axis: Axis, value: T) -> Split {
-  claim result == walked_split(@cells, point, axis, value)
-
-  leading = neighbor_holding(@cells, value, point, axis, -1)
-    .map(last => { Run { axis, first: @end_of_run(last, axis, -1), last } })
-
-  trailing = neighbor_holding(@cells, value, point, axis, 1)
-    .map(first => { Run { axis, first, last: @end_of_run(first, axis, 1) } })
-
-  whole = Run { axis, first: leading?.first else point, last: trailing?.last else point }
-  Split { whole, leading, trailing }
-}
-
-// Returns the forward or backward end of an occupied cell's run.
-fn Board.end_of_run(self, point: Point, axis: Axis, sign: Int) -> Point {
-  proved require sign == 1 or sign == -1
-  claim result == walk_to_end(@cells, point, axis, sign)
-
-  if neighbor_holding(@cells, @cells.get(point), point, axis, sign) is none { return point }
-  proof walk_ends_at_a_run_end(@cells, point, axis, sign)
-  @run_ends[Int(axis)].nearest(point, sign) else panic("every run has two ends")
-}
-
-fn Board.write(edit self, point: Point, take value: T?) {
-  claim is_write(old @cells, @cells, point, old value)
-
-  update_run_ends(edit @run_ends, @cells, point, value)
-  store(edit @cells, edit @occupied, point, value)
-  proof ends_follow_a_write(@run_ends, old @cells, @cells, point, old value)
-}
-
-fn store<T: Equal + Copy + Owned>(
-  edit cells: Map<Point, T>,
-  edit occupied: [LineSet; 4],
-  point: Point,
-  take value: T?,
-) {
-  proved require indexes_cells(occupied, cells)
-  claim indexes_cells(occupied, cells) and is_write(old cells, cells, point, old value)
-
-  if take value is some(placed) {
-    if cells.put(point, placed) is none {
-      for edit set in occupied { set.add(point) }
-    }
-  } else if cells.swap_remove(point) is not none {
-    for edit set in occupied { set.remove(point) }
+  Report {
+    previous,
+    broken: Axis.all.map(
+      axis => split_at(
+        point,
+        axis,
+        @index.reach_of_cell(point, axis) else panic("every cell is indexed"),
+      )
+    ),
   }
 }
 
-// This has to come before the value is stored, since it compares the old one with the new.
-fn update_run_ends<T: Equal + Copy + Owned>(
-  edit run_ends: [LineSet; 4],
-  cells: Map<Point, T>,
-  point: Point,
-  value: read T?,
-) {
-  proved require indexes_run_ends(run_ends, cells)
-  claim indexes_ends_after(run_ends, cells, point, value)
+// Records the run that a new value is in.
+fn Report.add_gain(edit self, point: Point, axis: Axis, reach: Reach) {
+  if reach.before == 0 and reach.after == 0 {
+    @created.push(Run { axis, first: point, last: point })
+  } else {
+    @joined.push(split_at(point, axis, reach))
+  }
+}
 
-  for at, edit ends in run_ends {
-    invariant every axis: Axis { run_ends[Int(axis)].axis == axis }
-    invariant every axis: Axis, other: Point {
-      run_ends[Int(axis)].has(other)
-        == if Int(axis) < at {
-          is_end_after(cells, point, value, axis, other)
-        } else {
-          is_run_end(cells, other, axis)
-        }
+fn split_at(point: Point, axis: Axis, reach: Reach) -> Split {
+  (first, last) = (ahead(point, axis, -reach.before), ahead(point, axis, reach.after))
+  Split {
+    whole: Run { axis, first, last },
+    leading: if reach.before > 0 {
+      Run { axis, first, last: ahead(point, axis, -1) }
+    } else {
+      none
+    },
+    trailing: if reach.after > 0 { Run { axis, first: ahead(point, axis, 1), last } } else { none },
+  }
+}
+
+// Takes a cell out of the index, and returns the runs that this breaks.
+fn unindex(edit index: Index, point: Point, tag: Tag?) -> List<Split> {
+  Axis.all.map(axis => {
+    reach = if tag is some(listed) {
+      index.remove(point, axis, listed)
+    } else {
+      index.remove_unlisted(point, axis)
     }
 
-    relink(edit ends, cells, point, value, -1)
-    relink(edit ends, cells, point, value, 1)
-  }
-}
-
-// Updates the ends of runs on one side of a cell that's about to get a new value.
-fn relink<T: Equal + Copy + Owned>(
-  edit ends: LineSet,
-  cells: Map<Point, T>,
-  point: Point,
-  value: read T?,
-  sign: Int,
-) {
-  proved require sign == 1 or sign == -1
-  claim ends.axis == old ends.axis
-  claim every other: Point {
-    ends.has(other)
-      == ((old ends).has(other) != is_relinked(cells, point, value, ends.axis, sign, other))
-  }
-
-  unlinked = neighbor_holding(cells, cells.get(point), point, ends.axis, sign)
-  linked = neighbor_holding(cells, value, point, ends.axis, sign)
-
-  // Making or cutting a link changes, for both of its cells, whether they have exactly one.
-  if linked != unlinked and (linked else unlinked) is some(neighbor) {
-    ends.toggle(point)
-    ends.toggle(neighbor)
-  }
-}
-
-// Returns the next cell forward or backward, if it holds the given value.
-fn neighbor_holding<T: Equal + Copy + Owned>(
-  cells: Map<Point, T>,
-  value: read T?,
-  point: Point,
-  axis: Axis,
-  sign: Int,
-) -> Point? {
-  wanted = try value
-  next = try moved(point, axis, sign)
-  if (try cells.get(next)) == wanted { next } else { none }
+    split_at(point, axis, reach)
+  })
 }
