@@ -1,9 +1,9 @@
 // The board's cells again, kept along the lines of each axis, with tags in place of their values.
 
 import ./geometry { Axis, Direction, Point, ahead, along, line_number, moved, point_on }
-import ./line { Reach, Tag, empty }
 import ./line_table { LineTable }
 import ./palette { continues_run, starts_run }
+import ./tags { Reach, Tag, empty }
 
 pub type Index { tables: [LineTable; 4] }
 

@@ -1,88 +1,101 @@
-// One straight line of cells, which are numbered by any Int. Each occupied cell has a small number
-// for its tag, and a line knows nothing else about the board's values.
+// One straight line of cells, which are numbered by any Int. Each occupied cell has a tag, and a
+// line knows nothing else about the board's values.
 
-import ./counted_set { CountedSet }
+import ./bit_line { BitLine }
+import ./tags { Reach, Tag, TaggedCell }
+import ./tree_line { TreeLine }
 
-pub const tag_count = 8
-pub type Tag = Int where 0 <= it < tag_count
-pub const empty: Tag = 0  // The tag of a cell that isn't occupied.
+// A line starts in the first form. When a cell doesn't fit, it takes the first form that has room.
+pub type Line = bits(BitLine) | tree(Box<TreeLine>)
 
-// How many cells in a row have some tag, just before a cell and just after it.
-pub data Reach { before: Size, after: Size }
+pub fn Line.new() -> Line { :bits(BitLine.new(0)) }
 
-// Every call takes O(log n) time.
-pub type Line {
-  cells: CountedSet = CountedSet.new(),  // The key of each occupied cell.
-
-  // The cells that have the same tag as just one of their neighbors. Those are the two ends of each
-  // stretch of one tag that's longer than a cell.
-  ends: CountedSet = CountedSet.new(),
+pub inline fn Line.is_empty(self) -> Bool {
+  match self {
+    :bits(line) => line.is_empty()
+    :tree(line) => line.is_empty()
+  }
 }
 
-pub fn Line.new() -> Line { Line {} }
+// Lists the occupied cells in order.
+pub fn Line.cells(self) -> List<TaggedCell> {
+  match self {
+    :bits(line) => line.cells()
+    :tree(line) => line.cells()
+  }
+}
 
-// Keys are in the order of their cells.
-fn key(at: i128, tag: Tag) -> i128 { at * tag_count + tag }
-
-fn cell_of(key: i128) -> Int { Int(key >> 3) }
-
-pub fn Line.size(self) -> Size { @cells.size() }
-
-fn Line.has(self, at: i128, tag: Tag) -> Bool { @cells.after(key(at, tag) - 1) == key(at, tag) }
-
-pub fn Line.tag_at(self, at: Int) -> Tag {
-  found = @cells.after(key(at, empty)) else return empty
-  if cell_of(found) == at { Int(found & 7) } else { empty }
+pub inline fn Line.tag_at(self, at: Int) -> Tag {
+  match self {
+    :bits(line) => line.tag_at(at)
+    :tree(line) => line.tag_at(at)
+  }
 }
 
 // Returns the nearest occupied cell after this one, or before it if the sign is negative.
-pub fn Line.nearest(self, at: Int, sign: Int) -> Int? {
-  cell_of(try if sign > 0 { @cells.after(key(at, 7)) } else { @cells.before(key(at, empty)) })
+pub inline fn Line.nearest(self, at: Int, sign: Int) -> Int? {
+  match self {
+    :bits(line) => line.nearest(at, sign)
+    :tree(line) => line.nearest(at, sign)
+  }
 }
 
 // Counts the occupied cells strictly between two others.
-pub fn Line.count_between(self, low: Int, high: Int) -> Int {
+pub inline fn Line.count_between(self, low: Int, high: Int) -> Int {
   require low < high
 
-  @cells.count_below(key(high, empty)) - @cells.count_below(key(low + 1, empty))
+  match self {
+    :bits(line) => line.count_between(low, high)
+    :tree(line) => line.count_between(low, high)
+  }
 }
 
-// The cell's own tag makes no difference to the answer.
-pub fn Line.reach(self, at: Int, tag: Tag) -> Reach {
-  Reach { before: @reach_toward(at, tag, -1), after: @reach_toward(at, tag, 1) }
-}
-
-fn Line.reach_toward(self, at: i128, tag: Tag, sign: Int) -> Size {
-  next = at + sign
-  if not @has(next, tag) { return 0 }
-  if not @has(next + sign, tag) { return 1 }
-  end = if sign > 0 { @ends.after(next) } else { @ends.before(next) }
-  Int(((end else panic("every stretch has two ends")) - at) * sign)
+// The cell's own tag makes no difference to the answer. The one that's asked for can't be `empty`.
+pub inline fn Line.reach(self, at: Int, tag: Tag) -> Reach {
+  match self {
+    :bits(line) => line.reach(at, tag)
+    :tree(line) => line.reach(at, tag)
+  }
 }
 
 // Gives an empty cell a tag, and returns that tag's reach.
-pub fn Line.add(edit self, at: Int, tag: Tag) -> Reach {
-  reach = @reach(at, tag)
-  _ = @cells.add(key(at, tag))
-  @relink(at, reach)
-  reach
+pub inline fn Line.add(edit self, at: Int, tag: Tag) -> Reach {
+  if not @has_room(at) { @make_room(at) }
+  match edit self {
+    :bits(line) => line.toggle(at, tag)
+    :tree(line) => line.add(at, tag)
+  }
 }
 
 // Empties a cell that has the tag, and returns that tag's reach.
-pub fn Line.remove(edit self, at: Int, tag: Tag) -> Reach {
-  reach = @reach(at, tag)
-  _ = @cells.remove(key(at, tag))
-  @relink(at, reach)
-  reach
+pub inline fn Line.remove(edit self, at: Int, tag: Tag) -> Reach {
+  match edit self {
+    :bits(line) => line.toggle(at, tag)
+    :tree(line) => line.remove(at, tag)
+  }
 }
 
-// Updates the ends, for a cell that has been added or removed.
-fn Line.relink(edit self, at: Int, reach: Reach) {
-  if reach.before > 0 { @toggle_end(at - 1) }
-  if reach.after > 0 { @toggle_end(at + 1) }
-  if (reach.before > 0) != (reach.after > 0) { @toggle_end(at) }
+inline fn Line.has_room(self, at: Int) -> Bool {
+  match self {
+    :bits(line) => line.has_room(at)
+    :tree(_) => true
+  }
 }
 
-fn Line.toggle_end(edit self, at: Int) {
-  if not @ends.remove(at) { _ = @ends.add(at) }
+// Builds the line again, centered on its cells and the new one.
+fn Line.make_room(edit self, at: Int) {
+  cells = @cells()
+  low = min(cells.first()?.at else at, at)
+  high = max(cells.last()?.at else at, at)
+  center = Int((i128(low) + high) >> 1)
+  radius = i128(high) - center
+  if radius <= bit_line.radius {
+    var line = BitLine.new(center)
+    for cell in cells { _ = line.toggle(cell.at, cell.tag) }
+    self = :bits(line)
+  } else {
+    var line = TreeLine.new()
+    for cell in cells { _ = line.add(cell.at, cell.tag) }
+    self = :tree(Box.of(line))
+  }
 }

@@ -1,6 +1,7 @@
 // The lines of one axis, by their numbers.
 
-import ./line { Line, Reach, Tag }
+import ./line { Line }
+import ./tags { Reach, Tag }
 
 pub type LineTable { lines: Map<i128, Line> = Map() }  // Only those that have cells.
 
@@ -18,8 +19,8 @@ pub fn LineTable.add(edit self, number: i128, at: Int, tag: Tag) -> Reach {
 pub fn LineTable.remove(edit self, number: i128, at: Int, tag: Tag) -> Reach {
   edit line = @lines[number]
   reach = line.remove(at, tag)
-  if line.size() == 0 { _ = @lines.swap_remove(number) }
+  if line.is_empty() { _ = @lines.swap_remove(number) }
   reach
 }
 
-pub spec fn LineTable.cell_count(self) -> Int { @lines.values().sum(line => line.size()) }
+pub spec fn LineTable.cell_count(self) -> Int { @lines.values().sum(line => line.cells().size) }

@@ -11,8 +11,8 @@ import ./geometry {
   ahead, cell_at, distance, in_line, is_ahead, shared_axis, steps_between, steps_to,
 }
 import ./index { Index }
-import ./line { Reach, Tag }
 import ./palette { Palette, continues_run, starts_run }
+import ./tags { Reach, Tag }
 
 pub type Point = geometry.Point
 pub type Axis = geometry.Axis

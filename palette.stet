@@ -3,7 +3,7 @@
 // Most games have only a few values. The first few that a board sees are *listed*, and each has a
 // tag of its own. All the rest share two tags, which say where their runs start.
 
-import ./line { Tag }
+import ./tags { Tag }
 
 const max_listed = 5
 pub const starts_run: Tag = 6     // An unlisted value that isn't equal to the one before it.
