@@ -2,17 +2,19 @@
 // line knows nothing else about the board's values.
 
 import ./bit_line { BitLine }
+import ./packed_line { PackedLine }
 import ./tags { Reach, Tag, TaggedCell }
 import ./tree_line { TreeLine }
 
 // A line starts in the first form. When a cell doesn't fit, it takes the first form that has room.
-pub type Line = bits(BitLine) | tree(Box<TreeLine>)
+pub type Line = bits(BitLine) | packed(PackedLine) | tree(Box<TreeLine>)
 
 pub fn Line.new() -> Line { :bits(BitLine.new(0)) }
 
 pub inline fn Line.is_empty(self) -> Bool {
   match self {
     :bits(line) => line.is_empty()
+    :packed(line) => line.is_empty()
     :tree(line) => line.is_empty()
   }
 }
@@ -21,6 +23,7 @@ pub inline fn Line.is_empty(self) -> Bool {
 pub fn Line.cells(self) -> List<TaggedCell> {
   match self {
     :bits(line) => line.cells()
+    :packed(line) => line.cells()
     :tree(line) => line.cells()
   }
 }
@@ -28,6 +31,7 @@ pub fn Line.cells(self) -> List<TaggedCell> {
 pub inline fn Line.tag_at(self, at: Int) -> Tag {
   match self {
     :bits(line) => line.tag_at(at)
+    :packed(line) => line.tag_at(at)
     :tree(line) => line.tag_at(at)
   }
 }
@@ -36,6 +40,7 @@ pub inline fn Line.tag_at(self, at: Int) -> Tag {
 pub inline fn Line.nearest(self, at: Int, sign: Int) -> Int? {
   match self {
     :bits(line) => line.nearest(at, sign)
+    :packed(line) => line.nearest(at, sign)
     :tree(line) => line.nearest(at, sign)
   }
 }
@@ -46,6 +51,7 @@ pub inline fn Line.count_between(self, low: Int, high: Int) -> Int {
 
   match self {
     :bits(line) => line.count_between(low, high)
+    :packed(line) => line.count_between(low, high)
     :tree(line) => line.count_between(low, high)
   }
 }
@@ -54,6 +60,7 @@ pub inline fn Line.count_between(self, low: Int, high: Int) -> Int {
 pub inline fn Line.reach(self, at: Int, tag: Tag) -> Reach {
   match self {
     :bits(line) => line.reach(at, tag)
+    :packed(line) => line.reach(at, tag)
     :tree(line) => line.reach(at, tag)
   }
 }
@@ -63,6 +70,7 @@ pub inline fn Line.add(edit self, at: Int, tag: Tag) -> Reach {
   if not @has_room(at) { @make_room(at) }
   match edit self {
     :bits(line) => line.toggle(at, tag)
+    :packed(line) => line.add(at, tag)
     :tree(line) => line.add(at, tag)
   }
 }
@@ -71,6 +79,7 @@ pub inline fn Line.add(edit self, at: Int, tag: Tag) -> Reach {
 pub inline fn Line.remove(edit self, at: Int, tag: Tag) -> Reach {
   match edit self {
     :bits(line) => line.toggle(at, tag)
+    :packed(line) => line.remove(at, tag)
     :tree(line) => line.remove(at, tag)
   }
 }
@@ -78,6 +87,7 @@ pub inline fn Line.remove(edit self, at: Int, tag: Tag) -> Reach {
 inline fn Line.has_room(self, at: Int) -> Bool {
   match self {
     :bits(line) => line.has_room(at)
+    :packed(line) => line.has_room(at)
     :tree(_) => true
   }
 }
@@ -93,6 +103,8 @@ fn Line.make_room(edit self, at: Int) {
     var line = BitLine.new(center)
     for cell in cells { _ = line.toggle(cell.at, cell.tag) }
     self = :bits(line)
+  } else if radius <= packed_line.radius and cells.size < packed_line.max_cells {
+    self = :packed(PackedLine.new(center, cells))
   } else {
     var line = TreeLine.new()
     for cell in cells { _ = line.add(cell.at, cell.tag) }

@@ -45,7 +45,7 @@ fn around(cells: [Int]) -> List<Int> {
   near + [Int.min_value(), Int.max_value()]
 }
 
-const radii = [bit_line.radius]
+const radii = [bit_line.radius, packed_line.radius]
 
 test "a line is right when it's about as wide as a form allows" {
   radius = each(radii)
@@ -78,6 +78,7 @@ test "a line keeps its form while its cells travel together" {
 fn Line.form(self) -> Str {
   match self {
     :bits(_) => "bits"
+    :packed(_) => "packed"
     :tree(_) => "tree"
   }
 }
@@ -91,4 +92,18 @@ test "any mix of adds and removes agrees with a plain map" (seed: u32, length: u
   }
 
   expect_same_answers(line, model, around([0, rng.below(Int(length) + 1), length]))
+}
+
+test "a run of any length is measured, until the line has too many cells to pack" {
+  set_time_limit(120s)
+  sign = each(1, -1)
+  var line = Line.new()
+  for i in 0..=packed_line.max_cells {
+    expect line.form() != "tree"
+    expect line.add(i * sign, 2) == Reach { before: max(i * sign, 0), after: max(-i * sign, 0) }
+    middle = line.reach(i / 3 * sign, 2)
+    expect middle.before + 1 + middle.after == i + 1
+  }
+
+  expect line.form() == "tree" and line.cells().size == packed_line.max_cells + 1
 }
