@@ -1,11 +1,14 @@
 // The board's cells again, kept along the lines of each axis, with tags in place of their values.
 
+import arrays
 import ./geometry { Axis, Direction, Point, ahead, along, line_number, moved, point_on }
 import ./line_table { LineTable }
 import ./palette { continues_run, starts_run }
 import ./tags { Reach, Tag, empty }
 
 pub type Index { tables: [LineTable; 4] }
+
+pub type Reaches = [Reach; 4]  // One for each axis.
 
 pub fn Index.new() -> Index {
   Index { tables: [LineTable(), LineTable(), LineTable(), LineTable()] }
@@ -40,70 +43,102 @@ pub fn Index.reach_of_cell(self, point: Point, axis: Axis) -> Reach? {
   Reach { ..reach, before }
 }
 
-// Returns how far a cell's run would go if it had the tag, whatever it has now.
-pub fn Index.reach(self, point: Point, axis: Axis, tag: Tag) -> Reach {
+// The same on every axis, for a cell that's occupied.
+pub fn Index.reaches_of_cell(self, point: Point) -> Reaches {
+  on_each_axis(axis => @reach_of_cell(point, axis) else panic("the cell is occupied"))
+}
+
+// Returns how far a cell's runs would go if it had the tag, whatever it has now.
+pub inline fn Index.reaches(self, point: Point, tag: Tag) -> Reaches {
+  on_each_axis(axis => @reach(point, axis, tag))
+}
+
+// Gives an empty cell a tag, and returns how far its runs go.
+pub inline fn Index.add(edit self, point: Point, tag: Tag) -> Reaches {
+  on_each_axis(axis => @add_on(point, axis, tag))
+}
+
+// Empties a cell, and returns how far its runs went. The tag is none if its value is unlisted.
+pub inline fn Index.remove(edit self, point: Point, tag: Tag?) -> Reaches {
+  listed = tag else return @remove_unlisted(point)
+  on_each_axis(axis => @remove_on(point, axis, listed))
+}
+
+// This gives each axis its own copy of the code, in which the axis is a constant.
+inline fn on_each_axis(f: fn(Axis) -> Reach) -> Reaches {
+  [f(:row), f(:column), f(:diagonal), f(:anti_diagonal)]
+}
+
+inline fn Index.reach(self, point: Point, axis: Axis, tag: Tag) -> Reach {
   line = @tables[Int(axis)].get(line_number(point, axis)) else return Reach { before: 0, after: 0 }
   line.reach(along(point, axis), tag)
 }
 
-// Gives an empty cell a tag on one axis, and returns that tag's reach.
-pub fn Index.add(edit self, point: Point, axis: Axis, tag: Tag) -> Reach {
+inline fn Index.add_on(edit self, point: Point, axis: Axis, tag: Tag) -> Reach {
   @tables[Int(axis)].add(line_number(point, axis), along(point, axis), tag)
 }
 
-// Takes a cell's tag away on one axis, and returns that tag's reach.
-pub fn Index.remove(edit self, point: Point, axis: Axis, tag: Tag) -> Reach {
+inline fn Index.remove_on(edit self, point: Point, axis: Axis, tag: Tag) -> Reach {
   @tables[Int(axis)].remove(line_number(point, axis), along(point, axis), tag)
 }
 
-// The rest of this file does those last three jobs for a value that has no tag of its own.
+// The rest of this file does the same jobs for a value that has no tag of its own.
 
-pub fn Index.reach_of_unlisted<T: Equal + Copy>(
+pub fn Index.reaches_of_unlisted<T: Equal + Copy>(
   self,
   point: Point,
-  axis: Axis,
   value: T,
   cells: Map<Point, T>,
-) -> Reach {
-  var before = 0, after = 0
-  if moved(point, axis, -1) is some(previous) and cells.get(previous) == value {
-    before = 1 + @reach(point, axis, continues_run).before
-  }
+) -> Reaches {
+  arrays.map(axes, axis => {
+    var before = 0, after = 0
+    if moved(point, axis, -1) is some(previous) and cells.get(previous) == value {
+      before = 1 + @reach(point, axis, continues_run).before
+    }
 
-  if moved(point, axis, 1) is some(next) and cells.get(next) == value {
-    after = 1 + @reach(next, axis, continues_run).after
-  }
+    if moved(point, axis, 1) is some(next) and cells.get(next) == value {
+      after = 1 + @reach(next, axis, continues_run).after
+    }
 
-  Reach { before, after }
+    Reach { before, after }
+  })
 }
+
+const axes: [Axis; 4] = [:row, :column, :diagonal, :anti_diagonal]
 
 // The value has to be in `cells` already.
 pub fn Index.add_unlisted<T: Equal + Copy>(
   edit self,
   point: Point,
-  axis: Axis,
   cells: Map<Point, T>,
-) -> Reach {
-  reach = @reach_of_unlisted(point, axis, cells[point], cells)
-  _ = @add(point, axis, if reach.before > 0 { continues_run } else { starts_run })
-  if reach.after > 0 {
-    @retag(ahead(point, axis, 1), axis, starts_run, continues_run)
+) -> Reaches {
+  reaches = @reaches_of_unlisted(point, cells[point], cells)
+  for axis in Axis.all {
+    reach = reaches[Int(axis)]
+    _ = @add_on(point, axis, if reach.before > 0 { continues_run } else { starts_run })
+    if reach.after > 0 {
+      @retag(ahead(point, axis, 1), axis, starts_run, continues_run)
+    }
   }
 
-  reach
+  reaches
 }
 
-pub fn Index.remove_unlisted(edit self, point: Point, axis: Axis) -> Reach {
-  reach = @reach_of_cell(point, axis) else panic("the cell is occupied")
-  if reach.after > 0 {
-    @retag(ahead(point, axis, 1), axis, continues_run, starts_run)
+fn Index.remove_unlisted(edit self, point: Point) -> Reaches {
+  reaches = @reaches_of_cell(point)
+  for axis in Axis.all {
+    reach = reaches[Int(axis)]
+    if reach.after > 0 {
+      @retag(ahead(point, axis, 1), axis, continues_run, starts_run)
+    }
+
+    _ = @remove_on(point, axis, if reach.before > 0 { continues_run } else { starts_run })
   }
 
-  _ = @remove(point, axis, if reach.before > 0 { continues_run } else { starts_run })
-  reach
+  reaches
 }
 
 fn Index.retag(edit self, point: Point, axis: Axis, from: Tag, to: Tag) {
-  _ = @remove(point, axis, from)
-  _ = @add(point, axis, to)
+  _ = @remove_on(point, axis, from)
+  _ = @add_on(point, axis, to)
 }

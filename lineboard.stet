@@ -7,12 +7,13 @@ pub module
 
 part definitions
 
+import masks
 import ./geometry {
-  ahead, cell_at, distance, in_line, is_ahead, shared_axis, steps_between, steps_to,
+  ahead, along, cell_at, distance, in_line, is_ahead, shared_axis, steps_between, steps_to,
 }
-import ./index { Index }
+import ./index { Index, Reaches }
 import ./palette { Palette, continues_run, starts_run }
-import ./tags { Reach, Tag }
+import ./tags { Reach }
 
 pub type Point = geometry.Point
 pub type Axis = geometry.Axis
@@ -30,9 +31,7 @@ pub type Board<T: Equal + Copy + Owned> {
 pub data Run { axis: Axis, first: Point, last: Point }
 
 // Returns the number of cells in the run.
-pub fn Run.length(self) -> Int {
-  if @axis == :column { @last.y - @first.y + 1 } else { @last.x - @first.x + 1 }
-}
+pub inline fn Run.length(self) -> Int { along(@last, @axis) - along(@first, @axis) + 1 }
 
 // What a write did. Each list has at most one entry for each axis, and they're all empty if the
 // cell's value stayed the same.
@@ -108,25 +107,25 @@ pub fn Board.place(edit self, point: Point, take value: T) -> ignorable Report<T
   tested claim identical(result, (old self).preview_place(point, old value))
 
   tag = @palette.admit(value)
-  var report = Report { previous: @cells.put(point, value) }
-  if report.previous is some(previous) {
-    if previous == @cells[point] { return report }
-    report.broken = unindex(edit @index, point, @palette.tag_of(previous))
+  previous = @cells.put(point, value)
+  var broken = List<Split>()
+  if previous is some(replaced) {
+    if replaced == @cells[point] { return Report { previous } }
+    broken = all_splits(point, @index.remove(point, @palette.tag_of(replaced)))
   }
 
-  for axis in Axis.all {
-    report.add_gain(
-      point,
-      axis,
-      if tag is some(listed) {
-        @index.add(point, axis, listed)
-      } else {
-        @index.add_unlisted(point, axis, @cells)
-      },
-    )
+  reaches = if tag is some(listed) {
+    @index.add(point, listed)
+  } else {
+    @index.add_unlisted(point, @cells)
   }
 
-  report
+  Report {
+    previous,
+    created: lone_runs(point, reaches),
+    joined: long_splits(point, reaches),
+    broken,
+  }
 }
 
 // Empties a cell.
@@ -137,55 +136,97 @@ pub fn Board.remove(edit self, point: Point) -> ignorable Report<T> {
   tested claim identical(result, (old self).preview_remove(point))
 
   previous = @cells.swap_remove(point) else return Report { previous: none }
-  broken = unindex(edit @index, point, @palette.tag_of(previous))
+  broken = all_splits(point, @index.remove(point, @palette.tag_of(previous)))
   Report { previous, broken }
 }
 
 // Returns the report that `place` would.
 pub fn Board.preview_place(self, point: Point, value: T) -> Report<T> {
-  if @cells.get(point) is some(previous) and previous == value { return Report { previous } }
-  var report = @preview_remove(point)
-  tag = @palette.tag_of(value)
-  for axis in Axis.all {
-    report.add_gain(
-      point,
-      axis,
-      if tag is some(listed) {
-        @index.reach(point, axis, listed)
-      } else {
-        @index.reach_of_unlisted(point, axis, value, @cells)
-      },
-    )
+  previous = @cells.get(point)
+  if previous == value { return Report { previous } }
+  broken = if previous is none {
+    List<Split>()
+  } else {
+    all_splits(point, @index.reaches_of_cell(point))
   }
 
-  report
+  reaches = if @palette.tag_of(value) is some(listed) {
+    @index.reaches(point, listed)
+  } else {
+    @index.reaches_of_unlisted(point, value, @cells)
+  }
+
+  Report {
+    previous,
+    created: lone_runs(point, reaches),
+    joined: long_splits(point, reaches),
+    broken,
+  }
 }
 
 // Returns the report that `remove` would.
 pub fn Board.preview_remove(self, point: Point) -> Report<T> {
   previous = @cells.get(point) else return Report { previous: none }
-  Report {
-    previous,
-    broken: Axis.all.map(
-      axis => split_at(
-        point,
-        axis,
-        @index.reach_of_cell(point, axis) else panic("every cell is indexed"),
-      )
-    ),
-  }
+  Report { previous, broken: all_splits(point, @index.reaches_of_cell(point)) }
 }
 
-// Records the run that a new value is in.
-fn Report.add_gain(edit self, point: Point, axis: Axis, reach: Reach) {
-  if reach.before == 0 and reach.after == 0 {
-    @created.push(Run { axis, first: point, last: point })
-  } else {
-    @joined.push(split_at(point, axis, reach))
-  }
+// The rest of this file writes a report's lists. Each is allocated once, and there's no branch for
+// each axis, since the processor couldn't predict which ones have longer runs.
+
+const lone = Reach { before: 0, after: 0 }
+
+inline fn is_lone(reach: Reach) -> Bool { reach.before | reach.after == 0 }
+
+// Returns a bit for each axis on which the run is longer than one cell.
+inline fn long_axes(reaches: Reaches) -> u64 {
+  var axes: u64 = 0
+  for i in 0..4 { axes |= u64(Int(not is_lone(reaches[i]))) << i }
+  axes
 }
 
-fn split_at(point: Point, axis: Axis, reach: Reach) -> Split {
+// Returns the runs that are only this cell.
+inline fn lone_runs(point: Point, reaches: Reaches) -> List<Run> {
+  run = Run { axis: :row, first: point, last: point }
+  var runs: List<Run> = [run, run, run, run], count = 0
+  for i in 0..4 {
+    runs[count].axis = Axis.all[i]
+    count += Int(is_lone(reaches[i]))
+  }
+
+  runs.truncate(count)
+  runs
+}
+
+// Returns a split for each run that's longer than this cell.
+inline fn long_splits(point: Point, reaches: Reaches) -> List<Split> {
+  var axes = long_axes(reaches)
+  List.filled_by(axes.count_ones(), _ => {
+    i = masks.first_set_bit(axes)
+    axes = masks.clear_first_set_bit(axes)
+    split_at(point, Axis.all[i], reaches[i])
+  })
+}
+
+// Returns a split for each axis.
+inline fn all_splits(point: Point, reaches: Reaches) -> List<Split> {
+  var axes = long_axes(reaches)
+  var splits: List<Split> = [
+    split_at(point, :row, lone),
+    split_at(point, :column, lone),
+    split_at(point, :diagonal, lone),
+    split_at(point, :anti_diagonal, lone),
+  ]
+
+  while axes != 0 {
+    i = masks.first_set_bit(axes)
+    axes = masks.clear_first_set_bit(axes)
+    splits[i] = split_at(point, Axis.all[i], reaches[i])
+  }
+
+  splits
+}
+
+inline fn split_at(point: Point, axis: Axis, reach: Reach) -> Split {
   (first, last) = (ahead(point, axis, -reach.before), ahead(point, axis, reach.after))
   Split {
     whole: Run { axis, first, last },
@@ -196,17 +237,4 @@ fn split_at(point: Point, axis: Axis, reach: Reach) -> Split {
     },
     trailing: if reach.after > 0 { Run { axis, first: ahead(point, axis, 1), last } } else { none },
   }
-}
-
-// Takes a cell out of the index, and returns the runs that this breaks.
-fn unindex(edit index: Index, point: Point, tag: Tag?) -> List<Split> {
-  Axis.all.map(axis => {
-    reach = if tag is some(listed) {
-      index.remove(point, axis, listed)
-    } else {
-      index.remove_unlisted(point, axis)
-    }
-
-    split_at(point, axis, reach)
-  })
 }

@@ -16,11 +16,13 @@ pub type Palette<T: Equal + Copy + Owned> { listed: List<T> = [] } where listed.
 pub fn Palette.new() -> Palette<T> { Palette {} }
 
 // Returns none if the value isn't listed.
-pub fn Palette.tag_of(self, value: T) -> Tag? {
+pub inline fn Palette.tag_of(self, value: T) -> Tag? {
   // This doesn't stop at a match, since the processor couldn't predict where that would be.
   var tag = 0
-  for i, known in @listed {
-    tag = if known == value { i + 1 } else { tag }
+  for i in 0..max_listed {
+    if i < @listed.size {
+      tag = if @listed[i] == value { i + 1 } else { tag }
+    }
   }
 
   if tag == 0 { none } else { tag }

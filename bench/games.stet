@@ -84,6 +84,7 @@ const go_side = 19
 // A search of five in a row. Each move that it's trying has been taken out of `empty`.
 type Search { board: Board<Color>, empty: List<Point>, rng: Rng, moves_left: Int, total: Int = 0 }
 
+// allow(deep-input): the search is four moves deep.
 fn Search.explore(edit self, color: Color, depth: Int) {
   decreases depth
 
