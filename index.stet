@@ -16,6 +16,14 @@ pub fn Index.new() -> Index {
 
 pub spec fn Index.cell_count(self, axis: Axis) -> Int { @tables[Int(axis)].cell_count() }
 
+// Starts to load the four lines through a cell, so that the waits for memory overlap.
+pub inline fn Index.prefetch(self, point: Point) {
+  @tables[0].prefetch(line_number(point, :row))
+  @tables[1].prefetch(line_number(point, :column))
+  @tables[2].prefetch(line_number(point, :diagonal))
+  @tables[3].prefetch(line_number(point, :anti_diagonal))
+}
+
 pub fn Index.tag_at(self, point: Point, axis: Axis) -> Tag {
   @tables[Int(axis)].get(line_number(point, axis))?.tag_at(along(point, axis)) else empty
 }

@@ -19,6 +19,11 @@ pub inline fn Line.is_empty(self) -> Bool {
   }
 }
 
+// Starts to load the line into the processor's cache.
+pub inline fn Line.prefetch(self) {
+  if self is :packed(line) { line.prefetch() }
+}
+
 // Lists the occupied cells in order.
 pub fn Line.cells(self) -> List<TaggedCell> {
   match self {

@@ -35,6 +35,10 @@ fn LineTable.get_overflow(self, number: i128) -> read Line? {
   @overflow.get(number)
 }
 
+pub inline fn LineTable.prefetch(self, number: i128) {
+  if @find_slot(number) is some(index) { @slots[index].line.prefetch() }
+}
+
 // Gives an empty cell a tag, and returns that tag's reach.
 pub inline fn LineTable.add(edit self, number: i128, at: Int, tag: Tag) -> Reach {
   index = @find_slot(number) else return @add_without_slot(number, at, tag)

@@ -73,6 +73,8 @@ pub fn Board.first_from(self, start: Point, direction: Direction) -> Point? {
     }
   }
 
+  // A caller that looks one way from a cell usually looks other ways too.
+  @prefetch(start)
   @index.first_from(start, direction)
 }
 
@@ -106,6 +108,7 @@ pub fn Board.place(edit self, point: Point, take value: T) -> ignorable Report<T
   tested claim names_every_change(old @cells, @cells, result)
   tested claim identical(result, (old self).preview_place(point, old value))
 
+  @prefetch(point)
   tag = @palette.admit(value)
   previous = @cells.put(point, value)
   var broken = List<Split>()
@@ -142,6 +145,7 @@ pub fn Board.remove(edit self, point: Point) -> ignorable Report<T> {
 
 // Returns the report that `place` would.
 pub fn Board.preview_place(self, point: Point, value: T) -> Report<T> {
+  @prefetch(point)
   previous = @cells.get(point)
   if previous == value { return Report { previous } }
   broken = if previous is none {
@@ -168,6 +172,12 @@ pub fn Board.preview_place(self, point: Point, value: T) -> Report<T> {
 pub fn Board.preview_remove(self, point: Point) -> Report<T> {
   previous = @cells.get(point) else return Report { previous: none }
   Report { previous, broken: all_splits(point, @index.reaches_of_cell(point)) }
+}
+
+const max_cached_cells = 20_000  // A smaller board's index is likely to be in the cache already.
+
+inline fn Board.prefetch(self, point: Point) {
+  if @cells.size > max_cached_cells { @index.prefetch(point) }
 }
 
 // The rest of this file writes a report's lists. Each is allocated once, and there's no branch for

@@ -1,6 +1,6 @@
-// A line of moderate width, kept as a sorted list with two bytes for each occupied cell. On a large
-// board most of a call's time goes on waiting for memory, so the list is searched by comparing all
-// of it in vectors, and not by halves. line.stet says what the calls do.
+// A line of moderate width, kept as a sorted list with two bytes for each occupied cell. The list
+// is searched and shifted in vectors, since a binary search would wait for memory at each step, and
+// mispredict half of its branches. line.stet says what the calls do.
 
 import masks
 import ./tags { Reach, Tag, TaggedCell, empty, max_tag, tag_bits }
@@ -15,10 +15,11 @@ const max_offset = (1 << (15 - tag_bits)) - 1
 // end, so the outer one gives the right answers for all the cells beyond it.
 pub const radius = max_offset - 2
 
-// Each call reads the whole list, so past about this many cells a tree is faster.
+// A write goes over the whole list, so past about this many cells a tree is faster.
 pub const max_cells = 32 * block_size - 1
 
-const block_size = 32
+const block_size = 32  // These entries fill one line of the processor's cache.
+const blocks_at_once = 4
 const unused: Entry = i16.max_value()
 
 // The entries are followed by at least one that's unused, and make up a whole number of blocks.
@@ -45,23 +46,16 @@ inline fn PackedLine.offset_of(self, at: Int) -> Offset {
 
 inline fn PackedLine.cell_of(self, entry: Entry) -> Int { @center + (entry >> tag_bits) }
 
-// Returns how many entries are less than the limit, which is the index of the first that isn't.
-simd fn rank(entries: [Entry], limit: Entry) -> Size {
-  var count = 0, at = 0
-  while at + block_size <= entries.size {
-    block = entries[at..at + block_size]
-    count += masks.bitmask_x32(k => block[k] < limit).count_ones()
-    at += block_size
-  }
-
-  count
-}
-
 pub inline fn PackedLine.is_empty(self) -> Bool { @entries[0] == unused }
 
 pub inline fn PackedLine.has_room(self, at: Int) -> Bool {
   @offset_of(at).abs() <= radius
     and (@entries.size <= max_cells or @entries[max_cells - 1] == unused)
+}
+
+// This ignores the line's size, since going by it costs more than it saves.
+pub inline fn PackedLine.prefetch(self) {
+  for i in 0..blocks_at_once { @entries.prefetch(i * block_size) }
 }
 
 pub fn PackedLine.cells(self) -> List<TaggedCell> {
@@ -71,32 +65,32 @@ pub fn PackedLine.cells(self) -> List<TaggedCell> {
   })
 }
 
-pub inline fn PackedLine.tag_at(self, at: Int) -> Tag {
+pub simd fn PackedLine.tag_at(self, at: Int) -> Tag {
   offset = @offset_of(at)
   found = @entries[rank(@entries, entry(offset, empty))]
   if found >> tag_bits == offset and found != unused { tag_of(found) } else { empty }
 }
 
-pub inline fn PackedLine.nearest(self, at: Int, sign: Int) -> Int? {
+pub simd fn PackedLine.nearest(self, at: Int, sign: Int) -> Int? {
   // No entry has the tag `empty`, so none of them equals this limit.
   index = rank(@entries, entry(min(@offset_of(at) + Int(sign > 0), max_offset), empty))
   found = try @entries.get(index - Int(sign < 0))
   if found == unused { none } else { @cell_of(found) }
 }
 
-pub inline fn PackedLine.count_between(self, low: Int, high: Int) -> Int {
+pub simd fn PackedLine.count_between(self, low: Int, high: Int) -> Int {
   first = min(@offset_of(low) + 1, max_offset)
   rank(@entries, entry(@offset_of(high), empty)) - rank(@entries, entry(first, empty))
 }
 
-pub inline fn PackedLine.reach(self, at: Int, tag: Tag) -> Reach {
+pub simd fn PackedLine.reach(self, at: Int, tag: Tag) -> Reach {
   offset = @offset_of(at)
   index = rank(@entries, entry(offset, empty))
   is_occupied = @entries[index] != unused and @entries[index] >> tag_bits == offset
   reach_around(@entries, index, index + Int(is_occupied), entry(offset, tag))
 }
 
-pub inline fn PackedLine.add(edit self, at: Int, tag: Tag) -> Reach {
+pub simd fn PackedLine.add(edit self, at: Int, tag: Tag) -> Reach {
   if @entries[@entries.size - 2] != unused {
     @entries.reserve_exact(block_size)
     @entries.grow_by(block_size, unused)
@@ -105,17 +99,75 @@ pub inline fn PackedLine.add(edit self, at: Int, tag: Tag) -> Reach {
   added = entry(@offset_of(at), tag)
   index = rank(@entries, added)
   reach = reach_around(@entries, index, index, added)
-  @entries.copy_items(index, index + 1, @entries.size - index - 2)
-  @entries[index] = added
+  insert(edit @entries, added)
   reach
 }
 
-pub inline fn PackedLine.remove(edit self, at: Int, tag: Tag) -> Reach {
+pub simd fn PackedLine.remove(edit self, at: Int, tag: Tag) -> Reach {
   removed = entry(@offset_of(at), tag)
   index = rank(@entries, removed)
   reach = reach_around(@entries, index, index + 1, removed)
-  @entries.copy_items(index + 1, index, @entries.size - index - 1)
+  delete(edit @entries, removed)
   reach
+}
+
+// Returns how many entries are less than the limit, which is the index of the first that isn't.
+// Most lines take one pass of the loop, whatever their size, so its branch is predicted.
+inline fn rank(entries: [Entry], limit: Entry) -> Size {
+  // The last block stands in for any that are past the end. It has an unused entry, so the first
+  // set bit is never in a stand-in.
+  last = entries.size - block_size
+  var at = 0
+  loop {
+    low = reaching(entries, at, min(at + block_size, last), limit)
+    high = reaching(entries, min(at + 2 * block_size, last), min(at + 3 * block_size, last), limit)
+    if low | high != 0 {
+      return at + low.trailing_zeros() + (high.trailing_zeros() & -Int(low == 0))
+    }
+
+    at += blocks_at_once * block_size
+  }
+}
+
+// Returns a bit for each entry of two blocks, which is set if it isn't less than the limit.
+inline fn reaching(entries: [Entry], first: Int, second: Int, limit: Entry) -> u64 {
+  (low, high) = (entries[first..first + block_size], entries[second..second + block_size])
+  u64(masks.bitmask_x32(k => low[k] >= limit))
+    | (u64(masks.bitmask_x32(k => high[k] >= limit)) << 32)
+}
+
+// Each entry becomes itself, the new one or the one before it, whichever keeps the order.
+inline fn insert(edit entries: [Entry], added: Entry) {
+  var before = [i16.min_value(); block_size], at = 0
+  while at + block_size <= entries.size {
+    var block = [unused; block_size], shifted = [unused; block_size]
+    for k in 0..block_size { block[k] = entries[at + k] }
+    for k in 0..block_size {
+      shifted[k] = if k == 0 { before[block_size - 1] } else { block[k - 1] }
+    }
+
+    for k in 0..block_size { entries[at + k] = max(shifted[k], min(block[k], added)) }
+    before = block
+    at += block_size
+  }
+}
+
+inline fn delete(edit entries: [Entry], removed: Entry) {
+  var after = [unused; block_size], at = entries.size - block_size
+  while at >= 0 {
+    var block = [unused; block_size], shifted = [unused; block_size]
+    for k in 0..block_size { block[k] = entries[at + k] }
+    for k in 0..block_size {
+      shifted[k] = if k == block_size - 1 { after[0] } else { block[k + 1] }
+    }
+
+    for k in 0..block_size {
+      entries[at + k] = if block[k] < removed { block[k] } else { shifted[k] }
+    }
+
+    after = block
+    at -= block_size
+  }
 }
 
 const step = 1 << tag_bits  // How much greater the next cell's entry is, if it has the same tag.
