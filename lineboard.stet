@@ -111,6 +111,7 @@ pub fn Board.place(edit self, point: Point, take value: T) -> ignorable Report<T
   @prefetch(point)
   tag = @palette.admit(value)
   previous = @cells.put(point, value)
+  keep_sparse(edit @cells)
   var broken = List<Split>()
   if previous is some(replaced) {
     if replaced == @cells[point] { return Report { previous } }
@@ -178,6 +179,14 @@ const max_cached_cells = 20_000  // A smaller board's index is likely to be in t
 
 inline fn Board.prefetch(self, point: Point) {
   if @cells.size > max_cached_cells { @index.prefetch(point) }
+}
+
+// In a large Map, each key that's in another's way costs a cache miss. This keeps its table half as
+// full as it would be.
+inline fn keep_sparse<T>(edit cells: Map<Point, T>) {
+  if cells.size > max_cached_cells and cells.size.is_power_of_two() {
+    cells.reserve(3 * cells.size - 1)
+  }
 }
 
 // The rest of this file writes a report's lists. Each is allocated once, and there's no branch for
