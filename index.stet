@@ -1,10 +1,11 @@
 // The board's cells again, kept along the lines of each axis, with tags in place of their values.
 
 import arrays
+import hint
 import ./geometry { Axis, Direction, Point, ahead, along, line_number, moved, point_on }
 import ./line_table { LineTable }
 import ./palette { continues_run, starts_run }
-import ./tags { Reach, Tag, empty }
+import ./tags { Reach, Tag, empty, lone }
 
 pub type Index { tables: [LineTable; 4] }
 
@@ -43,7 +44,15 @@ pub fn Index.count_between(self, a: Point, b: Point, axis: Axis) -> Int {
 }
 
 // Returns how far a cell's run goes on each side of it, or none if the cell is empty.
-pub fn Index.reach_of_cell(self, point: Point, axis: Axis) -> Reach? {
+pub fn Index.reach_of_cell<T>(self, point: Point, axis: Axis, cells: Map<Point, T>) -> Reach? {
+  if @is_plainly_lone(point, axis, cells) {
+    return if cells.has(point) { lone } else { none }
+  }
+
+  @look_up_reach(point, axis)
+}
+
+fn Index.look_up_reach(self, point: Point, axis: Axis) -> Reach? {
   tag = @tag_at(point, axis)
   if tag == empty { return none }
   reach = @reach(point, axis, if tag == starts_run { continues_run } else { tag })
@@ -52,13 +61,28 @@ pub fn Index.reach_of_cell(self, point: Point, axis: Axis) -> Reach? {
 }
 
 // The same on every axis, for a cell that's occupied.
-pub fn Index.reaches_of_cell(self, point: Point) -> Reaches {
-  on_each_axis(axis => @reach_of_cell(point, axis) else panic("the cell is occupied"))
+pub fn Index.reaches_of_cell<T>(self, point: Point, cells: Map<Point, T>) -> Reaches {
+  on_each_axis(axis => @reach_of_cell(point, axis, cells) else panic("the cell is occupied"))
 }
 
 // Returns how far a cell's runs would go if it had the tag, whatever it has now.
-pub inline fn Index.reaches(self, point: Point, tag: Tag) -> Reaches {
-  on_each_axis(axis => @reach(point, axis, tag))
+pub inline fn Index.reaches<T>(self, point: Point, tag: Tag, cells: Map<Point, T>) -> Reaches {
+  on_each_axis(axis => if @is_plainly_lone(point, axis, cells) {
+    lone
+  } else {
+    @reach(point, axis, tag)
+  })
+}
+
+// Most cells of a far-flung board have no neighbors, and its Map says so sooner than its lines can.
+// On a line that's quick to read, this doesn't look, and returns false.
+inline fn Index.is_plainly_lone<T>(self, point: Point, axis: Axis, cells: Map<Point, T>) -> Bool {
+  not @tables[Int(axis)].is_quick(line_number(point, axis)) and not has_neighbor(point, axis, cells)
+}
+
+fn has_neighbor<T>(point: Point, axis: Axis, cells: Map<Point, T>) -> Bool {
+  hint.no_inline()
+  [-1, 1].any(sign => moved(point, axis, sign) is some(next) and cells.has(next))
 }
 
 // Gives an empty cell a tag, and returns how far its runs go.
@@ -78,7 +102,7 @@ inline fn on_each_axis(f: fn(Axis) -> Reach) -> Reaches {
 }
 
 inline fn Index.reach(self, point: Point, axis: Axis, tag: Tag) -> Reach {
-  line = @tables[Int(axis)].get(line_number(point, axis)) else return Reach { before: 0, after: 0 }
+  line = @tables[Int(axis)].get(line_number(point, axis)) else return lone
   line.reach(along(point, axis), tag)
 }
 
@@ -133,7 +157,7 @@ pub fn Index.add_unlisted<T: Equal + Copy>(
 }
 
 fn Index.remove_unlisted(edit self, point: Point) -> Reaches {
-  reaches = @reaches_of_cell(point)
+  reaches = arrays.map(axes, axis => @look_up_reach(point, axis) else panic("the cell is occupied"))
   for axis in Axis.all {
     reach = reaches[Int(axis)]
     if reach.after > 0 {

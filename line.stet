@@ -19,6 +19,8 @@ pub inline fn Line.is_empty(self) -> Bool {
   }
 }
 
+pub inline fn Line.is_tree(self) -> Bool { self is :tree(_) }
+
 // Starts to load the line into the processor's cache.
 pub inline fn Line.prefetch(self) {
   if self is :packed(line) { line.prefetch() }

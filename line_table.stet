@@ -35,6 +35,11 @@ fn LineTable.get_overflow(self, number: i128) -> read Line? {
   @overflow.get(number)
 }
 
+// Whether a line can be read with only a cache miss or two.
+pub inline fn LineTable.is_quick(self, number: i128) -> Bool {
+  @find_slot(number) is some(index) and not @slots[index].line.is_tree()
+}
+
 pub inline fn LineTable.prefetch(self, number: i128) {
   if @find_slot(number) is some(index) { @slots[index].line.prefetch() }
 }

@@ -13,7 +13,7 @@ import ./geometry {
 }
 import ./index { Index, Reaches }
 import ./palette { Palette, continues_run, starts_run }
-import ./tags { Reach }
+import ./tags { Reach, lone }
 
 pub type Point = geometry.Point
 pub type Axis = geometry.Axis
@@ -98,7 +98,7 @@ pub fn Board.run_through(self, point: Point, axis: Axis) -> Run? {
     run.axis == axis and covers(run, point) and is_run(@cells, run)
   }
 
-  split_at(point, axis, try @index.reach_of_cell(point, axis)).whole
+  split_at(point, axis, try @index.reach_of_cell(point, axis, @cells)).whole
 }
 
 // Puts a value in a cell, in place of any that's there.
@@ -152,11 +152,11 @@ pub fn Board.preview_place(self, point: Point, value: T) -> Report<T> {
   broken = if previous is none {
     List<Split>()
   } else {
-    all_splits(point, @index.reaches_of_cell(point))
+    all_splits(point, @index.reaches_of_cell(point, @cells))
   }
 
   reaches = if @palette.tag_of(value) is some(listed) {
-    @index.reaches(point, listed)
+    @index.reaches(point, listed, @cells)
   } else {
     @index.reaches_of_unlisted(point, value, @cells)
   }
@@ -172,7 +172,7 @@ pub fn Board.preview_place(self, point: Point, value: T) -> Report<T> {
 // Returns the report that `remove` would.
 pub fn Board.preview_remove(self, point: Point) -> Report<T> {
   previous = @cells.get(point) else return Report { previous: none }
-  Report { previous, broken: all_splits(point, @index.reaches_of_cell(point)) }
+  Report { previous, broken: all_splits(point, @index.reaches_of_cell(point, @cells)) }
 }
 
 const max_cached_cells = 20_000  // A smaller board's index is likely to be in the cache already.
@@ -191,8 +191,6 @@ inline fn keep_sparse<T>(edit cells: Map<Point, T>) {
 
 // The rest of this file writes a report's lists. Each is allocated once, and there's no branch for
 // each axis, since the processor couldn't predict which ones have longer runs.
-
-const lone = Reach { before: 0, after: 0 }
 
 inline fn is_lone(reach: Reach) -> Bool { reach.before | reach.after == 0 }
 

@@ -11,3 +11,5 @@ pub data TaggedCell { at: Int, tag: Tag }
 
 // How many cells in a row have some tag, just before a cell and just after it.
 pub data Reach { before: Size, after: Size }
+
+pub const lone = Reach { before: 0, after: 0 }
