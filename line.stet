@@ -1,6 +1,7 @@
 // One straight line of cells, which are numbered by any Int. Each occupied cell has a tag, and a
 // line knows nothing else about the board's values.
 
+import hint
 import ./bit_line { BitLine }
 import ./packed_line { PackedLine }
 import ./tags { Reach, Tag, TaggedCell }
@@ -74,6 +75,12 @@ pub inline fn Line.reach(self, at: Int, tag: Tag) -> Reach {
 
 // Gives an empty cell a tag, and returns that tag's reach.
 pub inline fn Line.add(edit self, at: Int, tag: Tag) -> Reach {
+  if edit self is :bits(line) and line.has_room(at) { return line.toggle(at, tag) }
+  @add_to_any(at, tag)
+}
+
+fn Line.add_to_any(edit self, at: Int, tag: Tag) -> Reach {
+  hint.no_inline()
   if not @has_room(at) { @make_room(at) }
   match edit self {
     :bits(line) => line.toggle(at, tag)

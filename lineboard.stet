@@ -102,7 +102,7 @@ pub fn Board.run_through(self, point: Point, axis: Axis) -> Run? {
 }
 
 // Puts a value in a cell, in place of any that's there.
-pub fn Board.place(edit self, point: Point, take value: T) -> ignorable Report<T> {
+pub inline fn Board.place(edit self, point: Point, take value: T) -> ignorable Report<T> {
   tested claim is_write(old @cells, @cells, point, some(old value))
   tested claim is_report(old @cells, @cells, point, result)
   tested claim names_every_change(old @cells, @cells, result)
@@ -133,7 +133,7 @@ pub fn Board.place(edit self, point: Point, take value: T) -> ignorable Report<T
 }
 
 // Empties a cell.
-pub fn Board.remove(edit self, point: Point) -> ignorable Report<T> {
+pub inline fn Board.remove(edit self, point: Point) -> ignorable Report<T> {
   tested claim is_write(old @cells, @cells, point, none)
   tested claim is_report(old @cells, @cells, point, result)
   tested claim names_every_change(old @cells, @cells, result)
@@ -145,7 +145,7 @@ pub fn Board.remove(edit self, point: Point) -> ignorable Report<T> {
 }
 
 // Returns the report that `place` would.
-pub fn Board.preview_place(self, point: Point, value: T) -> Report<T> {
+pub inline fn Board.preview_place(self, point: Point, value: T) -> Report<T> {
   @prefetch(point)
   previous = @cells.get(point)
   if previous == value { return Report { previous } }

@@ -98,7 +98,7 @@ test "walls and gaps of any size match a plain board" (
 test "one crowded line matches a plain board as it fills and empties" {
   set_time_limit(120s)
   direction = each(Direction.right, Direction.up_right)
-  length = each(60, 1500)
+  length = each(25, 60, 1500)
   var pair = Pair {}, rng = random.new(1)
   for percent_placed in [97, 5] {
     for turn in 0..3 * length {
