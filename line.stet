@@ -8,6 +8,7 @@ import ./tags { Reach, Tag, TaggedCell }
 import ./tree_line { TreeLine }
 
 // A line starts in the first form. When a cell doesn't fit, it takes the first form that has room.
+// A tree only goes back once it's empty, so that one far cell can't keep rebuilding the line.
 pub type Line = bits(BitLine) | packed(PackedLine) | tree(Box<TreeLine>)
 
 pub fn Line.new() -> Line { :bits(BitLine.new(0)) }
@@ -94,7 +95,11 @@ pub inline fn Line.remove(edit self, at: Int, tag: Tag) -> Reach {
   match edit self {
     :bits(line) => line.toggle(at, tag)
     :packed(line) => line.remove(at, tag)
-    :tree(line) => line.remove(at, tag)
+    :tree(line) => {
+      reach = line.remove(at, tag)
+      if line.is_empty() { self = Line.new() }
+      reach
+    }
   }
 }
 

@@ -75,6 +75,14 @@ test "a line keeps its form while its cells travel together" {
   expect_same_answers(line, model, around(model.keys()))
 }
 
+test "a tree that's emptied starts again as bits" {
+  var line = Line.new(), model = Model()
+  for at in [0, 1 << 40, 0] { toggle(edit line, edit model, at, 1) }
+  expect line.form() == "tree"
+  toggle(edit line, edit model, 1 << 40, 1)
+  expect line.form() == "bits" and line.is_empty()
+}
+
 fn Line.form(self) -> Str {
   match self {
     :bits(_) => "bits"

@@ -184,7 +184,8 @@ inline fn reach_around(entries: [Entry], end: Int, start: Int, middle: Int) -> R
   Reach { before, after }
 }
 
-// Returns how many entries at the end are neighbors with one tag.
+// Returns how many entries at the end are neighbors with one tag. Two entries can be up to 65,535
+// apart, so their difference is taken in 16 bits with no sign, here and below.
 simd fn stretch_before(entries: [Entry]) -> Size {
   var first = entries.size - 1
   while first >= block_size {
