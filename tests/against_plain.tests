@@ -167,3 +167,23 @@ test "a run doesn't wrap around an edge" {
 
   for point in points { pair.write(point, none) }
 }
+
+// A board of this size prefetches its lines, and reserves more room for its cells.
+test "a board of 40,000 cells matches a plain board" {
+  set_time_limit(120s)
+  var pair = Pair {}, rng = random.new(1)
+  for _ in 0..40_000 {
+    point = Point(rng.below(500), rng.below(500))
+    value = rng.below(2)
+    pair.board.place(point, value)
+    pair.plain.cells[point] = value
+  }
+
+  for direction in Direction.all {
+    point = Point(rng.below(500), rng.below(500))
+    pair.compare_at(point, direction, 300)
+    pair.write(point, 1)
+  }
+
+  pair.compare_cells()
+}

@@ -138,3 +138,27 @@ test "a preview leaves the board as it was" {
   expect board.cells == before.cells and board.run_through(Point(0, 0), :row) == row(0, 1)
   expect board.place(Point(2, 0), "x") == preview
 }
+
+// The index has tags for a board's first few values, and handles the rest in another way.
+test "runs are the same however many values came before" {
+  var board = Board<Text>.new()
+  for i in 0..each(0..=8) { board.place(Point(i, 100), "earlier {i}") }
+  for x, letter in "xxoo.ox".char_list() {
+    if letter != '.' { board.place(Point(x, 0), "{letter}") }
+  }
+
+  expect board.run_through(Point(1, 0), :row) == row(0, 1)
+  expect board.run_through(Point(2, 0), :row) == row(2, 3)
+  expect board.place(Point(4, 0), "o").joined[0].whole == row(2, 5)
+  expect board.place(Point(2, 0), "x").broken[0].trailing == row(3, 5)
+  expect board.remove(Point(0, 0)).broken[0].trailing == row(1, 2)
+  expect board.run_through(Point(6, 0), :row) == row(6, 6)
+}
+
+test "equal values share a run, but each cell keeps its own" {
+  var board = Board<F64>.new()
+  board.place(Point(0, 0), 0.0)
+  expect board.place(Point(1, 0), -0.0).joined[0].whole == row(0, 1)
+  expect board.place(Point(0, 0), -0.0).previous?.bits() == F64(0).bits()
+  expect board.remove(Point(each(0, 1), 0)).previous?.bits() == F64(-0.0).bits()
+}
