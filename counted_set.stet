@@ -65,6 +65,7 @@ pub fn CountedSet.new(max_width: Width = 64) -> CountedSet {
 pub fn CountedSet.size(self) -> Size {
   claim result == @members().size
 
+  proof summary_is_right(@root)
   @root.size
 }
 

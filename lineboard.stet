@@ -80,7 +80,7 @@ pub fn Board.first_from(self, start: Point, direction: Direction) -> Point? {
 
 // Counts the occupied cells between two others, in either order. Those two aren't counted.
 pub fn Board.count_between(self, a: Point, b: Point) -> Int fails NotInLine {
-  tested claim succeeds == any axis: Axis { in_line(a, b, axis) }
+  claim succeeds == any axis: Axis { in_line(a, b, axis) }
   tested claim every axis: Axis {
     if succeeds and in_line(a, b, axis) {
       result == steps_between(a, b, axis)
@@ -103,7 +103,7 @@ pub fn Board.run_through(self, point: Point, axis: Axis) -> Run? {
 
 // Puts a value in a cell, in place of any that's there.
 pub inline fn Board.place(edit self, point: Point, take value: T) -> ignorable Report<T> {
-  tested claim is_write(old @cells, @cells, point, some(old value))
+  claim is_write(old @cells, @cells, point, some(old value))
   tested claim is_report(old @cells, @cells, point, result)
   tested claim names_every_change(old @cells, @cells, result)
   tested claim identical(result, (old self).preview_place(point, old value))
@@ -134,7 +134,7 @@ pub inline fn Board.place(edit self, point: Point, take value: T) -> ignorable R
 
 // Empties a cell.
 pub inline fn Board.remove(edit self, point: Point) -> ignorable Report<T> {
-  tested claim is_write(old @cells, @cells, point, none)
+  claim is_write(old @cells, @cells, point, none)
   tested claim is_report(old @cells, @cells, point, result)
   tested claim names_every_change(old @cells, @cells, result)
   tested claim identical(result, (old self).preview_remove(point))
