@@ -1,7 +1,5 @@
 // The board's cells again, kept along the lines of each axis, with tags in place of their values.
 
-import arrays
-import hint
 import ./geometry { Axis, Direction, Point, ahead, along, line_number, moved, point_on }
 import ./line_table { LineTable }
 import ./palette { continues_run, starts_run }
@@ -81,7 +79,6 @@ inline fn Index.is_plainly_lone<T>(self, point: Point, axis: Axis, cells: Map<Po
 }
 
 fn has_neighbor<T>(point: Point, axis: Axis, cells: Map<Point, T>) -> Bool {
-  hint.no_inline()
   [-1, 1].any(sign => moved(point, axis, sign) is some(next) and cells.has(next))
 }
 
@@ -122,7 +119,7 @@ pub fn Index.reaches_of_unlisted<T: Equal + Copy>(
   value: T,
   cells: Map<Point, T>,
 ) -> Reaches {
-  arrays.map(axes, axis => {
+  on_each_axis(axis => {
     var before = 0, after = 0
     if moved(point, axis, -1) is some(previous) and cells.get(previous) == value {
       before = 1 + @reach(point, axis, continues_run).before
@@ -135,8 +132,6 @@ pub fn Index.reaches_of_unlisted<T: Equal + Copy>(
     Reach { before, after }
   })
 }
-
-const axes: [Axis; 4] = [:row, :column, :diagonal, :anti_diagonal]
 
 // The value has to be in `cells` already.
 pub fn Index.add_unlisted<T: Equal + Copy>(
@@ -157,7 +152,7 @@ pub fn Index.add_unlisted<T: Equal + Copy>(
 }
 
 fn Index.remove_unlisted(edit self, point: Point) -> Reaches {
-  reaches = arrays.map(axes, axis => @look_up_reach(point, axis) else panic("the cell is occupied"))
+  reaches = on_each_axis(axis => @look_up_reach(point, axis) else panic("the cell is occupied"))
   for axis in Axis.all {
     reach = reaches[Int(axis)]
     if reach.after > 0 {

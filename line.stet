@@ -1,7 +1,6 @@
 // One straight line of cells, which are numbered by any Int. Each occupied cell has a tag, and a
 // line knows nothing else about the board's values.
 
-import hint
 import ./bit_line { BitLine }
 import ./packed_line { PackedLine }
 import ./tags { Reach, Tag, TaggedCell }
@@ -81,7 +80,6 @@ pub inline fn Line.add(edit self, at: Int, tag: Tag) -> Reach {
 }
 
 fn Line.add_to_any(edit self, at: Int, tag: Tag) -> Reach {
-  hint.no_inline()
   if not @has_room(at) { @make_room(at) }
   match edit self {
     :bits(line) => line.toggle(at, tag)

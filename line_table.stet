@@ -3,7 +3,6 @@
 // A board's lines usually have nearby numbers, so a number's low bits pick a slot, and there's
 // nothing to hash or search. A line whose slot is taken goes in a Map.
 
-import hint
 import ./line { Line }
 import ./tags { Reach, Tag }
 
@@ -30,10 +29,7 @@ pub inline fn LineTable.get(self, number: i128) -> read Line? {
   if @find_slot(number) is some(index) { @slots[index].line } else { @get_overflow(number) }
 }
 
-fn LineTable.get_overflow(self, number: i128) -> read Line? {
-  hint.no_inline()
-  @overflow.get(number)
-}
+fn LineTable.get_overflow(self, number: i128) -> read Line? { @overflow.get(number) }
 
 // Whether a line can be read with only a cache miss or two.
 pub inline fn LineTable.is_quick(self, number: i128) -> Bool {
@@ -51,7 +47,6 @@ pub inline fn LineTable.add(edit self, number: i128, at: Int, tag: Tag) -> Reach
 }
 
 fn LineTable.add_without_slot(edit self, number: i128, at: Int, tag: Tag) -> Reach {
-  hint.no_inline()
   if @slots.size < max_slots and @slots.size <= 16 * @overflow.size { @grow() }
   @line_for(number).add(at, tag)
 }
@@ -63,7 +58,6 @@ pub inline fn LineTable.remove(edit self, number: i128, at: Int, tag: Tag) -> Re
 }
 
 fn LineTable.remove_overflow(edit self, number: i128, at: Int, tag: Tag) -> Reach {
-  hint.no_inline()
   edit line = @overflow[number]
   reach = line.remove(at, tag)
   if line.is_empty() { _ = @overflow.swap_remove(number) }
