@@ -5,6 +5,9 @@
   cell is in exactly one run on each axis, and a lone placement reports four created runs.
 - **Does "the count between two cells" include those two?** Here it doesn't, so 0 means that the
   way between them is clear.
+- **May a board's spacing affect its speed?** The spec says that the cost never depends on how much
+  empty space is crossed. Here that's read as being about each call: looking further along a line
+  costs no more. But a line whose cells are close together is kept in a faster form (see README.md).
 
 ## Rules that must always hold
 1. The first occupied cell in a direction is the one that I'd reach by walking cell by cell.

@@ -60,35 +60,64 @@ A part is none if the run ends at the written cell. If a write leaves the cell's
 it was, all three lists are empty.
 
 ## Cost
-With n occupied cells, each call takes O(log n) time, plus a few hash map operations. Neither the
-distance nor a run's length matters. Each axis has two B+ trees whose nodes know their sizes: one
-of the occupied cells, and one of the ends of runs.
+With n occupied cells, each call takes O(log n) time, plus a few hash map operations, however far it
+looks. That's an average for writes, since now and then one grows a table or rebuilds a line of up
+to 1,023 cells. Each line is kept in the quickest of three forms that it fits:
 
-bench/main.stet times a million cells in random order. On a small virtual machine a query took
-about 1 µs and a write 5 to 12 µs, and the program's memory peaked at 230 MB. Spreading the cells
-10^12 apart didn't change that.
+| A line's cells | Its form | A call |
+|-|-|-|
+| span up to 27 places | a few words of bits | takes a few instructions |
+| span up to 8,187 places, and are at most 1,023 | a sorted list, with two bytes for each | compares 32 cells at a time |
+| are any others | two B+ trees whose nodes know their sizes | takes O(log n) steps |
+
+A line can keep a slower form after its cells have gone. The first five distinct values that a board
+sees are the quickest, and it keeps a copy of each. Any others cost a few more hash map lookups.
+
+bench/games.stet plays these games. The times are from a small virtual machine with slow memory, and
+include the caller's own work, as the memory does.
+
+| Game | Time | Peak memory |
+|-|-|-|
+| `wide`: fill a field 5,000 square with 500,000 pieces, and slide one a million times | 1.2 to 1.5 s | 42 MB, or 59 MB when repeated |
+| `five`: preview, place and take back two million moves on a 19 by 19 board | 0.25 s | under 2 MB |
+| `vast`: the wide game in a field a million square | 4.5 s | 215 MB |
+| `tiny`: 200,000 boards of six pieces | 0.4 s | under 2 MB |
+
+bench/main.stet times each call on a million cells. In a full square, a query took 50 to 120 ns and
+a write about 0.5 µs. In one long row, or with cells 10^12 apart, a query took 0.2 to 1.4 µs and a
+write 1.5 to 4.5 µs. Memory peaked at 410 MB, since a cell that's alone on its lines costs the most.
 
 ## What's proved
-These hold for every call that returns, on any board and at any coordinates, down through the trees.
-They're checked for boards of Int, and the code does nothing with a value but copy and compare it.
-They don't cover a value that isn't equal to itself, such as NaN, which is always a run of its own.
+These hold for every call that returns, on any board and at any coordinates. They're checked for
+boards of Int and of simple variants, and the code does nothing with a value but copy and compare it.
 
-- `first_from` gives the nearest occupied cell ahead, and none only if there isn't one.
-- `count_between` gives the count that a walk would, and fails only if the cells share no line.
-- Every run that's returned or reported holds equal values with no gap, and can't be extended at
-  either end. A run that a write ended is judged on the board as it was before.
-- A report names every run that appeared or disappeared. Each entry is about the written cell, and
-  there's exactly one on each axis for a value that left, and one for a value that arrived.
-- A write changes only its own cell, and returns the same report as its preview. A preview can't
-  change the board, since it's only allowed to read it.
+- A write changes only its own cell of `cells`. A preview can't change the board, since it's only
+  allowed to read it.
+- `count_between` fails if the two cells share no line, and only then.
 
-definitions.stet and the end of geometry.stet have the terms that the claims use.
+The B+ tree in counted_set.stet is also proved to answer as a sorted list would. How the board uses
+it is only tested.
 
 ## What's only tested
+These are written as `tested claim`s, in the terms of definitions.stet and the end of geometry.stet.
+They haven't been proved for the present index.
+
+- `first_from` gives the nearest occupied cell ahead, and none only if there isn't one.
+- `count_between` gives the count that a walk would.
+- Every run that's returned or reported holds equal values with no gap, and can't be extended at
+  either end. A run that a write ended is judged on the board as it was before. A value that isn't
+  equal to itself, such as NaN, is always a run of its own.
+- A report names every run that appeared or disappeared. Each entry is about the written cell, and
+  there's exactly one on each axis for a value that left, and one for a value that arrived.
+- A write returns the same report as its preview.
+
+These have only ordinary tests:
+
 - That each direction's name matches the way that it goes, and `get`, `step` and `length`.
 - The cost. Tests check that the trees stay balanced, cross the whole board in one call, and cut and
   mend a run of 100,000 cells at every point.
-- That no call panics. Some indexes and sums in the trees are checked at run time.
+- That no call panics. Some indexes and sums are checked at run time.
 
-The tests also compare every query and report with a plain board that walks from cell to cell
-(tests/walking.tests), in the middle of the board and at its edges.
+The tests also compare every query and report with a board that walks from cell to cell
+(tests/walking.tests) and one that has no index (tests/plain.tests), in the middle of the board and
+at its edges. test/games.sh checks the games' totals in an optimized build.
