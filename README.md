@@ -89,7 +89,7 @@ write 1.5 to 4.5 µs. Memory peaked at 410 MB, since a cell that's alone on its 
 
 ## What's proved
 These hold for every call that returns, on any board and at any coordinates. They're checked for
-boards of Int and of simple variants, and the code does nothing with a value but copy and compare it.
+boards of Int, and the code does nothing with a value but copy and compare it.
 
 - A write changes only its own cell of `cells`. A preview can't change the board, since it's only
   allowed to read it.
