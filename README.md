@@ -61,8 +61,8 @@ it was, all three lists are empty.
 
 ## Cost
 With n occupied cells, each call takes O(log n) time, plus a few hash map operations, however far it
-looks. That's an average for writes, since now and then one grows a table or rebuilds a line of up
-to 1,023 cells. Each line is kept in the quickest of three forms that it fits:
+looks. That's an average for writes, since now and then one grows a table, or turns a list of up to
+1,023 cells into trees. Each line is kept in the quickest of three forms that it fits:
 
 | A line's cells | Its form | A call |
 |-|-|-|
@@ -70,8 +70,14 @@ to 1,023 cells. Each line is kept in the quickest of three forms that it fits:
 | span up to 8,187 places, and are at most 1,023 | a sorted list, with two bytes for each | compares 32 cells at a time |
 | are any others | two B+ trees whose nodes know their sizes | takes O(log n) steps |
 
-A line can keep a slower form after its cells have gone. The first five distinct values that a board
-sees are the quickest, and it keeps a copy of each. Any others cost a few more hash map lookups.
+The first two forms cover a window of the line, which moves when a piece is placed outside it. That
+can happen at every placement, so it's kept cheap: a line of fewer than 32 cells is built again, and
+a longer list is shifted in one pass. In bench/shuttle.stet, it takes a write from 30 to 75 ns on a
+row of 22 pieces, and from 60 to 75 ns on a row of 1,000.
+
+A line can keep a slower form after its cells have gone, and trees stay until it's empty. The first
+five distinct values that a board sees are the quickest, and it keeps a copy of each. Any others
+cost a few more hash map lookups.
 
 bench/games.stet plays these games. The times are from a small virtual machine with slow memory, and
 include the caller's own work, as the memory does.

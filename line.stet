@@ -7,7 +7,8 @@ import ./tags { Reach, Tag, TaggedCell }
 import ./tree_line { TreeLine }
 
 // A line starts in the first form. When a cell doesn't fit, it takes the first form that has room.
-// A tree only goes back once it's empty, so that one far cell can't keep rebuilding the line.
+// So that one far cell can't keep rebuilding a long line, a packed line moves its center if it can,
+// and a tree only goes back once it's empty.
 pub type Line = bits(BitLine) | packed(PackedLine) | tree(Box<TreeLine>)
 
 pub fn Line.new() -> Line { :bits(BitLine.new(0)) }
@@ -109,8 +110,13 @@ inline fn Line.has_room(self, at: Int) -> Bool {
   }
 }
 
-// Builds the line again, centered on its cells and the new one.
 fn Line.make_room(edit self, at: Int) {
+  if edit self is :packed(line) and line.recenter(at) { return }
+  @rebuild(at)
+}
+
+// Builds the line again, centered on its cells and the new one.
+fn Line.rebuild(edit self, at: Int) {
   cells = @cells()
   low = min(cells.first()?.at else at, at)
   high = max(cells.last()?.at else at, at)

@@ -75,6 +75,37 @@ test "a line keeps its form while its cells travel together" {
   expect_same_answers(line, model, around(model.keys()))
 }
 
+test "a crowded line stays packed while a cell goes from one end to the other" {
+  span = 2 * packed_line.radius + 1
+  low = each(0, Int.min_value(), Int.max_value() - span)
+  var line = Line.new(), model = Model()
+  for at in 1..each(31, 32, 200) { toggle(edit line, edit model, low + at, 1 + at % 2) }
+  toggle(edit line, edit model, low + span - 1, max_tag)
+  for at in [low, low, low + span, low + span, low] {
+    toggle(edit line, edit model, at, max_tag)
+    expect line.form() == "packed"
+    expect_same_answers(line, model, around([low, low + span]))
+  }
+
+  toggle(edit line, edit model, low + span, max_tag)
+  expect line.form() == "tree"
+}
+
+test "a crowd can move as far as a packed line is wide" {
+  sign = each(1, -1)
+  var line = Line.new(), model = Model()
+  for at in [0, 2 * packed_line.radius] { toggle(edit line, edit model, at * sign, 1) }
+  for at in 1..=40 {
+    toggle(edit line, edit model, (2 * packed_line.radius - at) * sign, 2)
+  }
+
+  toggle(edit line, edit model, 0, 1)
+  far = (4 * packed_line.radius - 40) * sign
+  toggle(edit line, edit model, far, 3)
+  expect line.form() == "packed"
+  expect_same_answers(line, model, around([0, 2 * packed_line.radius * sign, far]))
+}
+
 test "a tree that's emptied starts again as bits" {
   var line = Line.new(), model = Model()
   for at in [0, 1 << 40, 0] { toggle(edit line, edit model, at, 1) }

@@ -53,6 +53,23 @@ pub inline fn PackedLine.has_room(self, at: Int) -> Bool {
     and (@entries.size <= max_cells or @entries[max_cells - 1] == unused)
 }
 
+// Tries to make room for a cell by moving the center, which costs about as much as a write. It
+// leaves a line that has less than a block of cells, since that's cheap to build in any form.
+pub simd fn PackedLine.recenter(edit self, at: Int) -> Bool {
+  count = rank(@entries, unused)
+  if not block_size <= count < max_cells { return false }
+  low = min(@cell_of(@entries[0]), at)
+  high = max(@cell_of(@entries[count - 1]), at)
+  if i128(high) - low > 2 * radius { return false }
+  center = low + (high - low) / 2
+
+  // The distance may not fit in an entry, but each difference does.
+  distance = i16.wrap((center - @center) * step)
+  for i in 0..count { @entries[i] -%= distance }
+  @center = center
+  true
+}
+
 // This ignores the line's size, since going by it costs more than it saves.
 pub inline fn PackedLine.prefetch(self) {
   for i in 0..blocks_at_once { @entries.prefetch(i * block_size) }
