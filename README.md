@@ -120,8 +120,8 @@ They haven't been proved for the present index.
 These have only ordinary tests:
 
 - That each direction's name matches the way that it goes, and `get`, `step` and `length`.
-- The cost. Tests check that the trees stay balanced, cross the whole board in one call, and cut and
-  mend a run of 100,000 cells at every point.
+- The cost. test/costs.py counts the work of each call on each form of line, and fails if a wider
+  gap adds any, or if 16 times the cells doubles it. Other tests check that the trees stay balanced.
 - That no call panics. Some indexes and sums are checked at run time.
 
 The tests also compare every query and report with a board that walks from cell to cell

@@ -1,0 +1,62 @@
+// The boards and calls whose work test/costs.py compares.
+
+import lineboard { Board, Direction, Point }
+
+// A gap that's narrow and one that's wide, for each form of line. They have the same low bits, so
+// the lines that cross them take the same slots.
+table Form | narrow: Int | wide: Int {
+  bits     | 7           | 23
+  packed   | 39          | 8183
+  tree     | 8199        | (1 << 61) + 7
+}
+
+type Call = first_from | from_outside | count_between | run_through | previews | writes
+type Values = listed | unlisted
+
+fn cell(direction: Direction, steps: Int) -> Point {
+  forward = steps * direction.sign
+  Point(forward * direction.axis.dx, forward * direction.axis.dy)
+}
+
+fn board_for(values: Values) -> Board<Int> {
+  var board = Board<Int>.new()
+  if values is :unlisted {
+    for value in 10..20 { board.place(Point(0, 0), value) }
+    board.remove(Point(0, 0))
+  }
+
+  board
+}
+
+// Makes a call about the cell at `end`, or the stretch that leads up to it.
+fn make(edit board: Board<Int>, call: Call, direction: Direction, end: Int) {
+  (start, point) = (cell(direction, 1), cell(direction, end))
+  match call {
+    :first_from => expect board.first_from(start, direction) is not none
+    :from_outside => expect board.first_from(cell(direction, -end), direction) == Point(0, 0)
+    :count_between => expect board.count_between(Point(0, 0), point) > 0
+    :run_through => expect board.run_through(point, direction.axis) is not none
+    :previews => expect board.preview_place(point, 2).broken == board.preview_remove(point).broken
+    :writes => expect board.remove(point).previous == 1 and board.place(point, 1).joined.size == 1
+  }
+}
+
+// Makes calls on a line that has a gap between two pairs of cells.
+fn cross_gap(form: Form, values: Values, direction: Direction, call: Call, is_wide: Bool, n: Int) {
+  end = if is_wide { form.wide } else { form.narrow }
+  var board = board_for(values)
+  for steps in [0, 1, end, end + 1] { board.place(cell(direction, steps), 1) }
+  for _ in 0..n { make(edit board, call, direction, end) }
+}
+
+// Makes calls in the middle of one run, which is too long to pack.
+fn use_run(values: Values, call: Call, is_long: Bool, n: Int) {
+  length = if is_long { 32_768 } else { 2048 }
+  var board = board_for(values)
+  for x in 0..length { board.place(Point(x, 0), 1) }
+  for _ in 0..n { make(edit board, call, :right, length / 2) }
+}
+
+test "the calls that are measured find what they look for" {
+  cross_gap(each(Form.all), each(Values.all), :up_right, each(Call.all), each(false, true), 2)
+}
