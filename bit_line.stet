@@ -99,13 +99,13 @@ pub inline fn BitLine.has_room(self, at: Int) -> Bool {
 }
 
 pub fn BitLine.cells(self) -> List<TaggedCell> {
-  claim are_cells(at => @tag(at), result)
+  claim are_cells(at => @tag(at), result) and result.size <= last_bit
 
   var rest = u64(@occupied()), cells = List<TaggedCell>()
   cells.reserve(rest.count_ones())
   spec var next = 0
   while rest != 0 {
-    invariant 0 <= next <= 32
+    invariant cells.size <= next <= last_bit
     invariant every bit in 0..64 {
       has_bit(rest, bit) == (bit >= next and tag_in(@words, bit) != empty)
     }

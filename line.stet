@@ -3,7 +3,10 @@
 
 import ./bit_line { BitLine }
 import ./packed_line { PackedLine }
-import ./tags { Reach, Tag, TaggedCell }
+import ./tags {
+  Reach, Tag, TaggedCell, are_cells, count_in, empty, is_blank, is_int, is_nearest, is_reach,
+  is_retagged,
+}
 import ./tree_line { TreeLine }
 
 // A line starts in the first form. When a cell doesn't fit, it takes the first form that has room.
@@ -11,9 +14,26 @@ import ./tree_line { TreeLine }
 // and a tree only goes back once it's empty.
 pub type Line = bits(BitLine) | packed(PackedLine) | tree(Box<TreeLine>)
 
-pub fn Line.new() -> Line { :bits(BitLine.new(0)) }
+// A cell's tag, which is what the claims are about.
+pub spec fn Line.tag(self, at: Int) -> Tag {
+  claim result == empty or is_int(at)
+
+  match self {
+    :bits(line) => line.tag(at)
+    :packed(line) => line.tag(at)
+    :tree(line) => line.tag(at)
+  }
+}
+
+pub fn Line.new() -> Line {
+  claim is_blank(at => result.tag(at))
+
+  :bits(BitLine.new(0))
+}
 
 pub inline fn Line.is_empty(self) -> Bool {
+  claim result == is_blank(at => @tag(at))
+
   match self {
     :bits(line) => line.is_empty()
     :packed(line) => line.is_empty()
@@ -30,6 +50,10 @@ pub inline fn Line.prefetch(self) {
 
 // Lists the occupied cells in order.
 pub fn Line.cells(self) -> List<TaggedCell> {
+  claim are_cells(at => @tag(at), result)
+  claim if self is :bits(_) { result.size < 32 }
+  claim if self is :packed(line) { result.size == line.size() }
+
   match self {
     :bits(line) => line.cells()
     :packed(line) => line.cells()
@@ -38,6 +62,8 @@ pub fn Line.cells(self) -> List<TaggedCell> {
 }
 
 pub inline fn Line.tag_at(self, at: Int) -> Tag {
+  claim result == @tag(at)
+
   match self {
     :bits(line) => line.tag_at(at)
     :packed(line) => line.tag_at(at)
@@ -47,6 +73,9 @@ pub inline fn Line.tag_at(self, at: Int) -> Tag {
 
 // Returns the nearest occupied cell after this one, or before it if the sign is negative.
 pub inline fn Line.nearest(self, at: Int, sign: Int) -> Int? {
+  proved require sign == 1 or sign == -1
+  claim is_nearest(other => @tag(other), at, sign, result)
+
   match self {
     :bits(line) => line.nearest(at, sign)
     :packed(line) => line.nearest(at, sign)
@@ -57,6 +86,7 @@ pub inline fn Line.nearest(self, at: Int, sign: Int) -> Int? {
 // Counts the occupied cells strictly between two others.
 pub inline fn Line.count_between(self, low: Int, high: Int) -> Int {
   require low < high
+  claim result == count_in(at => @tag(at), low + 1, high)
 
   match self {
     :bits(line) => line.count_between(low, high)
@@ -65,8 +95,11 @@ pub inline fn Line.count_between(self, low: Int, high: Int) -> Int {
   }
 }
 
-// The cell's own tag makes no difference to the answer. The one that's asked for can't be `empty`.
+// The cell's own tag makes no difference to the answer.
 pub inline fn Line.reach(self, at: Int, tag: Tag) -> Reach {
+  proved require tag != empty
+  claim is_reach(other => @tag(other), at, tag, result)
+
   match self {
     :bits(line) => line.reach(at, tag)
     :packed(line) => line.reach(at, tag)
@@ -76,11 +109,19 @@ pub inline fn Line.reach(self, at: Int, tag: Tag) -> Reach {
 
 // Gives an empty cell a tag, and returns that tag's reach.
 pub inline fn Line.add(edit self, at: Int, tag: Tag) -> Reach {
+  proved require @tag(at) == empty, tag != empty
+  claim is_retagged(other => (old self).tag(other), other => @tag(other), at, tag)
+  claim is_reach(other => (old self).tag(other), at, tag, result)
+
   if edit self is :bits(line) and line.has_room(at) { return line.toggle(at, tag) }
   @add_to_any(at, tag)
 }
 
 fn Line.add_to_any(edit self, at: Int, tag: Tag) -> Reach {
+  proved require @tag(at) == empty, tag != empty
+  claim is_retagged(other => (old self).tag(other), other => @tag(other), at, tag)
+  claim is_reach(other => (old self).tag(other), at, tag, result)
+
   if not @has_room(at) { @make_room(at) }
   match edit self {
     :bits(line) => line.toggle(at, tag)
@@ -91,6 +132,10 @@ fn Line.add_to_any(edit self, at: Int, tag: Tag) -> Reach {
 
 // Empties a cell that has the tag, and returns that tag's reach.
 pub inline fn Line.remove(edit self, at: Int, tag: Tag) -> Reach {
+  proved require @tag(at) == tag, tag != empty
+  claim is_retagged(other => (old self).tag(other), other => @tag(other), at, empty)
+  claim is_reach(other => (old self).tag(other), at, tag, result)
+
   match edit self {
     :bits(line) => line.toggle(at, tag)
     :packed(line) => line.remove(at, tag)
@@ -111,26 +156,44 @@ inline fn Line.has_room(self, at: Int) -> Bool {
 }
 
 fn Line.make_room(edit self, at: Int) {
+  proved require not @has_room(at)
+  claim @has_room(at) and every other: Int { @tag(other) == (old self).tag(other) }
+
   if edit self is :packed(line) and line.recenter(at) { return }
   @rebuild(at)
 }
 
 // Builds the line again, centered on its cells and the new one.
 fn Line.rebuild(edit self, at: Int) {
+  proved require self is :bits(_) or (self is :packed(line) and not line.can_recenter(at))
+  claim @has_room(at) and every other: Int { @tag(other) == (old self).tag(other) }
+
   cells = @cells()
   low = min(cells.first()?.at else at, at)
   high = max(cells.last()?.at else at, at)
   center = Int((i128(low) + high) >> 1)
   radius = i128(high) - center
+  prove every cell in cells { low <= cell.at <= high }
   if radius <= bit_line.radius {
     var line = BitLine.new(center)
-    for cell in cells { _ = line.toggle(cell.at, cell.tag) }
+    for i, cell in cells {
+      invariant are_cells(other => line.tag(other), cells[..i])
+      invariant every other in low..high + 1 { line.covers(other) }
+
+      _ = line.toggle(cell.at, cell.tag)
+    }
+
     self = :bits(line)
   } else if radius <= packed_line.radius and cells.size < packed_line.max_cells {
     self = :packed(PackedLine.new(center, cells))
   } else {
     var line = TreeLine.new()
-    for cell in cells { _ = line.add(cell.at, cell.tag) }
+    for i, cell in cells {
+      invariant are_cells(other => line.tag(other), cells[..i])
+
+      _ = line.add(cell.at, cell.tag)
+    }
+
     self = :tree(Box.of(line))
   }
 }

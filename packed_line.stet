@@ -79,16 +79,23 @@ spec fn tag_among(entries: [Entry], offset: Int) -> Tag {
 }
 
 pub spec fn PackedLine.covers(self, at: Int) -> Bool {
-  -radius <= at - @center <= radius and not @is_full()
+  -radius <= at - @center <= radius and @size() < max_cells
 }
 
-spec fn PackedLine.is_full(self) -> Bool {
-  @entries.size > max_cells and @entries[max_cells - 1] != unused
+// How many cells are occupied.
+pub spec fn PackedLine.size(self) -> Int { used_before(@entries, max_offset + 1) }
+
+// Whether `recenter` can make room for a cell.
+pub spec fn PackedLine.can_recenter(self, at: Int) -> Bool {
+  block_size <= @size() < max_cells and every other: Int {
+    @tag(other) == empty or -2 * radius <= other - at <= 2 * radius
+  }
 }
 
-// The line gets room for one more cell.
+// The line gets room for one more cell. It's only ever built from a few, so that no pattern of
+// writes can have a long line built again and again.
 pub fn PackedLine.new(center: Int, cells: [TaggedCell]) -> PackedLine {
-  proved require cells.size < max_cells
+  proved require cells.size < block_size
   proved require every i in 0..cells.size, j in i + 1..cells.size { cells[i].at < cells[j].at }
   proved require every cell in cells { -radius <= cell.at - center <= radius and cell.tag != empty }
   claim are_cells(at => result.tag(at), cells)
@@ -140,12 +147,14 @@ pub inline fn PackedLine.has_room(self, at: Int) -> Bool {
 // leaves a line that has less than a block of cells, since that's cheap to build in any form.
 pub simd fn PackedLine.recenter(edit self, at: Int) -> Bool {
   claim every other: Int { @tag(other) == (old self).tag(other) }
+  claim result == (old self).can_recenter(at)
   claim if result { @covers(at) } else { self == old self }
 
   count = rank(@entries, unused)
   if not block_size <= count < max_cells { return false }
   low = min(@cell_of(@entries[0]), at)
   high = max(@cell_of(@entries[count - 1]), at)
+  prove @tag(@cell_of(@entries[0])) != empty and @tag(@cell_of(@entries[count - 1])) != empty
   if i128(high) - low > 2 * radius { return false }
   center = low + (high - low) / 2
 
@@ -171,7 +180,7 @@ pub inline fn PackedLine.prefetch(self) {
 }
 
 pub fn PackedLine.cells(self) -> List<TaggedCell> {
-  claim are_cells(at => @tag(at), result)
+  claim are_cells(at => @tag(at), result) and result.size == @size()
 
   @entries[..rank(@entries, unused)].map(found => TaggedCell {
     at: @cell_of(found),
