@@ -4,7 +4,7 @@
 // nothing to hash or search. A line whose slot is taken goes in a Map.
 
 import ./line { Line }
-import ./tags { Reach, Tag }
+import ./tags { Reach, Tag, empty, is_blank, is_int, is_reach }
 
 const min_slots = 8
 const max_slots = 1 << 16
@@ -12,10 +12,40 @@ const max_slots = 1 << 16
 // A slot with an empty line is free, whatever its number.
 type Slot { number: Int, line: Line }
 
-// No number is in both places, and no line in `overflow` is empty.
 pub type LineTable { slots: List<Slot> = [], overflow: Map<i128, Line> = Map() }
+  claim @slots.is_empty() or @slots.size.is_power_of_two()
+  claim every index, slot in @slots { slot.number & (@slots.size - 1) == index }
+  // No line is in both places, and none that's empty is kept in the Map.
+  claim every slot in @slots { not @overflow.has(slot.number) }
+  claim every _, line in @overflow { not is_blank(at => line.tag(at)) }
 
-pub fn LineTable.new() -> LineTable { LineTable {} }
+// The tag of a cell on one of the lines, which is what the claims are about.
+pub spec fn LineTable.tag(self, number: i128, at: Int) -> Tag {
+  claim result == empty or is_int(at)
+
+  if @find_slot(number) is some(index) { return @slots[index].line.tag(at) }
+  if @overflow.get(number) is some(line) { line.tag(at) } else { empty }
+}
+
+// Whether `after` is `before` with one cell's tag changed.
+pub spec fn is_retagged(
+  before: LineTable,
+  after: LineTable,
+  number: i128,
+  at: Int,
+  tag: Tag,
+) -> Bool {
+  every line: i128, other: Int {
+    after.tag(line, other)
+      == if line == number and other == at { tag } else { before.tag(line, other) }
+  }
+}
+
+pub fn LineTable.new() -> LineTable {
+  claim every number: i128, at: Int { result.tag(number, at) == empty }
+
+  LineTable {}
+}
 
 // Returns the index of the slot that has a line, if one does.
 inline fn LineTable.find_slot(self, number: i128) -> Int? {
@@ -42,52 +72,110 @@ pub inline fn LineTable.prefetch(self, number: i128) {
 
 // Gives an empty cell a tag, and returns that tag's reach.
 pub inline fn LineTable.add(edit self, number: i128, at: Int, tag: Tag) -> Reach {
+  proved require @tag(number, at) == empty, tag != empty
+  claim is_retagged(old self, self, number, at, tag)
+  claim is_reach(other => (old self).tag(number, other), at, tag, result)
+
   index = @find_slot(number) else return @add_without_slot(number, at, tag)
   @slots[index].line.add(at, tag)
 }
 
 fn LineTable.add_without_slot(edit self, number: i128, at: Int, tag: Tag) -> Reach {
+  proved require @tag(number, at) == empty, tag != empty
+  claim is_retagged(old self, self, number, at, tag)
+  claim is_reach(other => (old self).tag(number, other), at, tag, result)
+
   if @slots.size < max_slots and @slots.size <= 16 * @overflow.size { @grow() }
-  @line_for(number).add(at, tag)
+  if @take_slot(number) is some(index) { return @slots[index].line.add(at, tag) }
+  @overflow.get_or_insert(number, Line.new()).add(at, tag)
 }
 
 // Empties a cell that has the tag, and returns that tag's reach.
 pub inline fn LineTable.remove(edit self, number: i128, at: Int, tag: Tag) -> Reach {
+  proved require @tag(number, at) == tag, tag != empty
+  claim is_retagged(old self, self, number, at, empty)
+  claim is_reach(other => (old self).tag(number, other), at, tag, result)
+
   index = @find_slot(number) else return @remove_overflow(number, at, tag)
   @slots[index].line.remove(at, tag)
 }
 
 fn LineTable.remove_overflow(edit self, number: i128, at: Int, tag: Tag) -> Reach {
+  proved require @tag(number, at) == tag, tag != empty
+  claim is_retagged(old self, self, number, at, empty)
+  claim is_reach(other => (old self).tag(number, other), at, tag, result)
+
   edit line = @overflow[number]
   reach = line.remove(at, tag)
   if line.is_empty() { _ = @overflow.swap_remove(number) }
   reach
 }
 
-// Returns a line, and first makes an empty one if it's missing. The table has to have slots.
-fn LineTable.line_for(edit self, number: i128) -> edit Line {
-  if Int.of(number) is some(small) {
-    index = small & (@slots.size - 1)
-    if @slots[index].number == small { return @slots[index].line }
-    if @slots[index].line.is_empty() and not @overflow.has(number) {
-      @slots[index] = Slot { number: small, line: Line.new() }
-      return @slots[index].line
-    }
+// Returns the index of a line's slot, and first gives it one if it's a new line and that slot is
+// free. The table has to have slots.
+fn LineTable.take_slot(edit self, number: i128) -> Int? {
+  claim result == @find_slot(number)
+  claim every line: i128, at: Int { @tag(line, at) == (old self).tag(line, at) }
+
+  small = try Int.of(number)
+  index = small & (@slots.size - 1)
+  if @slots[index].number == small { return index }
+  if not @slots[index].line.is_empty() or @overflow.has(number) { return none }
+  @slots[index] = Slot { number: small, line: Line.new() }
+  index
+}
+
+fn LineTable.put(edit self, number: i128, take line: Line) {
+  proved require not is_blank(at => line.tag(at))
+  claim every other: i128, at: Int {
+    @tag(other, at) == if other == number { (old line).tag(at) } else { (old self).tag(other, at) }
   }
 
-  @overflow.get_or_insert(number, Line.new())
+  if @take_slot(number) is some(index) {
+    @slots[index].line = line
+  } else {
+    @overflow[number] = line
+  }
 }
 
 // Doubles the slots, and gives each line another chance at one.
 fn LineTable.grow(edit self) {
+  claim every number: i128, at: Int { @tag(number, at) == (old self).tag(number, at) }
+
   size = max(2 * @slots.size, min_slots)
+  proof doubles_a_power(@slots.size)
   slots = replace(edit @slots, List.filled_by(size, number => Slot { number, line: Line.new() }))
-  overflow = replace(edit @overflow, Map())
-  for slot in take slots {
-    if not slot.line.is_empty() { @line_for(slot.number) = take slot.line }
+  overflow = replace(edit @overflow, Map()).into_list()
+  spec spilled = overflow
+  for i, slot in take slots {
+    invariant every number: i128, at: Int {
+      @tag(number, at)
+        == if (old self).find_slot(number) is some(index) and index < i {
+          (old self).tag(number, at)
+        } else {
+          empty
+        }
+    }
+
+    if not slot.line.is_empty() { @put(slot.number, take slot.line) }
   }
 
-  for (number, line) in take overflow.into_list() { @line_for(number) = line }
+  for i, (number, line) in take overflow {
+    invariant every other: i128, at: Int {
+      @tag(other, at) == (old self).tag(other, at)
+        or (@tag(other, at) == empty and any j in i..spilled.size { spilled[j].0 == other })
+    }
+
+    @put(number, line)
+  }
+}
+
+proof fn doubles_a_power(size: Size) {
+  require size == 0 or size.is_power_of_two()
+
+  spec doubled = max(2 * size, min_slots)
+  claim doubled.is_power_of_two()
+  claim every index in 0..doubled { index & (doubled - 1) == index }
 }
 
 pub spec fn LineTable.cell_count(self) -> Int {
