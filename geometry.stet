@@ -141,6 +141,22 @@ pub spec fn cell_at(start: Point, axis: Axis, steps: Int) -> Point? {
   if min(x, y) < Int.min_value() or max(x, y) > Int.max_value() { none } else { Point { x, y } }
 }
 
+// The cell at some place on a line, or none if that's off the board.
+pub spec fn cell_on(axis: Axis, line: Int, at: Int) -> Point? {
+  claim if result is some(point) {
+    line_number(point, axis) == line and along(point, axis) == at
+  }
+
+  (x, y) = match axis {
+    :row => (at, line)
+    :column => (line, at)
+    :diagonal => (at, line + at)
+    :anti_diagonal => (at, line - at)
+  }
+
+  if min(x, y) < Int.min_value() or max(x, y) > Int.max_value() { none } else { Point { x, y } }
+}
+
 // The numbers of steps that lead from a to each cell that's strictly between it and b.
 pub spec fn steps_between(a: Point, b: Point, axis: Axis) -> [Int] {
   range_list(min(steps_to(a, b, axis), 0) + 1, max(steps_to(a, b, axis), 0))
@@ -149,4 +165,9 @@ pub spec fn steps_between(a: Point, b: Point, axis: Axis) -> [Int] {
 pub proof fn numbers_follow_lines(a: Point, b: Point, axis: Axis) {
   claim in_line(a, b, axis) == (line_number(a, axis) == line_number(b, axis))
   claim along(b, axis) - along(a, axis) == steps_to(a, b, axis)
+}
+
+pub proof fn places_follow_steps(start: Point, axis: Axis, steps: Int) {
+  claim cell_on(axis, line_number(start, axis), along(start, axis) + steps)
+    == cell_at(start, axis, steps)
 }

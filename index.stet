@@ -1,15 +1,36 @@
 // The board's cells again, kept along the lines of each axis, with tags in place of their values.
 
-import ./geometry { Axis, Direction, Point, ahead, along, line_number, moved, point_on }
+part proofs/index
+
+import ./geometry {
+  Axis, Direction, Point, ahead, along, cell_at, cell_on, line_number, moved, point_on,
+  places_follow_steps,
+}
 import ./line_table { LineTable }
 import ./palette { continues_run, starts_run }
-import ./tags { Reach, Tag, empty, lone }
+import ./tags {
+  Reach, Tag, count_in, empty, is_int, is_nearest, is_reach, lone, reaches_back, reaches_on,
+}
 
 pub type Index { tables: [LineTable; 4] }
 
 pub type Reaches = [Reach; 4]  // One for each axis.
 
+// The tag at a place on one of an axis's lines, which is what the claims are about.
+pub spec fn Index.tag(self, axis: Axis, number: i128, at: Int) -> Tag {
+  claim result == empty or is_int(at)
+
+  @tables[Int(axis)].tag(number, at)
+}
+
+// The same, on the line through a cell.
+pub spec fn Index.tag_by(self, point: Point, axis: Axis, at: Int) -> Tag {
+  @tag(axis, line_number(point, axis), at)
+}
+
 pub fn Index.new() -> Index {
+  claim every axis: Axis, number: i128, at: Int { result.tag(axis, number, at) == empty }
+
   Index { tables: [LineTable(), LineTable(), LineTable(), LineTable()] }
 }
 
@@ -24,10 +45,21 @@ pub inline fn Index.prefetch(self, point: Point) {
 }
 
 pub fn Index.tag_at(self, point: Point, axis: Axis) -> Tag {
+  claim result == @tag_by(point, axis, along(point, axis))
+
   @tables[Int(axis)].get(line_number(point, axis))?.tag_at(along(point, axis)) else empty
 }
 
 pub fn Index.first_from(self, start: Point, direction: Direction) -> Point? {
+  spec way = direction.axis
+  claim if result is some(found) { line_number(found, way) == line_number(start, way) }
+  claim is_nearest(
+    at => @tag_by(start, way, at),
+    along(start, way),
+    direction.sign,
+    if result is some(found) { along(found, way) } else { none },
+  )
+
   axis = direction.axis
   number = line_number(start, axis)
   line = try @tables[Int(axis)].get(number)
@@ -36,6 +68,10 @@ pub fn Index.first_from(self, start: Point, direction: Direction) -> Point? {
 
 // The two cells have to be in line on the axis.
 pub fn Index.count_between(self, a: Point, b: Point, axis: Axis) -> Int {
+  spec low = min(along(a, axis), along(b, axis))
+  spec high = max(along(a, axis), along(b, axis))
+  claim result == count_in(at => @tag_by(a, axis, at), low + 1, high)
+
   if a == b { return 0 }
   line = @tables[Int(axis)].get(line_number(a, axis)) else return 0
   line.count_between(min(along(a, axis), along(b, axis)), max(along(a, axis), along(b, axis)))
@@ -43,6 +79,11 @@ pub fn Index.count_between(self, a: Point, b: Point, axis: Axis) -> Int {
 
 // Returns how far a cell's run goes on each side of it, or none if the cell is empty.
 pub fn Index.reach_of_cell<T>(self, point: Point, axis: Axis, cells: Map<Point, T>) -> Reach? {
+  proved require @has_cells(cells)
+  claim (result is none) == not cells.has(point)
+  claim if result is some(reach) { @is_own_reach(point, axis, reach) }
+
+  proof neighbors_are_indexed(self, cells, point, axis)
   if @is_plainly_lone(point, axis, cells) {
     return if cells.has(point) { lone } else { none }
   }
@@ -51,6 +92,9 @@ pub fn Index.reach_of_cell<T>(self, point: Point, axis: Axis, cells: Map<Point, 
 }
 
 fn Index.look_up_reach(self, point: Point, axis: Axis) -> Reach? {
+  claim (result is none) == (@tag_by(point, axis, along(point, axis)) == empty)
+  claim if result is some(reach) { @is_own_reach(point, axis, reach) }
+
   tag = @tag_at(point, axis)
   if tag == empty { return none }
   reach = @reach(point, axis, if tag == starts_run { continues_run } else { tag })
@@ -60,15 +104,20 @@ fn Index.look_up_reach(self, point: Point, axis: Axis) -> Reach? {
 
 // The same on every axis, for a cell that's occupied.
 pub fn Index.reaches_of_cell<T>(self, point: Point, cells: Map<Point, T>) -> Reaches {
+  proved require @has_cells(cells)
+  claim every axis: Axis { @is_own_reach(point, axis, result[Int(axis)]) }
+
   on_each_axis(axis => @reach_of_cell(point, axis, cells) else panic("the cell is occupied"))
 }
 
 // Returns how far a cell's runs would go if it had the tag, whatever it has now.
 pub inline fn Index.reaches<T>(self, point: Point, tag: Tag, cells: Map<Point, T>) -> Reaches {
-  on_each_axis(axis => if @is_plainly_lone(point, axis, cells) {
-    lone
-  } else {
-    @reach(point, axis, tag)
+  proved require @has_cells(cells), tag != empty
+  claim every axis: Axis { @is_reach(point, axis, tag, result[Int(axis)]) }
+
+  on_each_axis(axis => {
+    proof neighbors_are_indexed(self, cells, point, axis)
+    if @is_plainly_lone(point, axis, cells) { lone } else { @reach(point, axis, tag) }
   })
 }
 
@@ -79,16 +128,37 @@ inline fn Index.is_plainly_lone<T>(self, point: Point, axis: Axis, cells: Map<Po
 }
 
 fn has_neighbor<T>(point: Point, axis: Axis, cells: Map<Point, T>) -> Bool {
+  claim result
+    == (is_occupied(cells, cell_at(point, axis, -1)) or is_occupied(cells, cell_at(point, axis, 1)))
+
   [-1, 1].any(sign => moved(point, axis, sign) is some(next) and cells.has(next))
 }
 
 // Gives an empty cell a tag, and returns how far its runs go.
 pub inline fn Index.add(edit self, point: Point, tag: Tag) -> Reaches {
+  proved require tag != empty,
+    every axis: Axis { @tag_by(point, axis, along(point, axis)) == empty }
+  claim every axis: Axis { (old self).is_reach(point, axis, tag, result[Int(axis)]) }
+  claim every axis: Axis, number: i128, at: Int {
+    @tag(axis, number, at)
+      == if is_place_of(point, axis, number, at) { tag } else { (old self).tag(axis, number, at) }
+  }
+
   on_each_axis(axis => @add_on(point, axis, tag))
 }
 
 // Empties a cell, and returns how far its runs went. The tag is none if its value is unlisted.
 pub inline fn Index.remove(edit self, point: Point, tag: Tag?) -> Reaches {
+  proved require every axis: Axis {
+    own = @tag_by(point, axis, along(point, axis))
+    if tag is some(listed) { own == listed and empty < own < starts_run } else { own >= starts_run }
+  }
+
+  claim every axis: Axis { (old self).is_own_reach(point, axis, result[Int(axis)]) }
+  claim every axis: Axis, number: i128, at: Int {
+    @tag(axis, number, at) == (old self).tag_without(point, tag is none, axis, number, at)
+  }
+
   listed = tag else return @remove_unlisted(point)
   on_each_axis(axis => @remove_on(point, axis, listed))
 }
@@ -99,15 +169,26 @@ inline fn on_each_axis(f: fn(Axis) -> Reach) -> Reaches {
 }
 
 inline fn Index.reach(self, point: Point, axis: Axis, tag: Tag) -> Reach {
+  proved require tag != empty
+  claim @is_reach(point, axis, tag, result)
+
   line = @tables[Int(axis)].get(line_number(point, axis)) else return lone
   line.reach(along(point, axis), tag)
 }
 
 inline fn Index.add_on(edit self, point: Point, axis: Axis, tag: Tag) -> Reach {
+  proved require @tag_by(point, axis, along(point, axis)) == empty, tag != empty
+  claim (old self).is_reach(point, axis, tag, result)
+    and is_retagged(old self, self, point, axis, tag)
+
   @tables[Int(axis)].add(line_number(point, axis), along(point, axis), tag)
 }
 
 inline fn Index.remove_on(edit self, point: Point, axis: Axis, tag: Tag) -> Reach {
+  proved require @tag_by(point, axis, along(point, axis)) == tag, tag != empty
+  claim (old self).is_reach(point, axis, tag, result)
+    and is_retagged(old self, self, point, axis, empty)
+
   @tables[Int(axis)].remove(line_number(point, axis), along(point, axis), tag)
 }
 
@@ -119,6 +200,10 @@ pub fn Index.reaches_of_unlisted<T: Equal + Copy>(
   value: T,
   cells: Map<Point, T>,
 ) -> Reaches {
+  claim every axis: Axis {
+    @is_unlisted_reach(point, axis, value, cells, result[Int(axis)])
+  }
+
   on_each_axis(axis => {
     var before = 0, after = 0
     if moved(point, axis, -1) is some(previous) and cells.get(previous) == value {
@@ -139,8 +224,32 @@ pub fn Index.add_unlisted<T: Equal + Copy>(
   point: Point,
   cells: Map<Point, T>,
 ) -> Reaches {
+  proved require cells.has(point),
+    every axis: Axis {
+      @tag_by(point, axis, along(point, axis)) == empty
+        and (not holds(cells, cell_at(point, axis, 1), cells[point])
+          or @tag_by(point, axis, along(point, axis) + 1) == starts_run)
+    }
+
+  claim every axis: Axis {
+    (old self).is_unlisted_reach(point, axis, cells[point], cells, result[Int(axis)])
+  }
+
+  claim every axis: Axis, number: i128, at: Int {
+    @tag(axis, number, at) == (old self).tag_with(point, result[Int(axis)], axis, number, at)
+  }
+
   reaches = @reaches_of_unlisted(point, cells[point], cells)
-  for axis in Axis.all {
+  for done, axis in Axis.all {
+    invariant every way: Axis, number: i128, at: Int {
+      @tag(way, number, at)
+        == if Int(way) < done {
+          (old self).tag_with(point, reaches[Int(way)], way, number, at)
+        } else {
+          (old self).tag(way, number, at)
+        }
+    }
+
     reach = reaches[Int(axis)]
     _ = @add_on(point, axis, if reach.before > 0 { continues_run } else { starts_run })
     if reach.after > 0 {
@@ -152,8 +261,23 @@ pub fn Index.add_unlisted<T: Equal + Copy>(
 }
 
 fn Index.remove_unlisted(edit self, point: Point) -> Reaches {
+  proved require every axis: Axis { @tag_by(point, axis, along(point, axis)) >= starts_run }
+  claim every axis: Axis { (old self).is_own_reach(point, axis, result[Int(axis)]) }
+  claim every axis: Axis, number: i128, at: Int {
+    @tag(axis, number, at) == (old self).tag_without(point, true, axis, number, at)
+  }
+
   reaches = on_each_axis(axis => @look_up_reach(point, axis) else panic("the cell is occupied"))
-  for axis in Axis.all {
+  for done, axis in Axis.all {
+    invariant every way: Axis, number: i128, at: Int {
+      @tag(way, number, at)
+        == if Int(way) < done {
+          (old self).tag_without(point, true, way, number, at)
+        } else {
+          (old self).tag(way, number, at)
+        }
+    }
+
     reach = reaches[Int(axis)]
     if reach.after > 0 {
       @retag(ahead(point, axis, 1), axis, continues_run, starts_run)
@@ -166,6 +290,9 @@ fn Index.remove_unlisted(edit self, point: Point) -> Reaches {
 }
 
 fn Index.retag(edit self, point: Point, axis: Axis, from: Tag, to: Tag) {
+  proved require @tag_by(point, axis, along(point, axis)) == from, from != empty, to != empty
+  claim is_retagged(old self, self, point, axis, to)
+
   _ = @remove_on(point, axis, from)
   _ = @add_on(point, axis, to)
 }
