@@ -114,16 +114,3 @@ pub spec fn names<T: Equal + Copy>(report: Report<T>, run: Run) -> Bool {
 pub spec fn split_names(split: Split, run: Run) -> Bool {
   split.whole == run or split.leading == run or split.trailing == run
 }
-
-// Whether an axis's lines have the board's cells and no others, each with the right tag.
-spec fn indexes_cells<T: Equal + Copy + Owned>(
-  index: Index,
-  axis: Axis,
-  cells: Map<Point, T>,
-  palette: Palette<T>,
-) -> Bool {
-  index.cell_count(axis) == cells.size and cells.all((point, value) => {
-    unlisted = if is_linked(cells, point, axis, -1) { continues_run } else { starts_run }
-    index.tag_at(point, axis) == (palette.tag_of(value) else unlisted)
-  })
-}

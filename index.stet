@@ -34,8 +34,6 @@ pub fn Index.new() -> Index {
   Index { tables: [LineTable(), LineTable(), LineTable(), LineTable()] }
 }
 
-pub spec fn Index.cell_count(self, axis: Axis) -> Int { @tables[Int(axis)].cell_count() }
-
 // Starts to load the four lines through a cell, so that the waits for memory overlap.
 pub inline fn Index.prefetch(self, point: Point) {
   @tables[0].prefetch(line_number(point, :row))
@@ -44,7 +42,7 @@ pub inline fn Index.prefetch(self, point: Point) {
   @tables[3].prefetch(line_number(point, :anti_diagonal))
 }
 
-pub fn Index.tag_at(self, point: Point, axis: Axis) -> Tag {
+fn Index.tag_at(self, point: Point, axis: Axis) -> Tag {
   claim result == @tag_by(point, axis, along(point, axis))
 
   @tables[Int(axis)].get(line_number(point, axis))?.tag_at(along(point, axis)) else empty

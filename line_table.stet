@@ -177,7 +177,3 @@ proof fn doubles_a_power(size: Size) {
   claim doubled.is_power_of_two()
   claim every index in 0..doubled { index & (doubled - 1) == index }
 }
-
-pub spec fn LineTable.cell_count(self) -> Int {
-  @slots.sum(slot => slot.line.cells().size) + @overflow.values().sum(line => line.cells().size)
-}

@@ -7,15 +7,16 @@
 
 pub module
 
-part definitions
+part definitions, proofs/indexing
 
 import masks
 import ./geometry {
-  ahead, along, cell_at, distance, in_line, is_ahead, shared_axis, steps_between, steps_to,
+  ahead, along, cell_at, cell_on, line_number, numbers_follow_lines, places_follow_steps, distance,
+  in_line, is_ahead, shared_axis, steps_between, steps_to,
 }
-import ./index { Index, Reaches }
-import ./palette { Palette, continues_run, starts_run }
-import ./tags { Reach, lone }
+import ./index { Index, Reaches, is_place_of }
+import ./palette { Palette, continues_run, starts_run, tags_follow_values }
+import ./tags { Reach, Tag, count_in, empty, lone }
 
 pub type Point = geometry.Point
 pub type Axis = geometry.Axis
@@ -26,7 +27,8 @@ pub type Board<T: Equal + Copy + Owned> {
   palette: Palette<T>,
   index: Index,
 }
-  tested claim every axis: Axis { indexes_cells(@index, axis, @cells, @palette) }
+  claim indexes(@index, @cells, none, @palette)
+  claim every _, value in @cells { @palette.is_settled(value) }
 
 // A stretch of equal values along a line, with no gap. It includes both ends, which are the same
 // for a lone cell. `first` is the left end, or in a column, the top one.
@@ -68,12 +70,14 @@ pub fn Board.get(self, point: Point) -> read T? { @cells.get(point) }
 pub fn Board.first_from(self, start: Point, direction: Direction) -> Point? {
   spec axis = direction.axis
   spec sign = direction.sign
-  tested claim if result is some(found) { @cells.has(found) and is_ahead(start, found, axis, sign) }
-  tested claim every other: Point {
+  claim if result is some(found) { @cells.has(found) and is_ahead(start, found, axis, sign) }
+  claim every other: Point {
     if @cells.has(other) and is_ahead(start, other, axis, sign) {
       result is some(found) and distance(found, other, axis, sign) >= 0
     }
   }
+
+  proof line_is_indexed(self, start, axis)
 
   // A caller that looks one way from a cell usually looks other ways too.
   @prefetch(start)
@@ -83,14 +87,22 @@ pub fn Board.first_from(self, start: Point, direction: Direction) -> Point? {
 // Counts the occupied cells between two others, in either order. Those two aren't counted.
 pub fn Board.count_between(self, a: Point, b: Point) -> Int fails NotInLine {
   claim succeeds == any axis: Axis { in_line(a, b, axis) }
-  tested claim every axis: Axis {
+  claim every axis: Axis {
     if succeeds and in_line(a, b, axis) {
       result == steps_between(a, b, axis)
         .count(steps => cell_at(a, axis, steps) is some(point) and @cells.has(point))
     }
   }
 
-  @index.count_between(a, b, shared_axis(a, b) else fail NotInLine { a, b })
+  axis = shared_axis(a, b) else fail NotInLine { a, b }
+  proof counts_by_steps(
+    self,
+    a,
+    axis,
+    min(steps_to(a, b, axis), 0) + 1,
+    max(steps_to(a, b, axis), 0),
+  )
+  @index.count_between(a, b, axis)
 }
 
 // Returns the whole run that a cell is in, or none if the cell is empty.
@@ -100,6 +112,7 @@ pub fn Board.run_through(self, point: Point, axis: Axis) -> Run? {
     run.axis == axis and covers(run, point) and is_run(@cells, run)
   }
 
+  proof cells_are_indexed(self)
   split_at(point, axis, try @index.reach_of_cell(point, axis, @cells)).whole
 }
 
@@ -114,18 +127,29 @@ pub inline fn Board.place(edit self, point: Point, take value: T) -> ignorable R
   tag = @palette.admit(value)
   previous = @cells.put(point, value)
   keep_sparse(edit @cells)
+  proof settled_tags_stay(@index, old @cells, old @palette, @palette)
   var broken = List<Split>()
   if previous is some(replaced) {
-    if replaced == @cells[point] { return Report { previous } }
+    if replaced == @cells[point] {
+      proof equal_value_keeps_tags(@index, old @cells, @cells, @palette, point)
+      return Report { previous }
+    }
+
+    proof own_tags(@index, old @cells, @palette, point)
     broken = all_splits(point, @index.remove(point, @palette.tag_of(replaced)))
+    proof removal_leaves_a_hole(old @index, @index, old @cells, @palette, point)
   }
 
+  spec emptied = @index
+  proof hole_hides_a_write(@index, old @cells, @cells, @palette, point)
+  proof tags_by_a_hole(@index, @cells, @palette, point)
   reaches = if tag is some(listed) {
     @index.add(point, listed)
   } else {
     @index.add_unlisted(point, @cells)
   }
 
+  proof addition_fills_the_hole(emptied, @index, @cells, @palette, point, reaches)
   Report {
     previous,
     created: lone_runs(point, reaches),
@@ -142,12 +166,16 @@ pub inline fn Board.remove(edit self, point: Point) -> ignorable Report<T> {
   tested claim identical(result, (old self).preview_remove(point))
 
   previous = @cells.swap_remove(point) else return Report { previous: none }
+  proof own_tags(@index, old @cells, @palette, point)
   broken = all_splits(point, @index.remove(point, @palette.tag_of(previous)))
+  proof removal_leaves_a_hole(old @index, @index, old @cells, @palette, point)
+  proof hole_hides_a_write(@index, old @cells, @cells, @palette, point)
   Report { previous, broken }
 }
 
 // Returns the report that `place` would.
 pub inline fn Board.preview_place(self, point: Point, value: T) -> Report<T> {
+  proof cells_are_indexed(self)
   @prefetch(point)
   previous = @cells.get(point)
   if previous == value { return Report { previous } }
@@ -174,6 +202,7 @@ pub inline fn Board.preview_place(self, point: Point, value: T) -> Report<T> {
 // Returns the report that `remove` would.
 pub fn Board.preview_remove(self, point: Point) -> Report<T> {
   previous = @cells.get(point) else return Report { previous: none }
+  proof cells_are_indexed(self)
   Report { previous, broken: all_splits(point, @index.reaches_of_cell(point, @cells)) }
 }
 
@@ -186,6 +215,8 @@ inline fn Board.prefetch(self, point: Point) {
 // In a large Map, each key that's in another's way costs a cache miss. This keeps its table half as
 // full as it would be.
 inline fn keep_sparse<T>(edit cells: Map<Point, T>) {
+  claim every point: Point { identical(cells.get(point), (old cells).get(point)) }
+
   if cells.size > max_cached_cells and cells.size.is_power_of_two() {
     cells.reserve(3 * cells.size - 1)
   }

@@ -9,14 +9,49 @@ const max_listed = 5
 pub const starts_run: Tag = 6     // An unlisted value that isn't equal to the one before it.
 pub const continues_run: Tag = 7  // An unlisted value that is.
 
-// A value is never taken off the list, and it's listed at its first placement or never. So equal
-// values on a board are either all listed or all unlisted.
+// A value is never taken off the list, and it's listed at its first placement or never.
 pub type Palette<T: Equal + Copy + Owned> { listed: List<T> = [] } where listed.size <= max_listed
+  claim every i in 0..@listed.size, j in 0..@listed.size { (@listed[i] == @listed[j]) == (i == j) }
+
+// A value's own tag, or none if it's unlisted.
+pub spec fn Palette.listing(self, value: T) -> Tag? {
+  opaque
+
+  claim if result is some(tag) {
+    1 <= tag <= @listed.size and @listed[tag - 1] == value
+  } else {
+    every other in @listed { other != value }
+  }
+
+  index = @listed.find_where(other => other == value) else return none
+  index + 1
+}
+
+// Whether a value is listed already, or never will be.
+pub spec fn Palette.is_settled(self, value: T) -> Bool {
+  @listing(value) is not none or @listed.size == max_listed or value != value
+}
+
+// Equal values are all listed or all unlisted, and a tag is only for values that are equal.
+pub proof fn tags_follow_values<T: Equal + Copy + Owned>(palette: Palette<T>, value: T) {
+  claim if palette.listing(value) is some(tag) { 0 < tag < starts_run }
+  claim every other: T {
+    other != value or palette.listing(other) == palette.listing(value)
+  }
+
+  claim every other: T {
+    palette.listing(value) is none
+      or palette.listing(other) != palette.listing(value)
+      or other == value
+  }
+}
 
 pub fn Palette.new() -> Palette<T> { Palette {} }
 
 // Returns none if the value isn't listed.
 pub inline fn Palette.tag_of(self, value: T) -> Tag? {
+  claim result == @listing(value)
+
   // This doesn't stop at a match, since the processor couldn't predict where that would be.
   var tag = 0
   for i in 0..max_listed {
@@ -30,6 +65,13 @@ pub inline fn Palette.tag_of(self, value: T) -> Tag? {
 
 // The same, but lists the value if there's room.
 pub fn Palette.admit(edit self, value: T) -> Tag? {
+  claim result == @listing(value) and @is_settled(value)
+  claim every other: T {
+    if (old self).is_settled(other) {
+      @is_settled(other) and @listing(other) == (old self).listing(other)
+    }
+  }
+
   if @tag_of(value) is some(tag) { return tag }
 
   // A value such as NaN could never be found again.

@@ -1,0 +1,227 @@
+// What it means for the index to match the cells, and why each write keeps it so.
+
+part of lineboard
+
+// Whether every place on every line has the right tag. In the middle of a write there's a `hole`,
+// which is a cell that the index has as empty, whatever it holds.
+spec fn indexes<T: Equal + Copy + Owned>(
+  index: Index,
+  cells: Map<Point, T>,
+  hole: Point?,
+  palette: Palette<T>,
+) -> Bool {
+  every axis: Axis, number: i128, at: Int {
+    index.tag(axis, number, at) == tag_for(
+      palette,
+      value_on(cells, hole, axis, number, at),
+      value_on(cells, hole, axis, number, at - 1),
+    )
+  }
+}
+
+spec fn value_on<T: Equal + Copy + Owned>(
+  cells: Map<Point, T>,
+  hole: Point?,
+  axis: Axis,
+  number: i128,
+  at: Int,
+) -> T? {
+  if hole is some(point) and is_place_of(point, axis, number, at) { return none }
+  point = cell_on(axis, number, at) else return none
+  cells.get(point)
+}
+
+// The tag of a cell, given what it holds and what the one before it does.
+spec fn tag_for<T: Equal + Copy + Owned>(palette: Palette<T>, value: T?, previous: T?) -> Tag {
+  held = value else return empty
+  palette.listing(held) else if previous == value { continues_run } else { starts_run }
+}
+
+spec fn agree_elsewhere<T: Equal + Copy>(a: Map<Point, T>, b: Map<Point, T>, point: Point) -> Bool {
+  every other: Point { other == point or identical(a.get(other), b.get(other)) }
+}
+
+// A cell is at just one place on each axis.
+proof fn has_one_place(point: Point) {
+  claim every axis: Axis, number: i128, at: Int {
+    (cell_on(axis, number, at) == point) == is_place_of(point, axis, number, at)
+  }
+}
+
+proof fn cells_are_indexed<T: Equal + Copy + Owned>(board: Board<T>) {
+  claim board.index.has_cells(board.cells)
+}
+
+proof fn line_is_indexed<T: Equal + Copy + Owned>(board: Board<T>, start: Point, axis: Axis) {
+  claim every point: Point {
+    in_line(start, point, axis) == (line_number(point, axis) == line_number(start, axis))
+  }
+
+  claim every point: Point {
+    if in_line(start, point, axis) {
+      board.cells.has(point) == (board.index.tag_by(start, axis, along(point, axis)) != empty)
+    }
+  }
+}
+
+// Counting a line's tags is the same as stepping through its cells.
+proof fn counts_by_steps<T: Equal + Copy + Owned>(
+  board: Board<T>,
+  start: Point,
+  axis: Axis,
+  low: Int,
+  high: Int,
+) {
+  decreases high - low
+
+  spec here = along(start, axis)
+  claim count_in(at => board.index.tag_by(start, axis, at), here + low, here + high)
+    == range_list(low, high)
+      .count(steps => cell_at(start, axis, steps) is some(point) and board.cells.has(point))
+
+  if low < high {
+    counts_by_steps(board, start, axis, low, high - 1)
+    places_follow_steps(start, axis, high - 1)
+    prove (board.index.tag_by(start, axis, here + high - 1) != empty)
+      == (cell_at(start, axis, high - 1) is some(point) and board.cells.has(point))
+  }
+}
+
+proof fn settled_tags_stay<T: Equal + Copy + Owned>(
+  index: Index,
+  cells: Map<Point, T>,
+  before: Palette<T>,
+  after: Palette<T>,
+) {
+  require indexes(index, cells, none, before)
+  require every _, value in cells { after.listing(value) == before.listing(value) }
+  claim indexes(index, cells, none, after)
+}
+
+proof fn equal_value_keeps_tags<T: Equal + Copy + Owned>(
+  index: Index,
+  before: Map<Point, T>,
+  after: Map<Point, T>,
+  palette: Palette<T>,
+  point: Point,
+) {
+  require indexes(index, before, none, palette), agree_elsewhere(before, after, point)
+  require after.has(point), before.get(point) == after.get(point)
+  claim indexes(index, after, none, palette)
+
+  tags_follow_values(palette, after[point])
+}
+
+proof fn own_tags<T: Equal + Copy + Owned>(
+  index: Index,
+  cells: Map<Point, T>,
+  palette: Palette<T>,
+  point: Point,
+) {
+  require indexes(index, cells, none, palette), cells.has(point)
+  claim every axis: Axis {
+    own = index.tag_by(point, axis, along(point, axis))
+    if palette.listing(cells[point]) is some(listed) {
+      own == listed and empty < own < starts_run
+    } else {
+      own >= starts_run
+    }
+  }
+
+  has_one_place(point)
+}
+
+proof fn removal_leaves_a_hole<T: Equal + Copy + Owned>(
+  before: Index,
+  after: Index,
+  cells: Map<Point, T>,
+  palette: Palette<T>,
+  point: Point,
+) {
+  require indexes(before, cells, none, palette), cells.has(point)
+  require every axis: Axis, number: i128, at: Int {
+    after.tag(axis, number, at)
+      == before.tag_without(point, palette.listing(cells[point]) is none, axis, number, at)
+  }
+
+  claim indexes(after, cells, point, palette)
+
+  has_one_place(point)
+  tags_follow_values(palette, cells[point])
+}
+
+// An empty cell is as good as a hole, and what a hole holds makes no difference.
+proof fn hole_hides_a_write<T: Equal + Copy + Owned>(
+  index: Index,
+  before: Map<Point, T>,
+  after: Map<Point, T>,
+  palette: Palette<T>,
+  point: Point,
+) {
+  require indexes(index, before, if before.has(point) { point } else { none }, palette),
+    agree_elsewhere(before, after, point)
+  claim indexes(index, after, if after.has(point) { point } else { none }, palette)
+
+  has_one_place(point)
+}
+
+proof fn tags_by_a_hole<T: Equal + Copy + Owned>(
+  index: Index,
+  cells: Map<Point, T>,
+  palette: Palette<T>,
+  point: Point,
+) {
+  require indexes(index, cells, point, palette), cells.has(point)
+  claim every axis: Axis { index.tag_by(point, axis, along(point, axis)) == empty }
+  claim every axis: Axis {
+    if palette.listing(cells[point]) is none
+        and cell_at(point, axis, 1) is some(next)
+        and cells.get(next) == cells[point] {
+      index.tag_by(point, axis, along(point, axis) + 1) == starts_run
+    }
+  } by {
+    places_follow_steps(point, axis, 1)
+  }
+
+  tags_follow_values(palette, cells[point])
+}
+
+proof fn addition_fills_the_hole<T: Equal + Copy + Owned>(
+  before: Index,
+  after: Index,
+  cells: Map<Point, T>,
+  palette: Palette<T>,
+  point: Point,
+  reaches: Reaches,
+) {
+  require indexes(before, cells, point, palette), cells.has(point)
+  require if palette.listing(cells[point]) is some(tag) {
+    every axis: Axis, number: i128, at: Int {
+      after.tag(axis, number, at)
+        == if is_place_of(point, axis, number, at) { tag } else { before.tag(axis, number, at) }
+    }
+  } else {
+    (every axis: Axis {
+      before.is_unlisted_reach(point, axis, cells[point], cells, reaches[Int(axis)])
+    })
+      and every axis: Axis, number: i128, at: Int {
+        after.tag(axis, number, at) == before.tag_with(point, reaches[Int(axis)], axis, number, at)
+      }
+  }
+
+  claim indexes(after, cells, none, palette)
+
+  has_one_place(point)
+  tags_follow_values(palette, cells[point])
+  prove every axis: Axis, number: i128, at: Int {
+    after.tag(axis, number, at) == tag_for(
+      palette,
+      value_on(cells, none, axis, number, at),
+      value_on(cells, none, axis, number, at - 1),
+    )
+  } by {
+    places_follow_steps(point, axis, -1)
+    places_follow_steps(point, axis, 1)
+    cases is_place_of(point, axis, number, at), is_place_of(point, axis, number, at - 1)
+  }
+}
