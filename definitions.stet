@@ -114,3 +114,47 @@ pub spec fn names<T: Equal + Copy>(report: Report<T>, run: Run) -> Bool {
 pub spec fn split_names(split: Split, run: Run) -> Bool {
   split.whole == run or split.leading == run or split.trailing == run
 }
+
+// Steps from cell to cell for as long as the values are equal.
+pub spec fn walk_to_end<T: Equal + Copy>(
+  cells: Map<Point, T>,
+  start: Point,
+  axis: Axis,
+  sign: Int,
+) -> Point {
+  require sign == 1 or sign == -1
+  decreases (1 << 63) - sign * if axis == :column { start.y } else { start.x }
+  claim in_line(start, result, axis) and distance(start, result, axis, sign) >= 0
+  claim not is_linked(cells, result, axis, sign)
+  claim every point: Point {
+    if is_ahead(start, point, axis, sign) and distance(point, result, axis, sign) >= 0 {
+      cells.has(point) and cells.get(point) == cells.get(start)
+    }
+  }
+
+  next = cell_at(start, axis, sign) else return start
+  if is_linked(cells, start, axis, sign) { walk_to_end(cells, next, axis, sign) } else { start }
+}
+
+// The run that a cell would be in if it held the value, as found by walking.
+pub spec fn walked_split<T: Equal + Copy>(
+  cells: Map<Point, T>,
+  point: Point,
+  axis: Axis,
+  value: T,
+) -> Split {
+  leading: Run? = if cell_at(point, axis, -1) is some(last) and cells.get(last) == value {
+    Run { axis, first: walk_to_end(cells, last, axis, -1), last }
+  } else {
+    none
+  }
+
+  trailing: Run? = if cell_at(point, axis, 1) is some(first) and cells.get(first) == value {
+    Run { axis, first, last: walk_to_end(cells, first, axis, 1) }
+  } else {
+    none
+  }
+
+  whole = Run { axis, first: leading?.first else point, last: trailing?.last else point }
+  Split { whole, leading, trailing }
+}

@@ -7,7 +7,7 @@
 
 pub module
 
-part definitions, proofs/indexing
+part definitions, proofs/indexing, proofs/runs
 
 import masks
 import ./geometry {
@@ -16,7 +16,7 @@ import ./geometry {
 }
 import ./index { Index, Reaches, is_place_of }
 import ./palette { Palette, continues_run, starts_run, tags_follow_values }
-import ./tags { Reach, Tag, count_in, empty, lone }
+import ./tags { Reach, Tag, count_in, empty, is_reach, lone }
 
 pub type Point = geometry.Point
 pub type Axis = geometry.Axis
@@ -107,13 +107,16 @@ pub fn Board.count_between(self, a: Point, b: Point) -> Int fails NotInLine {
 
 // Returns the whole run that a cell is in, or none if the cell is empty.
 pub fn Board.run_through(self, point: Point, axis: Axis) -> Run? {
-  tested claim (result is none) == (@cells.get(point) is none)
-  tested claim if result is some(run) {
+  claim (result is none) == (@cells.get(point) is none)
+  claim if result is some(run) {
     run.axis == axis and covers(run, point) and is_run(@cells, run)
   }
 
   proof cells_are_indexed(self)
-  split_at(point, axis, try @index.reach_of_cell(point, axis, @cells)).whole
+  reach = try @index.reach_of_cell(point, axis, @cells)
+  proof own_reach_is_walked(@index, @cells, @palette, point, axis, reach)
+  proof walked_whole_is_a_run(@cells, point, axis)
+  split_at(point, axis, reach).whole
 }
 
 // Puts a value in a cell, in place of any that's there.
@@ -277,6 +280,8 @@ inline fn all_splits(point: Point, reaches: Reaches) -> List<Split> {
 }
 
 inline fn split_at(point: Point, axis: Axis, reach: Reach) -> Split {
+  claim result == split_of(point, axis, reach)
+
   (first, last) = (ahead(point, axis, -reach.before), ahead(point, axis, reach.after))
   Split {
     whole: Run { axis, first, last },

@@ -1,0 +1,248 @@
+// Why the runs that the index finds by their tags are the ones that a walk would find.
+
+part of lineboard
+
+// The run that has this reach around a cell.
+spec fn split_of(point: Point, axis: Axis, reach: Reach) -> Split {
+  first = cell_at(point, axis, -reach.before) else point
+  last = cell_at(point, axis, reach.after) else point
+  Split {
+    whole: Run { axis, first, last },
+    leading: if reach.before > 0 {
+      Run { axis, first, last: cell_at(point, axis, -1) else point }
+    } else {
+      none
+    },
+    trailing: if reach.after > 0 {
+      Run { axis, first: cell_at(point, axis, 1) else point, last }
+    } else {
+      none
+    },
+  }
+}
+
+spec fn holds<T: Equal + Copy + Owned>(
+  cells: Map<Point, T>,
+  axis: Axis,
+  number: i128,
+  at: Int,
+  value: T,
+) -> Bool {
+  value_on(cells, none, axis, number, at) == value
+}
+
+// Whether the cells on each side of this one hold the value, for that reach and no further.
+spec fn is_streak<T: Equal + Copy + Owned>(
+  cells: Map<Point, T>,
+  point: Point,
+  axis: Axis,
+  value: T,
+  reach: Reach,
+) -> Bool {
+  number = line_number(point, axis)
+  here = along(point, axis)
+  (every at in here - reach.before..here + reach.after + 1 {
+    at == here or holds(cells, axis, number, at, value)
+  })
+    and not holds(cells, axis, number, here - reach.before - 1, value)
+    and not holds(cells, axis, number, here + reach.after + 1, value)
+}
+
+// A walk from either end of a stretch of one value stops at the other, if the value does.
+proof fn walk_crosses_a_stretch<T: Equal + Copy + Owned>(
+  cells: Map<Point, T>,
+  axis: Axis,
+  number: i128,
+  from: Int,
+  to: Int,
+  sign: Int,
+  value: T,
+) {
+  require (sign == 1 and from <= to) or (sign == -1 and to <= from)
+  require every at in min(from, to)..max(from, to) + 1 { holds(cells, axis, number, at, value) }
+  require not holds(cells, axis, number, to + sign, value)
+  decreases max(from, to) - min(from, to)
+  claim cell_on(axis, number, from) is some(start)
+    and walk_to_end(cells, start, axis, sign) == cell_on(axis, number, to)
+
+  prove holds(cells, axis, number, from, value)
+
+  if cell_on(axis, number, from) is some(start) { places_follow_steps(start, axis, sign) }
+  if from != to {
+    prove holds(cells, axis, number, from + sign, value)
+    walk_crosses_a_stretch(cells, axis, number, from + sign, to, sign, value)
+  }
+}
+
+proof fn streak_is_walked<T: Equal + Copy + Owned>(
+  cells: Map<Point, T>,
+  point: Point,
+  axis: Axis,
+  value: T,
+  reach: Reach,
+) {
+  require is_streak(cells, point, axis, value, reach)
+  claim split_of(point, axis, reach) == walked_split(cells, point, axis, value)
+
+  spec number = line_number(point, axis)
+  spec here = along(point, axis)
+  places_follow_steps(point, axis, -1)
+  places_follow_steps(point, axis, 1)
+  places_follow_steps(point, axis, -reach.before)
+  places_follow_steps(point, axis, reach.after)
+  prove holds(cells, axis, number, here - 1, value) == (reach.before > 0)
+  prove holds(cells, axis, number, here + 1, value) == (reach.after > 0)
+  if reach.before > 0 {
+    walk_crosses_a_stretch(cells, axis, number, here - 1, here - reach.before, -1, value)
+  }
+
+  if reach.after > 0 {
+    walk_crosses_a_stretch(cells, axis, number, here + 1, here + reach.after, 1, value)
+  }
+}
+
+proof fn listed_reach_is_walked<T: Equal + Copy + Owned>(
+  index: Index,
+  cells: Map<Point, T>,
+  hole: Point?,
+  palette: Palette<T>,
+  point: Point,
+  axis: Axis,
+  value: T,
+  reach: Reach,
+) {
+  require indexes(index, cells, hole, palette), hole is none or hole == point
+  require palette.listing(value) is some(tag) and index.is_reach(point, axis, tag, reach)
+  claim split_of(point, axis, reach) == walked_split(cells, point, axis, value)
+
+  tags_follow_values(palette, value)
+  prove every at: Int {
+    at == along(point, axis)
+      or holds(cells, axis, line_number(point, axis), at, value)
+        == (index.tag_by(point, axis, at) == palette.listing(value))
+  }
+
+  streak_is_walked(cells, point, axis, value, reach)
+}
+
+// Cells that each continue a run all hold the same value as the one before the first.
+proof fn continued_values_are_equal<T: Equal + Copy + Owned>(
+  index: Index,
+  cells: Map<Point, T>,
+  hole: Point?,
+  palette: Palette<T>,
+  axis: Axis,
+  number: i128,
+  first: Int,
+  last: Int,
+  value: T,
+) {
+  require indexes(index, cells, hole, palette), first <= last
+  require every at in first + 1..last + 1 { index.tag(axis, number, at) == continues_run }
+  require value_on(cells, hole, axis, number, first) == value
+    or value_on(cells, hole, axis, number, last) == value
+  decreases last - first
+  claim every at in first..last + 1 { value_on(cells, hole, axis, number, at) == value }
+
+  if first < last {
+    prove index.tag(axis, number, last) == continues_run
+    prove value_on(cells, hole, axis, number, last - 1) == value_on(cells, hole, axis, number, last)
+    continued_values_are_equal(index, cells, hole, palette, axis, number, first, last - 1, value)
+  }
+}
+
+proof fn unlisted_reach_is_walked<T: Equal + Copy + Owned>(
+  index: Index,
+  cells: Map<Point, T>,
+  hole: Point?,
+  palette: Palette<T>,
+  point: Point,
+  axis: Axis,
+  value: T,
+  reach: Reach,
+) {
+  require indexes(index, cells, hole, palette), hole is none or hole == point
+  require palette.listing(value) is none, index.is_unlisted_reach(point, axis, value, cells, reach)
+  claim split_of(point, axis, reach) == walked_split(cells, point, axis, value)
+
+  spec number = line_number(point, axis)
+  spec here = along(point, axis)
+  tags_follow_values(palette, value)
+  places_follow_steps(point, axis, -1)
+  places_follow_steps(point, axis, 1)
+  prove holds(cells, axis, number, here - 1, value) == (reach.before > 0)
+  prove holds(cells, axis, number, here + 1, value) == (reach.after > 0)
+  if reach.before > 0 {
+    continued_values_are_equal(
+      index,
+      cells,
+      hole,
+      palette,
+      axis,
+      number,
+      here - reach.before,
+      here - 1,
+      value,
+    )
+    prove value_on(cells, hole, axis, number, here - reach.before) == value
+    prove index.tag(axis, number, here - reach.before) != continues_run
+    prove not holds(cells, axis, number, here - reach.before - 1, value)
+  }
+
+  if reach.after > 0 {
+    continued_values_are_equal(
+      index,
+      cells,
+      hole,
+      palette,
+      axis,
+      number,
+      here + 1,
+      here + reach.after,
+      value,
+    )
+    prove value_on(cells, hole, axis, number, here + reach.after) == value
+    prove index.tag(axis, number, here + reach.after + 1) != continues_run
+    prove not holds(cells, axis, number, here + reach.after + 1, value)
+  }
+
+  streak_is_walked(cells, point, axis, value, reach)
+}
+
+proof fn own_reach_is_walked<T: Equal + Copy + Owned>(
+  index: Index,
+  cells: Map<Point, T>,
+  palette: Palette<T>,
+  point: Point,
+  axis: Axis,
+  reach: Reach,
+) {
+  require indexes(index, cells, none, palette),
+    cells.has(point),
+    index.is_own_reach(point, axis, reach)
+  claim split_of(point, axis, reach) == walked_split(cells, point, axis, cells[point])
+
+  own_tags(index, cells, palette, point)
+  if palette.listing(cells[point]) is none {
+    tags_follow_values(palette, cells[point])
+    places_follow_steps(point, axis, -1)
+    places_follow_steps(point, axis, 0)
+    places_follow_steps(point, axis, 1)
+    prove (index.tag_by(point, axis, along(point, axis) + 1) == continues_run)
+      == holds(cells, axis, line_number(point, axis), along(point, axis) + 1, cells[point])
+    unlisted_reach_is_walked(index, cells, none, palette, point, axis, cells[point], reach)
+  } else {
+    listed_reach_is_walked(index, cells, none, palette, point, axis, cells[point], reach)
+  }
+}
+
+proof fn walked_whole_is_a_run<T: Equal + Copy + Owned>(
+  cells: Map<Point, T>,
+  point: Point,
+  axis: Axis,
+) {
+  require cells.has(point)
+
+  spec whole = walked_split(cells, point, axis, cells[point]).whole
+  claim whole.axis == axis and covers(whole, point) and is_run(cells, whole)
+}
