@@ -158,3 +158,43 @@ pub spec fn walked_split<T: Equal + Copy>(
   whole = Run { axis, first: leading?.first else point, last: trailing?.last else point }
   Split { whole, leading, trailing }
 }
+
+// The same on each axis, in order.
+pub spec fn walked_splits<T: Equal + Copy>(
+  cells: Map<Point, T>,
+  point: Point,
+  value: T,
+) -> [Split] {
+  Axis.all.map(axis => walked_split(cells, point, axis, value))
+}
+
+pub spec fn has_parts(split: Split) -> Bool {
+  split.leading is not none or split.trailing is not none
+}
+
+// Whether this is the report for setting or emptying a cell, as found by walking on the board
+// before the write. Only one report is.
+pub spec fn is_forecast<T: Equal + Copy>(
+  cells: Map<Point, T>,
+  point: Point,
+  value: T?,
+  report: Report<T>,
+) -> Bool {
+  changes = cells.get(point) != value
+  lost: [Split] = if changes and cells.get(point) is some(previous) {
+    walked_splits(cells, point, previous)
+  } else {
+    []
+  }
+
+  gained: [Split] = if changes and value is some(placed) {
+    walked_splits(cells, point, placed)
+  } else {
+    []
+  }
+
+  identical(report.previous, cells.get(point))
+    and report.broken == lost
+    and report.created == gained.filter(split => not has_parts(split)).map(split => split.whole)
+    and report.joined == gained.filter(split => has_parts(split))
+}

@@ -178,22 +178,20 @@ pub inline fn Board.remove(edit self, point: Point) -> ignorable Report<T> {
 
 // Returns the report that `place` would.
 pub inline fn Board.preview_place(self, point: Point, value: T) -> Report<T> {
+  claim is_forecast(@cells, point, some(value), result)
+
   proof cells_are_indexed(self)
   @prefetch(point)
   previous = @cells.get(point)
   if previous == value { return Report { previous } }
-  broken = if previous is none {
-    List<Split>()
-  } else {
-    all_splits(point, @index.reaches_of_cell(point, @cells))
-  }
-
+  broken = if previous is none { List<Split>() } else { @splits_of_cell(point) }
   reaches = if @palette.tag_of(value) is some(listed) {
     @index.reaches(point, listed, @cells)
   } else {
     @index.reaches_of_unlisted(point, value, @cells)
   }
 
+  proof new_reaches_are_walked(@index, @cells, none, @palette, point, value, reaches)
   Report {
     previous,
     created: lone_runs(point, reaches),
@@ -204,9 +202,21 @@ pub inline fn Board.preview_place(self, point: Point, value: T) -> Report<T> {
 
 // Returns the report that `remove` would.
 pub fn Board.preview_remove(self, point: Point) -> Report<T> {
+  claim is_forecast(@cells, point, none, result)
+
   previous = @cells.get(point) else return Report { previous: none }
+  Report { previous, broken: @splits_of_cell(point) }
+}
+
+// Returns the runs that an occupied cell is in.
+inline fn Board.splits_of_cell(self, point: Point) -> List<Split> {
+  proved require @cells.has(point)
+  claim result == walked_splits(@cells, point, @cells[point])
+
   proof cells_are_indexed(self)
-  Report { previous, broken: all_splits(point, @index.reaches_of_cell(point, @cells)) }
+  reaches = @index.reaches_of_cell(point, @cells)
+  proof own_reaches_are_walked(@index, @cells, @palette, point, reaches)
+  all_splits(point, reaches)
 }
 
 const max_cached_cells = 20_000  // A smaller board's index is likely to be in the cache already.
@@ -228,10 +238,16 @@ inline fn keep_sparse<T>(edit cells: Map<Point, T>) {
 // The rest of this file writes a report's lists. Each is allocated once, and there's no branch for
 // each axis, since the processor couldn't predict which ones have longer runs.
 
-inline fn is_lone(reach: Reach) -> Bool { reach.before | reach.after == 0 }
+inline fn is_lone(reach: Reach) -> Bool {
+  claim result == (reach == lone)
+
+  reach.before | reach.after == 0
+}
 
 // Returns a bit for each axis on which the run is longer than one cell.
 inline fn long_axes(reaches: Reaches) -> u64 {
+  claim every i in 0..64 { has_bit(result, i) == (i < 4 and reaches[i] != lone) }
+
   var axes: u64 = 0
   for i in 0..4 { axes |= u64(Int(not is_lone(reaches[i]))) << i }
   axes
@@ -239,6 +255,9 @@ inline fn long_axes(reaches: Reaches) -> u64 {
 
 // Returns the runs that are only this cell.
 inline fn lone_runs(point: Point, reaches: Reaches) -> List<Run> {
+  claim result
+    == splits_of(point, reaches).filter(split => not has_parts(split)).map(split => split.whole)
+
   run = Run { axis: :row, first: point, last: point }
   var runs: List<Run> = [run, run, run, run], count = 0
   for i in 0..4 {
@@ -252,6 +271,8 @@ inline fn lone_runs(point: Point, reaches: Reaches) -> List<Run> {
 
 // Returns a split for each run that's longer than this cell.
 inline fn long_splits(point: Point, reaches: Reaches) -> List<Split> {
+  claim result == splits_of(point, reaches).filter(split => has_parts(split))
+
   var axes = long_axes(reaches)
   List.filled_by(axes.count_ones(), _ => {
     i = masks.first_set_bit(axes)
@@ -262,6 +283,8 @@ inline fn long_splits(point: Point, reaches: Reaches) -> List<Split> {
 
 // Returns a split for each axis.
 inline fn all_splits(point: Point, reaches: Reaches) -> List<Split> {
+  claim result == splits_of(point, reaches)
+
   var axes = long_axes(reaches)
   var splits: List<Split> = [
     split_at(point, :row, lone),
@@ -271,6 +294,11 @@ inline fn all_splits(point: Point, reaches: Reaches) -> List<Split> {
   ]
 
   while axes != 0 {
+    invariant splits.size == 4
+    invariant every i in 0..4 {
+      has_bit(axes, i) or splits[i] == split_of(point, Axis.all[i], reaches[i])
+    }
+
     i = masks.first_set_bit(axes)
     axes = masks.clear_first_set_bit(axes)
     splits[i] = split_at(point, Axis.all[i], reaches[i])

@@ -21,6 +21,10 @@ spec fn split_of(point: Point, axis: Axis, reach: Reach) -> Split {
   }
 }
 
+spec fn splits_of(point: Point, reaches: Reaches) -> [Split] {
+  Axis.all.map(axis => split_of(point, axis, reaches[Int(axis)]))
+}
+
 spec fn holds<T: Equal + Copy + Owned>(
   cells: Map<Point, T>,
   axis: Axis,
@@ -233,6 +237,55 @@ proof fn own_reach_is_walked<T: Equal + Copy + Owned>(
     unlisted_reach_is_walked(index, cells, none, palette, point, axis, cells[point], reach)
   } else {
     listed_reach_is_walked(index, cells, none, palette, point, axis, cells[point], reach)
+  }
+}
+
+proof fn own_reaches_are_walked<T: Equal + Copy + Owned>(
+  index: Index,
+  cells: Map<Point, T>,
+  palette: Palette<T>,
+  point: Point,
+  reaches: Reaches,
+) {
+  require indexes(index, cells, none, palette), cells.has(point)
+  require every axis: Axis { index.is_own_reach(point, axis, reaches[Int(axis)]) }
+  claim splits_of(point, reaches) == walked_splits(cells, point, cells[point])
+
+  prove every axis: Axis {
+    split_of(point, axis, reaches[Int(axis)]) == walked_split(cells, point, axis, cells[point])
+  } by {
+    own_reach_is_walked(index, cells, palette, point, axis, reaches[Int(axis)])
+  }
+}
+
+proof fn new_reaches_are_walked<T: Equal + Copy + Owned>(
+  index: Index,
+  cells: Map<Point, T>,
+  hole: Point?,
+  palette: Palette<T>,
+  point: Point,
+  value: T,
+  reaches: Reaches,
+) {
+  require indexes(index, cells, hole, palette), hole is none or hole == point
+  require every axis: Axis {
+    if palette.listing(value) is some(tag) {
+      index.is_reach(point, axis, tag, reaches[Int(axis)])
+    } else {
+      index.is_unlisted_reach(point, axis, value, cells, reaches[Int(axis)])
+    }
+  }
+
+  claim splits_of(point, reaches) == walked_splits(cells, point, value)
+
+  prove every axis: Axis {
+    split_of(point, axis, reaches[Int(axis)]) == walked_split(cells, point, axis, value)
+  } by {
+    if palette.listing(value) is none {
+      unlisted_reach_is_walked(index, cells, hole, palette, point, axis, value, reaches[Int(axis)])
+    } else {
+      listed_reach_is_walked(index, cells, hole, palette, point, axis, value, reaches[Int(axis)])
+    }
   }
 }
 
