@@ -72,7 +72,7 @@ looks. That's an average for writes, since now and then one grows a table, or tu
 
 The first two forms cover a window of the line, which moves when a piece is placed outside it. That
 can happen at every placement, so it's kept cheap: a line of fewer than 32 cells is built again, and
-a longer list is shifted in one pass. In bench/shuttle.stet, it takes a write from 30 to 75 ns on a
+a longer list is shifted in one pass. In bench/main.stet, it takes a write from 30 to 75 ns on a
 row of 22 pieces, and from 60 to 75 ns on a row of 1,000.
 
 A line can keep a slower form after its cells have gone, and trees stay until it's empty. The first

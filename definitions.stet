@@ -77,6 +77,8 @@ pub spec fn is_report<T: Equal + Copy>(
   point: Point,
   report: Report<T>,
 ) -> Bool {
+  opaque
+
   changed = before.get(point) != after.get(point)
   identical(report.previous, before.get(point))
     and (every split in report.broken { is_split(before, after, point, split) })
@@ -100,6 +102,8 @@ pub spec fn names_every_change<T: Equal + Copy>(
   after: Map<Point, T>,
   report: Report<T>,
 ) -> Bool {
+  opaque
+
   every run: Run {
     is_run(before, run) == is_run(after, run) or names(report, run)
   }
@@ -165,6 +169,8 @@ pub spec fn walked_splits<T: Equal + Copy>(
   point: Point,
   value: T,
 ) -> [Split] {
+  opaque
+
   Axis.all.map(axis => walked_split(cells, point, axis, value))
 }
 

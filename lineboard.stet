@@ -7,7 +7,7 @@
 
 pub module
 
-part definitions, proofs/indexing, proofs/runs
+part definitions, proofs/indexing, proofs/runs, proofs/reports
 
 import masks
 import ./geometry {
@@ -28,7 +28,7 @@ pub type Board<T: Equal + Copy + Owned> {
   index: Index,
 }
   claim indexes(@index, @cells, none, @palette)
-  claim every _, value in @cells { @palette.is_settled(value) }
+  claim are_settled(@cells, @palette)
 
 // A stretch of equal values along a line, with no gap. It includes both ends, which are the same
 // for a lone cell. `first` is the left end, or in a column, the top one.
@@ -122,15 +122,26 @@ pub fn Board.run_through(self, point: Point, axis: Axis) -> Run? {
 // Puts a value in a cell, in place of any that's there.
 pub inline fn Board.place(edit self, point: Point, take value: T) -> ignorable Report<T> {
   claim is_write(old @cells, @cells, point, some(old value))
-  tested claim is_report(old @cells, @cells, point, result)
-  tested claim names_every_change(old @cells, @cells, result)
-  tested claim identical(result, (old self).preview_place(point, old value))
+  claim is_forecast(old @cells, point, some(old value), result)
+  claim is_report(old @cells, @cells, point, result)
+  claim names_every_change(old @cells, @cells, result)
+  claim if (old self).preview_place(point, old value) returns preview { identical(result, preview) }
+
+  report = @store(point, value)
+  proof forecast_comes_true(old @cells, @cells, point, some(old value), report)
+  proof report_is_complete(old @cells, @cells, point, some(old value), report)
+  report
+}
+
+inline fn Board.store(edit self, point: Point, take value: T) -> Report<T> {
+  claim is_write(old @cells, @cells, point, some(old value))
+  claim is_forecast(old @cells, point, some(old value), result)
 
   @prefetch(point)
   tag = @palette.admit(value)
   previous = @cells.put(point, value)
   keep_sparse(edit @cells)
-  proof settled_tags_stay(@index, old @cells, old @palette, @palette)
+  proof admission_keeps_tags(@index, old @cells, @cells, old @palette, @palette, point)
   var broken = List<Split>()
   if previous is some(replaced) {
     if replaced == @cells[point] {
@@ -139,7 +150,9 @@ pub inline fn Board.place(edit self, point: Point, take value: T) -> ignorable R
     }
 
     proof own_tags(@index, old @cells, @palette, point)
-    broken = all_splits(point, @index.remove(point, @palette.tag_of(replaced)))
+    lost = @index.remove(point, @palette.tag_of(replaced))
+    proof own_reaches_are_walked(old @index, old @cells, @palette, point, lost)
+    broken = all_splits(point, lost)
     proof removal_leaves_a_hole(old @index, @index, old @cells, @palette, point)
   }
 
@@ -153,6 +166,7 @@ pub inline fn Board.place(edit self, point: Point, take value: T) -> ignorable R
   }
 
   proof addition_fills_the_hole(emptied, @index, @cells, @palette, point, reaches)
+  proof added_reaches_are_walked(emptied, old @cells, @cells, @palette, point, reaches)
   Report {
     previous,
     created: lone_runs(point, reaches),
@@ -164,13 +178,27 @@ pub inline fn Board.place(edit self, point: Point, take value: T) -> ignorable R
 // Empties a cell.
 pub inline fn Board.remove(edit self, point: Point) -> ignorable Report<T> {
   claim is_write(old @cells, @cells, point, none)
-  tested claim is_report(old @cells, @cells, point, result)
-  tested claim names_every_change(old @cells, @cells, result)
-  tested claim identical(result, (old self).preview_remove(point))
+  claim is_forecast(old @cells, point, none, result)
+  claim is_report(old @cells, @cells, point, result)
+  claim names_every_change(old @cells, @cells, result)
+  claim if (old self).preview_remove(point) returns preview { identical(result, preview) }
+
+  report = @clear(point)
+  proof forecast_comes_true(old @cells, @cells, point, none, report)
+  proof report_is_complete(old @cells, @cells, point, none, report)
+  report
+}
+
+inline fn Board.clear(edit self, point: Point) -> Report<T> {
+  claim is_write(old @cells, @cells, point, none)
+  claim is_forecast(old @cells, point, none, result)
 
   previous = @cells.swap_remove(point) else return Report { previous: none }
+  proof removal_keeps_values_settled(old @cells, @cells, @palette, point)
   proof own_tags(@index, old @cells, @palette, point)
-  broken = all_splits(point, @index.remove(point, @palette.tag_of(previous)))
+  lost = @index.remove(point, @palette.tag_of(previous))
+  proof own_reaches_are_walked(old @index, old @cells, @palette, point, lost)
+  broken = all_splits(point, lost)
   proof removal_leaves_a_hole(old @index, @index, old @cells, @palette, point)
   proof hole_hides_a_write(@index, old @cells, @cells, @palette, point)
   Report { previous, broken }
@@ -247,10 +275,18 @@ inline fn is_lone(reach: Reach) -> Bool {
 // Returns a bit for each axis on which the run is longer than one cell.
 inline fn long_axes(reaches: Reaches) -> u64 {
   claim every i in 0..64 { has_bit(result, i) == (i < 4 and reaches[i] != lone) }
+  claim result < 16
 
   var axes: u64 = 0
   for i in 0..4 { axes |= u64(Int(not is_lone(reaches[i]))) << i }
   axes
+}
+
+// Returns the position of a mask's first set bit, or its second, third or fourth.
+inline fn nth_set_bit(mask: u64, n: Int) -> Int {
+  second = masks.clear_first_set_bit(mask)
+  third = masks.clear_first_set_bit(second)
+  masks.first_set_bit([mask, second, third, masks.clear_first_set_bit(third)][n])
 }
 
 // Returns the runs that are only this cell.
@@ -273,10 +309,10 @@ inline fn lone_runs(point: Point, reaches: Reaches) -> List<Run> {
 inline fn long_splits(point: Point, reaches: Reaches) -> List<Split> {
   claim result == splits_of(point, reaches).filter(split => has_parts(split))
 
-  var axes = long_axes(reaches)
-  List.filled_by(axes.count_ones(), _ => {
-    i = masks.first_set_bit(axes)
-    axes = masks.clear_first_set_bit(axes)
+  axes = long_axes(reaches)
+  proof set_bits_filter(splits_of(point, reaches), axes)
+  List.filled_by(axes.count_ones(), n => {
+    i = nth_set_bit(axes, n)
     split_at(point, Axis.all[i], reaches[i])
   })
 }

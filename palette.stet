@@ -32,6 +32,17 @@ pub spec fn Palette.is_settled(self, value: T) -> Bool {
   @listing(value) is not none or @listed.size == max_listed or value != value
 }
 
+// Whether each value that was settled in an earlier palette still has the same listing.
+pub spec fn Palette.extends(self, earlier: Palette<T>) -> Bool {
+  opaque
+
+  every value: T {
+    if earlier.is_settled(value) {
+      @is_settled(value) and @listing(value) == earlier.listing(value)
+    }
+  }
+}
+
 // Equal values are all listed or all unlisted, and a tag is only for values that are equal.
 pub proof fn tags_follow_values<T: Equal + Copy + Owned>(palette: Palette<T>, value: T) {
   claim if palette.listing(value) is some(tag) { 0 < tag < starts_run }
@@ -65,12 +76,7 @@ pub inline fn Palette.tag_of(self, value: T) -> Tag? {
 
 // The same, but lists the value if there's room.
 pub fn Palette.admit(edit self, value: T) -> Tag? {
-  claim result == @listing(value) and @is_settled(value)
-  claim every other: T {
-    if (old self).is_settled(other) {
-      @is_settled(other) and @listing(other) == (old self).listing(other)
-    }
-  }
+  claim result == @listing(value) and @is_settled(value) and @extends(old self)
 
   if @tag_of(value) is some(tag) { return tag }
 

@@ -33,7 +33,27 @@ fn measure(title: Str, take points: List<Point>) {
   time("remove", points, point => board.remove(point).broken.size)
 }
 
+// Moves one piece back and forth between the ends of a crowded row, and times its writes.
+fn shuttle(crowd: Int, far: Int) {
+  var board = Board<Int>.new()
+  for x in 1..=crowd { board.place(Point(x, 0), 1) }
+  board.place(Point(far - 1, 0), 1)
+  writes = List.filled_by(1_000_000, i => Point(i / 2 % 2 * far, 0))
+  var is_placed = false
+  time("x = 0 to {far}", writes, point => {
+    is_placed = not is_placed
+    if is_placed { board.place(point, 1).created.size } else { board.remove(point).broken.size }
+  })
+}
+
 fn main() {
+  // In each pair of rows, the wider one has to move its center for every placement.
+  for (crowd, far) in [(20, 26), (29, 8186), (998, 8186)] {
+    Console.print("One piece moving along a row of {crowd + 2}")
+    shuttle(crowd, far)
+    shuttle(crowd, far + 1)
+  }
+
   for gap in [1, 1_000_000_000_000] {
     square = List.filled_by(cell_count, i => Point(i % side * gap, i / side * gap))
     measure("A square with a spacing of {gap.with_commas()}", square)

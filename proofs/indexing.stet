@@ -10,6 +10,8 @@ spec fn indexes<T: Equal + Copy + Owned>(
   hole: Point?,
   palette: Palette<T>,
 ) -> Bool {
+  opaque
+
   every axis: Axis, number: i128, at: Int {
     index.tag(axis, number, at) == tag_for(
       palette,
@@ -35,6 +37,15 @@ spec fn value_on<T: Equal + Copy + Owned>(
 spec fn tag_for<T: Equal + Copy + Owned>(palette: Palette<T>, value: T?, previous: T?) -> Tag {
   held = value else return empty
   palette.listing(held) else if previous == value { continues_run } else { starts_run }
+}
+
+// Whether every value on the board is listed already, or never will be.
+spec fn are_settled<T: Equal + Copy + Owned>(cells: Map<Point, T>, palette: Palette<T>) -> Bool {
+  opaque
+
+  every point: Point {
+    if cells.get(point) is some(value) { palette.is_settled(value) }
+  }
 }
 
 spec fn agree_elsewhere<T: Equal + Copy>(a: Map<Point, T>, b: Map<Point, T>, point: Point) -> Bool {
@@ -87,15 +98,33 @@ proof fn counts_by_steps<T: Equal + Copy + Owned>(
   }
 }
 
-proof fn settled_tags_stay<T: Equal + Copy + Owned>(
+// Listing a new value can't change the tag of one that's on the board already.
+proof fn admission_keeps_tags<T: Equal + Copy + Owned>(
   index: Index,
-  cells: Map<Point, T>,
-  before: Palette<T>,
-  after: Palette<T>,
+  before: Map<Point, T>,
+  after: Map<Point, T>,
+  fewer: Palette<T>,
+  more: Palette<T>,
+  point: Point,
 ) {
-  require indexes(index, cells, none, before)
-  require every _, value in cells { after.listing(value) == before.listing(value) }
-  claim indexes(index, cells, none, after)
+  require indexes(index, before, none, fewer), are_settled(before, fewer)
+  require agree_elsewhere(before, after, point), after.has(point), more.is_settled(after[point])
+  require more.extends(fewer)
+  claim indexes(index, before, none, more) and are_settled(after, more)
+
+  prove every _, value in before {
+    more.is_settled(value) and more.listing(value) == fewer.listing(value)
+  }
+}
+
+proof fn removal_keeps_values_settled<T: Equal + Copy + Owned>(
+  before: Map<Point, T>,
+  after: Map<Point, T>,
+  palette: Palette<T>,
+  point: Point,
+) {
+  require are_settled(before, palette), is_write(before, after, point, none)
+  claim are_settled(after, palette)
 }
 
 proof fn equal_value_keeps_tags<T: Equal + Copy + Owned>(

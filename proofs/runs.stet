@@ -22,7 +22,29 @@ spec fn split_of(point: Point, axis: Axis, reach: Reach) -> Split {
 }
 
 spec fn splits_of(point: Point, reaches: Reaches) -> [Split] {
+  opaque
+
+  claim result.size == 4
+  claim every i in 0..4 {
+    result[i] == split_of(point, Axis.all[i], reaches[i])
+      and has_parts(result[i]) == (reaches[i] != lone)
+  }
+
   Axis.all.map(axis => split_of(point, axis, reaches[Int(axis)]))
+}
+
+// Visiting a mask's set bits is the same as filtering by them.
+proof fn set_bits_filter(splits: [Split], mask: u64) {
+  require splits.size == 4, mask < 16, every i in 0..4 { has_bit(mask, i) == has_parts(splits[i]) }
+
+  spec kept = splits.filter(split => has_parts(split))
+  claim kept.size == mask.count_ones() and mask.count_ones() <= 4
+  claim every n in 0..kept.size {
+    0 <= nth_set_bit(mask, n) < 4 and kept[n] == splits[nth_set_bit(mask, n)]
+  }
+
+  prove splits == [splits[0], splits[1], splits[2], splits[3]]
+  cases mask
 }
 
 spec fn holds<T: Equal + Copy + Owned>(
@@ -287,6 +309,33 @@ proof fn new_reaches_are_walked<T: Equal + Copy + Owned>(
       listed_reach_is_walked(index, cells, hole, palette, point, axis, value, reaches[Int(axis)])
     }
   }
+}
+
+// The runs that a new value has could have been found before it was stored.
+proof fn added_reaches_are_walked<T: Equal + Copy + Owned>(
+  index: Index,
+  before: Map<Point, T>,
+  after: Map<Point, T>,
+  palette: Palette<T>,
+  point: Point,
+  reaches: Reaches,
+) {
+  require indexes(index, after, point, palette),
+    agree_elsewhere(before, after, point),
+    after.has(point)
+  require every axis: Axis {
+    if palette.listing(after[point]) is some(tag) {
+      index.is_reach(point, axis, tag, reaches[Int(axis)])
+    } else {
+      index.is_unlisted_reach(point, axis, after[point], after, reaches[Int(axis)])
+    }
+  }
+
+  claim splits_of(point, reaches) == walked_splits(before, point, after[point])
+
+  has_one_place(point)
+  prove indexes(index, before, point, palette)
+  new_reaches_are_walked(index, before, point, palette, point, after[point], reaches)
 }
 
 proof fn walked_whole_is_a_run<T: Equal + Copy + Owned>(
