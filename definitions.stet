@@ -96,6 +96,19 @@ pub spec fn is_report<T: Equal + Copy>(
     }
 }
 
+// Whether each of a report's lists is in the order row, column, diagonal, anti-diagonal.
+pub spec fn is_in_order<T: Equal + Copy>(report: Report<T>) -> Bool {
+  opaque
+
+  are_in_order(report.created.map(run => run.axis))
+    and are_in_order(report.joined.map(split => split.whole.axis))
+    and are_in_order(report.broken.map(split => split.whole.axis))
+}
+
+pub spec fn are_in_order(axes: [Axis]) -> Bool {
+  axes == [Axis.row, :column, :diagonal, :anti_diagonal].filter(axis => axes.has(axis))
+}
+
 // Whether a report names every run, anywhere on the board, that appeared or disappeared.
 pub spec fn names_every_change<T: Equal + Copy>(
   before: Map<Point, T>,
@@ -203,4 +216,20 @@ pub spec fn is_forecast<T: Equal + Copy>(
     and report.broken == lost
     and report.created == gained.filter(split => not has_parts(split)).map(split => split.whole)
     and report.joined == gained.filter(split => has_parts(split))
+}
+
+// Whether a report would be true of the write, and name every change, if the write were made.
+pub spec fn foretells<T: Equal + Copy>(
+  cells: Map<Point, T>,
+  point: Point,
+  value: T?,
+  report: Report<T>,
+) -> Bool {
+  opaque
+
+  every after: Map<Point, T> {
+    if is_write(cells, after, point, value) {
+      is_report(cells, after, point, report) and names_every_change(cells, after, report)
+    }
+  }
 }

@@ -125,11 +125,13 @@ pub inline fn Board.place(edit self, point: Point, take value: T) -> ignorable R
   claim is_forecast(old @cells, point, some(old value), result)
   claim is_report(old @cells, @cells, point, result)
   claim names_every_change(old @cells, @cells, result)
+  claim is_in_order(result)
   claim if (old self).preview_place(point, old value) returns preview { identical(result, preview) }
 
   report = @store(point, value)
   proof forecast_comes_true(old @cells, @cells, point, some(old value), report)
   proof report_is_complete(old @cells, @cells, point, some(old value), report)
+  proof forecast_is_in_order(old @cells, point, some(old value), report)
   report
 }
 
@@ -181,11 +183,13 @@ pub inline fn Board.remove(edit self, point: Point) -> ignorable Report<T> {
   claim is_forecast(old @cells, point, none, result)
   claim is_report(old @cells, @cells, point, result)
   claim names_every_change(old @cells, @cells, result)
+  claim is_in_order(result)
   claim if (old self).preview_remove(point) returns preview { identical(result, preview) }
 
   report = @clear(point)
   proof forecast_comes_true(old @cells, @cells, point, none, report)
   proof report_is_complete(old @cells, @cells, point, none, report)
+  proof forecast_is_in_order(old @cells, point, none, report)
   report
 }
 
@@ -207,6 +211,11 @@ inline fn Board.clear(edit self, point: Point) -> Report<T> {
 // Returns the report that `place` would.
 pub inline fn Board.preview_place(self, point: Point, value: T) -> Report<T> {
   claim is_forecast(@cells, point, some(value), result)
+  claim foretells(@cells, point, some(value), result) by {
+    forecast_foretells(@cells, point, some(value), result)
+  }
+
+  claim is_in_order(result) by { forecast_is_in_order(@cells, point, some(value), result) }
 
   proof cells_are_indexed(self)
   @prefetch(point)
@@ -231,6 +240,11 @@ pub inline fn Board.preview_place(self, point: Point, value: T) -> Report<T> {
 // Returns the report that `remove` would.
 pub fn Board.preview_remove(self, point: Point) -> Report<T> {
   claim is_forecast(@cells, point, none, result)
+  claim foretells(@cells, point, none, result) by {
+    forecast_foretells(@cells, point, none, result)
+  }
+
+  claim is_in_order(result) by { forecast_is_in_order(@cells, point, none, result) }
 
   previous = @cells.get(point) else return Report { previous: none }
   Report { previous, broken: @splits_of_cell(point) }

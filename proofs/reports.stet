@@ -208,3 +208,51 @@ proof fn report_is_complete<T: Equal + Copy>(
     change_is_named(before, after, point, report, run)
   }
 }
+
+proof fn forecast_foretells<T: Equal + Copy>(
+  cells: Map<Point, T>,
+  point: Point,
+  value: T?,
+  report: Report<T>,
+) {
+  require is_forecast(cells, point, value, report)
+  claim foretells(cells, point, value, report)
+
+  prove every after: Map<Point, T> {
+    if is_write(cells, after, point, value) {
+      is_report(cells, after, point, report) and names_every_change(cells, after, report)
+    }
+  } by {
+    forecast_comes_true(cells, after, point, value, report)
+    report_is_complete(cells, after, point, value, report)
+  }
+}
+
+proof fn forecast_is_in_order<T: Equal + Copy>(
+  cells: Map<Point, T>,
+  point: Point,
+  value: T?,
+  report: Report<T>,
+) {
+  require is_forecast(cells, point, value, report)
+  claim is_in_order(report)
+
+  if cells.get(point) is some(previous) {
+    filters_keep_order(walked_splits(cells, point, previous))
+  }
+
+  if value is some(placed) { filters_keep_order(walked_splits(cells, point, placed)) }
+}
+
+proof fn filters_keep_order(splits: [Split]) {
+  require splits.size == 4, every i, split in splits { Int(split.whole.axis) == i }
+  claim are_in_order(splits.map(split => split.whole.axis))
+  claim are_in_order(splits.filter(split => has_parts(split)).map(split => split.whole.axis))
+  claim are_in_order(
+    splits.filter(split => not has_parts(split)).map(split => split.whole).map(run => run.axis)
+  )
+
+  prove splits == [splits[0], splits[1], splits[2], splits[3]]
+
+  cases has_parts(splits[0]), has_parts(splits[1]), has_parts(splits[2]), has_parts(splits[3])
+}
