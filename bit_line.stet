@@ -164,14 +164,15 @@ pub inline fn BitLine.count_between(self, low: Int, high: Int) -> Int {
 }
 
 pub inline fn BitLine.reach(self, at: Int, tag: Tag) -> Reach {
+  proved require tag != empty
   claim is_reach(other => @tag(other), at, tag, result)
 
   reach_in(@words[tag - 1], @bit_of(at))
 }
 
-// Gives an empty cell a tag, or takes that tag away again. There has to be room for the cell.
+// Gives an empty cell a tag, or takes that tag away again.
 pub inline fn BitLine.toggle(edit self, at: Int, tag: Tag) -> Reach {
-  proved require @covers(at), @tag(at) == empty or @tag(at) == tag
+  proved require @covers(at), tag != empty, @tag(at) == empty or @tag(at) == tag
   claim is_retagged(
     other => (old self).tag(other),
     other => @tag(other),

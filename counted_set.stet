@@ -124,12 +124,25 @@ fn leaf_of(take keys: List<i128>) -> Node {
 }
 
 fn branch_of(take children: List<Node>) -> Node {
-  proved require are_children(children)
+  proved require are_children(children), is_countable(children)
 
   Node { first: children[0].first, size: total_size(children), body: :branch(children) }
 }
 
-fn total_size(nodes: [Node]) -> Int { nodes.sum(node => node.size) }
+fn total_size(nodes: [Node]) -> Int {
+  proved require is_countable(nodes)
+  claim result == nodes.sum(node => node.size)
+
+  var total = 0
+  for i, node in nodes {
+    invariant total == nodes[..i].sum(other => other.size)
+
+    prove nodes[..=i].sum(other => other.size) <= nodes.sum(other => other.size)
+    total += node.size
+  }
+
+  total
+}
 
 fn Node.width(self) -> Int {
   match @body {
@@ -270,7 +283,7 @@ fn split_if_wide(edit nodes: List<Node>, at: Int, max_width: Width) {
 // A node is merged at a quarter of the limit and not at half, so that adding and removing one key
 // doesn't split and merge it each time.
 fn merge_if_narrow(edit nodes: List<Node>, at: Int, max_width: Width) {
-  proved require nodes.size >= 2, 0 <= at < nodes.size
+  proved require nodes.size >= 2, 0 <= at < nodes.size, is_countable(nodes)
   proved require every i, node in nodes {
     node.width() >= if i == at { 1 } else { 2 }
   }
@@ -305,7 +318,7 @@ fn Node.split_off_half(edit self) -> Node {
 
 // Takes over the keys or children of the next sibling.
 fn Node.append(edit self, take upper: Node) {
-  proved require @width() >= 1
+  proved require @width() >= 1, @size + upper.size <= max_size
   claim keys_of(self) == keys_of(old self) + keys_of(old upper)
   claim @width() == (old self).width() + (old upper).width()
 

@@ -31,6 +31,8 @@ pub table Direction | axis: Axis     | sign: Int {
 
 // Returns the next cell in a direction, or none if one of its coordinates wouldn't fit in an Int.
 pub fn Point.step(self, direction: Direction) -> Point? {
+  claim result == cell_at(self, direction.axis, direction.sign)
+
   moved(self, direction.axis, direction.sign)
 }
 
@@ -47,6 +49,7 @@ pub fn moved(start: Point, axis: Axis, steps: i128) -> Point? {
 
 // The same, for a cell that's known to be on the board.
 pub inline fn ahead(start: Point, axis: Axis, steps: Int) -> Point {
+  proved require cell_at(start, axis, steps) is not none, steps > Int.min_value()
   claim result == cell_at(start, axis, steps)
 
   Point(start.x + steps * axis.dx, start.y + steps * axis.dy)
@@ -87,8 +90,9 @@ pub inline fn along(point: Point, axis: Axis) -> Int {
   if axis == :column { point.y } else { point.x }
 }
 
-// Returns the cell at some place on a line, which has to be on the board.
+// Returns the cell at some place on a line.
 pub inline fn point_on(axis: Axis, line: i128, at: Int) -> Point {
+  proved require cell_on(axis, line, at) is not none
   claim line_number(result, axis) == line and along(result, axis) == at
 
   match axis {

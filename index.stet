@@ -3,13 +3,14 @@
 part proofs/index
 
 import ./geometry {
-  Axis, Direction, Point, ahead, along, cell_at, cell_on, line_number, moved, point_on,
+  Axis, Direction, Point, ahead, along, cell_at, cell_on, in_line, line_number, moved, point_on,
   places_follow_steps,
 }
 import ./line_table { LineTable }
 import ./palette { continues_run, starts_run }
 import ./tags {
-  Reach, Tag, count_in, empty, is_int, is_nearest, is_reach, lone, reaches_back, reaches_on,
+  Reach, Tag, count_in, empty, is_int, is_nearest, is_reach, lone, run_length, reaches_back,
+  reaches_on,
 }
 
 pub type Index { tables: [LineTable; 4] }
@@ -49,6 +50,7 @@ fn Index.tag_at(self, point: Point, axis: Axis) -> Tag {
 }
 
 pub fn Index.first_from(self, start: Point, direction: Direction) -> Point? {
+  proved require @is_on_board()
   spec way = direction.axis
   claim if result is some(found) { line_number(found, way) == line_number(start, way) }
   claim is_nearest(
@@ -64,8 +66,8 @@ pub fn Index.first_from(self, start: Point, direction: Direction) -> Point? {
   point_on(axis, number, try line.nearest(along(start, axis), direction.sign))
 }
 
-// The two cells have to be in line on the axis.
 pub fn Index.count_between(self, a: Point, b: Point, axis: Axis) -> Int {
+  proved require in_line(a, b, axis)
   spec low = min(along(a, axis), along(b, axis))
   spec high = max(along(a, axis), along(b, axis))
   claim result == count_in(at => @tag_by(a, axis, at), low + 1, high)
@@ -96,16 +98,16 @@ fn Index.look_up_reach(self, point: Point, axis: Axis) -> Reach? {
   tag = @tag_at(point, axis)
   if tag == empty { return none }
   reach = @reach(point, axis, if tag == starts_run { continues_run } else { tag })
-  before = if tag == starts_run { 0 } else { reach.before + Int(tag == continues_run) }
+  before = if tag == starts_run { 0 } else { run_length(reach.before + Int(tag == continues_run)) }
   Reach { ..reach, before }
 }
 
 // The same on every axis, for a cell that's occupied.
 pub fn Index.reaches_of_cell<T>(self, point: Point, cells: Map<Point, T>) -> Reaches {
-  proved require @has_cells(cells)
+  proved require @has_cells(cells), cells.has(point)
   claim every axis: Axis { @is_own_reach(point, axis, result[Int(axis)]) }
 
-  on_each_axis(axis => @reach_of_cell(point, axis, cells) else panic("the cell is occupied"))
+  on_each_axis(axis => @reach_of_cell(point, axis, cells) else never)
 }
 
 // Returns how far a cell's runs would go if it had the tag, whatever it has now.
@@ -147,6 +149,7 @@ pub inline fn Index.add(edit self, point: Point, tag: Tag) -> Reaches {
 
 // Empties a cell, and returns how far its runs went. The tag is none if its value is unlisted.
 pub inline fn Index.remove(edit self, point: Point, tag: Tag?) -> Reaches {
+  proved require @is_on_board()
   proved require every axis: Axis {
     own = @tag_by(point, axis, along(point, axis))
     if tag is some(listed) { own == listed and empty < own < starts_run } else { own >= starts_run }
@@ -205,11 +208,11 @@ pub fn Index.reaches_of_unlisted<T: Equal + Copy>(
   on_each_axis(axis => {
     var before = 0, after = 0
     if moved(point, axis, -1) is some(previous) and cells.get(previous) == value {
-      before = 1 + @reach(point, axis, continues_run).before
+      before = run_length(1 + @reach(point, axis, continues_run).before)
     }
 
     if moved(point, axis, 1) is some(next) and cells.get(next) == value {
-      after = 1 + @reach(next, axis, continues_run).after
+      after = run_length(1 + @reach(next, axis, continues_run).after)
     }
 
     Reach { before, after }
@@ -259,13 +262,14 @@ pub fn Index.add_unlisted<T: Equal + Copy>(
 }
 
 fn Index.remove_unlisted(edit self, point: Point) -> Reaches {
+  proved require @is_on_board()
   proved require every axis: Axis { @tag_by(point, axis, along(point, axis)) >= starts_run }
   claim every axis: Axis { (old self).is_own_reach(point, axis, result[Int(axis)]) }
   claim every axis: Axis, number: i128, at: Int {
     @tag(axis, number, at) == (old self).tag_without(point, true, axis, number, at)
   }
 
-  reaches = on_each_axis(axis => @look_up_reach(point, axis) else panic("the cell is occupied"))
+  reaches = on_each_axis(axis => @look_up_reach(point, axis) else never)
   for done, axis in Axis.all {
     invariant every way: Axis, number: i128, at: Int {
       @tag(way, number, at)
@@ -278,6 +282,8 @@ fn Index.remove_unlisted(edit self, point: Point) -> Reaches {
 
     reach = reaches[Int(axis)]
     if reach.after > 0 {
+      prove (old self).tag_by(point, axis, along(point, axis) + 1) == continues_run
+      proof places_follow_steps(point, axis, 1)
       @retag(ahead(point, axis, 1), axis, continues_run, starts_run)
     }
 

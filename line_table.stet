@@ -101,7 +101,7 @@ pub inline fn LineTable.remove(edit self, number: i128, at: Int, tag: Tag) -> Re
 }
 
 fn LineTable.remove_overflow(edit self, number: i128, at: Int, tag: Tag) -> Reach {
-  proved require @tag(number, at) == tag, tag != empty
+  proved require @find_slot(number) is none, @tag(number, at) == tag, tag != empty
   claim is_retagged(old self, self, number, at, empty)
   claim is_reach(other => (old self).tag(number, other), at, tag, result)
 
@@ -112,8 +112,10 @@ fn LineTable.remove_overflow(edit self, number: i128, at: Int, tag: Tag) -> Reac
 }
 
 // Returns the index of a line's slot, and first gives it one if it's a new line and that slot is
-// free. The table has to have slots.
+// free.
 fn LineTable.take_slot(edit self, number: i128) -> Int? {
+  proved require not @slots.is_empty()
+  claim @slots.size == old @slots.size
   claim result == @find_slot(number)
   claim every line: i128, at: Int { @tag(line, at) == (old self).tag(line, at) }
 
@@ -126,7 +128,8 @@ fn LineTable.take_slot(edit self, number: i128) -> Int? {
 }
 
 fn LineTable.put(edit self, number: i128, take line: Line) {
-  proved require not is_blank(at => line.tag(at))
+  proved require not @slots.is_empty(), not is_blank(at => line.tag(at))
+  claim @slots.size == old @slots.size
   claim every other: i128, at: Int {
     @tag(other, at) == if other == number { (old line).tag(at) } else { (old self).tag(other, at) }
   }
@@ -140,6 +143,7 @@ fn LineTable.put(edit self, number: i128, take line: Line) {
 
 // Doubles the slots, and gives each line another chance at one.
 fn LineTable.grow(edit self) {
+  claim not @slots.is_empty()
   claim every number: i128, at: Int { @tag(number, at) == (old self).tag(number, at) }
 
   size = max(2 * @slots.size, min_slots)

@@ -7,6 +7,9 @@
 
 pub module
 
+// The claims are about calls that return, so each index and sum has to be proved too.
+must only panic explicitly
+
 part definitions, proofs/indexing, proofs/runs, proofs/reports
 
 import masks
@@ -35,7 +38,12 @@ pub type Board<T: Equal + Copy + Owned> {
 pub data Run { axis: Axis, first: Point, last: Point }
 
 // Returns the number of cells in the run.
-pub inline fn Run.length(self) -> Int { along(@last, @axis) - along(@first, @axis) + 1 }
+pub inline fn Run.length(self) -> Int {
+  claim result == steps_to(@first, @last, @axis) + 1
+
+  along(@last, @axis).checked_sub(along(@first, @axis))?.checked_add(1)
+    else panic("no run is that long")
+}
 
 // What a write did. Each list has at most one entry for each axis, and they're all empty if the
 // cell's value stayed the same.
@@ -77,6 +85,7 @@ pub fn Board.first_from(self, start: Point, direction: Direction) -> Point? {
     }
   }
 
+  proof cells_are_indexed(self)
   proof line_is_indexed(self, start, axis)
 
   // A caller that looks one way from a cell usually looks other ways too.
@@ -321,6 +330,7 @@ inline fn lone_runs(point: Point, reaches: Reaches) -> List<Run> {
 
 // Returns a split for each run that's longer than this cell.
 inline fn long_splits(point: Point, reaches: Reaches) -> List<Split> {
+  proved require every axis: Axis { is_on_board(point, axis, reaches[Int(axis)]) }
   claim result == splits_of(point, reaches).filter(split => has_parts(split))
 
   axes = long_axes(reaches)
@@ -333,6 +343,7 @@ inline fn long_splits(point: Point, reaches: Reaches) -> List<Split> {
 
 // Returns a split for each axis.
 inline fn all_splits(point: Point, reaches: Reaches) -> List<Split> {
+  proved require every axis: Axis { is_on_board(point, axis, reaches[Int(axis)]) }
   claim result == splits_of(point, reaches)
 
   var axes = long_axes(reaches)
@@ -358,6 +369,7 @@ inline fn all_splits(point: Point, reaches: Reaches) -> List<Split> {
 }
 
 inline fn split_at(point: Point, axis: Axis, reach: Reach) -> Split {
+  proved require is_on_board(point, axis, reach)
   claim result == split_of(point, axis, reach)
 
   (first, last) = (ahead(point, axis, -reach.before), ahead(point, axis, reach.after))

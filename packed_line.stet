@@ -303,6 +303,7 @@ inline fn first_set_bit_of(low: u64, high: u64) -> Int {
 
 // Returns a bit for each entry of two blocks, which is set if it isn't less than the limit.
 inline fn reaching(entries: [Entry], first: Int, second: Int, limit: Entry) -> u64 {
+  proved require 0 <= first <= second <= entries.size - block_size
   claim every k in 0..64 {
     has_bit(result, k)
       == (entries[if k < block_size { first + k } else { second + k - block_size }] >= limit)
@@ -429,13 +430,15 @@ simd fn stretch_before(entries: [Entry]) -> Size {
 
 // Returns how many entries at the start are neighbors with one tag.
 simd fn stretch_after(entries: [Entry]) -> Size {
-  proved require is_in_order(entries)
+  proved require is_in_order(entries), are_valid(entries)
+  proved require entries.size > 0, entries[0] != unused, entries[entries.size - 1] == unused
   claim 1 <= result < entries.size and are_neighbors(entries, 0, result)
   claim not follows(entries, result)
 
   var last = 0
   while last + block_size < entries.size {
-    invariant 0 <= last and are_neighbors(entries, 0, last + 1)
+    invariant 0 <= last < entries.size and entries[last] != unused
+    invariant are_neighbors(entries, 0, last + 1)
 
     block = entries[last..=last + block_size]
     gaps = masks.bitmask_x32(k => block[k + 1] -% block[k] != step)
@@ -444,7 +447,8 @@ simd fn stretch_after(entries: [Entry]) -> Size {
   }
 
   while Int(entries[last + 1]) - entries[last] == step {
-    invariant 0 <= last and are_neighbors(entries, 0, last + 1)
+    invariant 0 <= last < entries.size and entries[last] != unused
+    invariant are_neighbors(entries, 0, last + 1)
 
     last += 1
   }

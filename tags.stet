@@ -14,6 +14,10 @@ pub data Reach { before: Size, after: Size }
 
 pub const lone = Reach { before: 0, after: 0 }
 
+pub inline fn run_length(cells: i128) -> Size {
+  Size.of(cells) else panic("a run's cells fit in memory")
+}
+
 // The rest of this file says what a line's calls do, whatever its form. To a claim, a line is a
 // function from each place to its tag, which is `empty` at any place that isn't an Int.
 

@@ -6,7 +6,7 @@ part proofs/tree_line
 import ./counted_set { CountedSet, is_ascending }
 import ./tags {
   Reach, Tag, TaggedCell, are_cells, count_in, empty, is_blank, is_int, is_nearest, is_reach,
-  is_retagged, max_tag, tag_bits, reaches_back, reaches_on,
+  is_retagged, max_tag, tag_bits, reaches_back, reaches_on, run_length,
 }
 
 pub type TreeLine {
@@ -57,9 +57,20 @@ pub fn TreeLine.new() -> TreeLine {
 }
 
 // Keys are in the order of their cells.
-fn key(at: i128, tag: Tag) -> i128 { (at << tag_bits) + tag }
+fn key(at: i128, tag: Tag) -> i128 {
+  proved require is_near_board(at)
 
-fn cell_of(key: i128) -> Int { Int(key >> tag_bits) }
+  (at << tag_bits) + tag
+}
+
+// A search can look up to two places past either end of a line.
+spec fn is_near_board(at: Int) -> Bool { Int.min_value() - 2 <= at <= Int.max_value() + 2 }
+
+fn cell_of(key: i128) -> Int {
+  proved require is_int(key >> tag_bits)
+
+  Int(key >> tag_bits)
+}
 
 fn tag_of(key: i128) -> Tag { Int(key & max_tag) }
 
@@ -75,6 +86,7 @@ pub fn TreeLine.cells(self) -> List<TaggedCell> {
 
   var cells = List<TaggedCell>(), last = i128.min_value()
   while @keys.after(last) is some(next) {
+    decreases i128.max_value() - last
     invariant last == i128.min_value() or @keys.members().has(last)
     invariant are_cells(at => if at <= last >> tag_bits { @tag(at) } else { empty }, cells)
 
@@ -86,7 +98,7 @@ pub fn TreeLine.cells(self) -> List<TaggedCell> {
 }
 
 fn TreeLine.has(self, at: i128, tag: Tag) -> Bool {
-  proved require tag != empty
+  proved require tag != empty, is_near_board(at)
   claim result == (@tag(at) == tag)
 
   @keys.after(key(at, tag) - 1) == key(at, tag)
@@ -121,7 +133,7 @@ pub fn TreeLine.reach(self, at: Int, tag: Tag) -> Reach {
 }
 
 fn TreeLine.reach_toward(self, at: i128, tag: Tag, sign: Int) -> Size {
-  proved require tag != empty, sign == 1 or sign == -1
+  proved require tag != empty, is_int(at), sign == 1 or sign == -1
   claim if sign > 0 {
     reaches_on(other => @tag(other), at, tag, result)
   } else {
@@ -132,11 +144,15 @@ fn TreeLine.reach_toward(self, at: i128, tag: Tag, sign: Int) -> Size {
   if not @has(next, tag) { return 0 }
   if not @has(next + sign, tag) { return 1 }
   end = if sign > 0 { @ends.after(next) } else { @ends.before(next) }
-  proof if end is some(last) {
-    if sign > 0 { stretch_goes_on(self, next, last) } else { stretch_goes_back(self, last, next) }
+  proof if sign > 0 {
+    stretch_goes_on(self, next, end else Int.max_value() + 1)
+  } else {
+    stretch_goes_back(self, end else Int.min_value() - 1, next)
   }
 
-  Int(((end else panic("every stretch has two ends")) - at) * sign)
+  prove @tag(Int.max_value() + 1) == empty and @tag(Int.min_value() - 1) == empty
+  prove end is not none
+  run_length(((end else never) - at) * sign)
 }
 
 pub fn TreeLine.add(edit self, at: Int, tag: Tag) -> Reach {
@@ -165,6 +181,7 @@ pub fn TreeLine.remove(edit self, at: Int, tag: Tag) -> Reach {
 
 // Updates the ends, for a cell that has been added or removed.
 fn relink(edit ends: CountedSet, at: Int, reach: Reach) {
+  proved require reach.before == 0 or is_int(at - 1), reach.after == 0 or is_int(at + 1)
   claim every other: i128 {
     ends.members().has(other)
       == ((old ends).members().has(other)

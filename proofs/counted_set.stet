@@ -16,6 +16,10 @@ spec fn are_children(nodes: [Node]) -> Bool {
   nodes.size >= 1 and every node in nodes { node.width() >= 2 }
 }
 
+const max_size = 1 << 56  // The greatest Size.
+
+spec fn is_countable(nodes: [Node]) -> Bool { nodes.sum(node => node.size) <= max_size }
+
 // Whether `more` is `fewer` with the key added, and both are in order.
 spec fn is_with(more: [i128], fewer: [i128], key: i128) -> Bool {
   is_ascending(more)

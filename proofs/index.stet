@@ -15,6 +15,13 @@ spec fn holds<T: Equal + Copy>(cells: Map<Point, T>, cell: Point?, value: T) -> 
   cell is some(point) and cells.get(point) == value
 }
 
+// Whether each place that has a tag is a cell. A diagonal has places that aren't.
+pub spec fn Index.is_on_board(self) -> Bool {
+  every axis: Axis, number: i128, at: Int {
+    @tag(axis, number, at) == empty or cell_on(axis, number, at) is not none
+  }
+}
+
 // Whether just the occupied cells have tags, and none continues a run from an empty cell.
 pub spec fn Index.has_cells<T>(self, cells: Map<Point, T>) -> Bool {
   every axis: Axis, number: i128, at: Int {

@@ -60,7 +60,7 @@ proof fn has_one_place(point: Point) {
 }
 
 proof fn cells_are_indexed<T: Equal + Copy + Owned>(board: Board<T>) {
-  claim board.index.has_cells(board.cells)
+  claim board.index.has_cells(board.cells) and board.index.is_on_board()
 }
 
 proof fn line_is_indexed<T: Equal + Copy + Owned>(board: Board<T>, start: Point, axis: Axis) {
@@ -148,6 +148,7 @@ proof fn own_tags<T: Equal + Copy + Owned>(
   point: Point,
 ) {
   require indexes(index, cells, none, palette), cells.has(point)
+  claim index.is_on_board()
   claim every axis: Axis {
     own = index.tag_by(point, axis, along(point, axis))
     if palette.listing(cells[point]) is some(listed) {

@@ -2,6 +2,10 @@
 
 part of lineboard
 
+spec fn is_on_board(point: Point, axis: Axis, reach: Reach) -> Bool {
+  cell_at(point, axis, -reach.before) is not none and cell_at(point, axis, reach.after) is not none
+}
+
 // The run that has this reach around a cell.
 spec fn split_of(point: Point, axis: Axis, reach: Reach) -> Split {
   first = cell_at(point, axis, -reach.before) else point
@@ -108,6 +112,7 @@ proof fn streak_is_walked<T: Equal + Copy + Owned>(
   reach: Reach,
 ) {
   require is_streak(cells, point, axis, value, reach)
+  claim is_on_board(point, axis, reach)
   claim split_of(point, axis, reach) == walked_split(cells, point, axis, value)
 
   spec number = line_number(point, axis)
@@ -139,6 +144,7 @@ proof fn listed_reach_is_walked<T: Equal + Copy + Owned>(
 ) {
   require indexes(index, cells, hole, palette), hole is none or hole == point
   require palette.listing(value) is some(tag) and index.is_reach(point, axis, tag, reach)
+  claim is_on_board(point, axis, reach)
   claim split_of(point, axis, reach) == walked_split(cells, point, axis, value)
 
   tags_follow_values(palette, value)
@@ -189,6 +195,7 @@ proof fn unlisted_reach_is_walked<T: Equal + Copy + Owned>(
 ) {
   require indexes(index, cells, hole, palette), hole is none or hole == point
   require palette.listing(value) is none, index.is_unlisted_reach(point, axis, value, cells, reach)
+  claim is_on_board(point, axis, reach)
   claim split_of(point, axis, reach) == walked_split(cells, point, axis, value)
 
   spec number = line_number(point, axis)
@@ -246,6 +253,7 @@ proof fn own_reach_is_walked<T: Equal + Copy + Owned>(
   require indexes(index, cells, none, palette),
     cells.has(point),
     index.is_own_reach(point, axis, reach)
+  claim is_on_board(point, axis, reach)
   claim split_of(point, axis, reach) == walked_split(cells, point, axis, cells[point])
 
   own_tags(index, cells, palette, point)
@@ -271,10 +279,13 @@ proof fn own_reaches_are_walked<T: Equal + Copy + Owned>(
 ) {
   require indexes(index, cells, none, palette), cells.has(point)
   require every axis: Axis { index.is_own_reach(point, axis, reaches[Int(axis)]) }
+  claim every axis: Axis { is_on_board(point, axis, reaches[Int(axis)]) }
   claim splits_of(point, reaches) == walked_splits(cells, point, cells[point])
 
   prove every axis: Axis {
-    split_of(point, axis, reaches[Int(axis)]) == walked_split(cells, point, axis, cells[point])
+    is_on_board(point, axis, reaches[Int(axis)])
+      and split_of(point, axis, reaches[Int(axis)])
+        == walked_split(cells, point, axis, cells[point])
   } by {
     own_reach_is_walked(index, cells, palette, point, axis, reaches[Int(axis)])
   }
@@ -298,10 +309,12 @@ proof fn new_reaches_are_walked<T: Equal + Copy + Owned>(
     }
   }
 
+  claim every axis: Axis { is_on_board(point, axis, reaches[Int(axis)]) }
   claim splits_of(point, reaches) == walked_splits(cells, point, value)
 
   prove every axis: Axis {
-    split_of(point, axis, reaches[Int(axis)]) == walked_split(cells, point, axis, value)
+    is_on_board(point, axis, reaches[Int(axis)])
+      and split_of(point, axis, reaches[Int(axis)]) == walked_split(cells, point, axis, value)
   } by {
     if palette.listing(value) is none {
       unlisted_reach_is_walked(index, cells, hole, palette, point, axis, value, reaches[Int(axis)])
@@ -331,6 +344,7 @@ proof fn added_reaches_are_walked<T: Equal + Copy + Owned>(
     }
   }
 
+  claim every axis: Axis { is_on_board(point, axis, reaches[Int(axis)]) }
   claim splits_of(point, reaches) == walked_splits(before, point, after[point])
 
   has_one_place(point)
