@@ -156,7 +156,6 @@ pub inline fn BitLine.count_between(self, low: Int, high: Int) -> Int {
   proof {
     ones_are_cells(self, low + 1, high)
     ones_between(@occupied(), @bit_of(low), @bit_of(high))
-    one_more_bit(@occupied(), 0)
     one_more_bit(@occupied(), last_bit)
   }
 
@@ -185,7 +184,6 @@ pub inline fn BitLine.toggle(edit self, at: Int, tag: Tag) -> Reach {
   bit: Bit = at - @center + center_bit
   word = @words[tag - 1]
   @words[tag - 1] = word ^ (u32(1) << bit)
-  proof flips_one_bit(word, bit)
   reach_in(word, bit)
 }
 

@@ -134,12 +134,7 @@ fn total_size(nodes: [Node]) -> Int {
   claim result == nodes.sum(node => node.size)
 
   var total = 0
-  for i, node in nodes {
-    invariant total == nodes[..i].sum(other => other.size)
-
-    prove nodes[..=i].sum(other => other.size) <= nodes.sum(other => other.size)
-    total += node.size
-  }
+  for node in nodes { total += node.size }
 
   total
 }
@@ -202,7 +197,6 @@ fn Node.count_below(self, key: i128) -> Int {
     :leaf(keys) => keys.partition_point(other => other < key)
     :branch(children) => {
       at = child_for(children, key)
-      proof child_is_in_order(children, at)
       proof total_is_right(children[..at])
       prove keys_in(children[..at]).count(other => other < key) == keys_in(children[..at]).size
       prove keys_in(children[at + 1..]).count(other => other < key) == 0

@@ -173,12 +173,10 @@ fn Line.rebuild(edit self, at: Int) {
   high = max(cells.last()?.at else at, at)
   center = Int((i128(low) + high) >> 1)
   radius = i128(high) - center
-  prove every cell in cells { low <= cell.at <= high }
   if radius <= bit_line.radius {
     var line = BitLine.new(center)
     for i, cell in cells {
       invariant are_cells(other => line.tag(other), cells[..i])
-      invariant every other in low..high + 1 { line.covers(other) }
 
       _ = line.toggle(cell.at, cell.tag)
     }

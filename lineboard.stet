@@ -355,7 +355,6 @@ inline fn all_splits(point: Point, reaches: Reaches) -> List<Split> {
   ]
 
   while axes != 0 {
-    invariant splits.size == 4
     invariant every i in 0..4 {
       has_bit(axes, i) or splits[i] == split_of(point, Axis.all[i], reaches[i])
     }

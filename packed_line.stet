@@ -102,13 +102,7 @@ pub fn PackedLine.new(center: Int, cells: [TaggedCell]) -> PackedLine {
   claim every at: Int { result.covers(at) == (-radius <= at - center <= radius) }
 
   var entries = List.filled((cells.size + 2).round_up(block_size), unused)
-  for i, cell in cells {
-    invariant every j in 0..entries.size {
-      entries[j] == if j < i { (cells[j].at - center) * step + cells[j].tag } else { Int(unused) }
-    }
-
-    entries[i] = entry(cell.at - center, cell.tag)
-  }
+  for i, cell in cells { entries[i] = entry(cell.at - center, cell.tag) }
 
   PackedLine { center, entries }
 }
@@ -254,7 +248,6 @@ pub simd fn PackedLine.remove(edit self, at: Int, tag: Tag) -> Reach {
   index = rank(@entries, removed)
   reach = reach_around(@entries, index, index + 1, removed)
   delete(edit @entries, removed)
-  proof one_was_deleted(old @entries, @entries, index)
   reach
 }
 
@@ -325,6 +318,8 @@ inline fn insert(edit entries: [Entry], added: Entry) {
     invariant 0 <= at <= entries.size and at % block_size == 0
     invariant before[block_size - 1]
       == if at == 0 { i16.min_value() } else { (old entries)[at - 1] }
+
+    // The blocks before this one are done, and the rest are untouched.
     invariant every i in 0..entries.size {
       entries[i] == if i < at { after_insert(old entries, added, i) } else { (old entries)[i] }
     }
@@ -350,13 +345,10 @@ inline fn delete(edit entries: [Entry], removed: Entry) {
   while at >= 0 {
     invariant -block_size <= at <= entries.size - block_size and at % block_size == 0
     invariant after[0] == ((old entries).get(at + block_size) else unused)
-    invariant every i in 0..entries.size {
-      entries[i]
-        == if i >= at + block_size {
-          after_delete(old entries, removed, i)
-        } else {
-          (old entries)[i]
-        }
+
+    // The blocks after this one are done.
+    invariant every i in at + block_size..entries.size {
+      entries[i] == after_delete(old entries, removed, i)
     }
 
     var block = [unused; block_size], shifted = [unused; block_size]
@@ -419,11 +411,7 @@ simd fn stretch_before(entries: [Entry]) -> Size {
     first -= block_size
   }
 
-  while first > 0 and Int(entries[first]) - entries[first - 1] == step {
-    invariant 0 <= first < entries.size and are_neighbors(entries, first, entries.size)
-
-    first -= 1
-  }
+  while first > 0 and Int(entries[first]) - entries[first - 1] == step { first -= 1 }
 
   entries.size - first
 }
@@ -437,7 +425,6 @@ simd fn stretch_after(entries: [Entry]) -> Size {
 
   var last = 0
   while last + block_size < entries.size {
-    invariant 0 <= last < entries.size and entries[last] != unused
     invariant are_neighbors(entries, 0, last + 1)
 
     block = entries[last..=last + block_size]
@@ -446,12 +433,7 @@ simd fn stretch_after(entries: [Entry]) -> Size {
     last += block_size
   }
 
-  while Int(entries[last + 1]) - entries[last] == step {
-    invariant 0 <= last < entries.size and entries[last] != unused
-    invariant are_neighbors(entries, 0, last + 1)
-
-    last += 1
-  }
+  while Int(entries[last + 1]) - entries[last] == step { last += 1 }
 
   last + 1
 }

@@ -77,7 +77,6 @@ fn tag_of(key: i128) -> Tag { Int(key & max_tag) }
 pub fn TreeLine.is_empty(self) -> Bool {
   claim result == is_blank(at => @tag(at))
 
-  prove if @keys.members().first() is some(first) { @tag(first >> tag_bits) != empty }
   @keys.size() == 0
 }
 
@@ -151,7 +150,6 @@ fn TreeLine.reach_toward(self, at: i128, tag: Tag, sign: Int) -> Size {
   }
 
   prove @tag(Int.max_value() + 1) == empty and @tag(Int.min_value() - 1) == empty
-  prove end is not none
   run_length(((end else never) - at) * sign)
 }
 

@@ -2,12 +2,6 @@
 
 part of bit_line
 
-proof fn flips_one_bit(word: u32, bit: Bit) {
-  claim every other in 0..32 {
-    has_bit32(word ^ (u32(1) << bit), other) == (has_bit32(word, other) != (other == bit))
-  }
-}
-
 proof fn masks_keep_bits(word: u32, bit: Bit) {
   claim every other in 0..32 {
     has_bit32(word & bits_above(bit), other) == (has_bit32(word, other) and other > bit)

@@ -136,6 +136,4 @@ proof fn neighbors_are_indexed<T>(index: Index, cells: Map<Point, T>, point: Poi
     or is_occupied(cells, cell_at(point, axis, -1))
 
   places_follow_steps(point, axis, -1)
-  places_follow_steps(point, axis, 0)
-  places_follow_steps(point, axis, 1)
 }

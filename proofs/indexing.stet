@@ -137,8 +137,6 @@ proof fn equal_value_keeps_tags<T: Equal + Copy + Owned>(
   require indexes(index, before, none, palette), agree_elsewhere(before, after, point)
   require after.has(point), before.get(point) == after.get(point)
   claim indexes(index, after, none, palette)
-
-  tags_follow_values(palette, after[point])
 }
 
 proof fn own_tags<T: Equal + Copy + Owned>(
@@ -212,8 +210,6 @@ proof fn tags_by_a_hole<T: Equal + Copy + Owned>(
   } by {
     places_follow_steps(point, axis, 1)
   }
-
-  tags_follow_values(palette, cells[point])
 }
 
 proof fn addition_fills_the_hole<T: Equal + Copy + Owned>(

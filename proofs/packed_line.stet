@@ -24,21 +24,7 @@ proof fn ranks_count_cells(line: PackedLine, low: Int, high: Int) {
   claim count_in(at => line.tag(at), low, high)
     == used_before(line.entries, high - line.center) - used_before(line.entries, low - line.center)
 
-  if low < high {
-    ranks_count_cells(line, low, high - 1)
-    one_more_offset(line.entries, high - 1 - line.center)
-  }
-}
-
-proof fn one_more_offset(entries: [Entry], offset: Int) {
-  require is_padded(entries), is_in_order(entries), are_valid(entries)
-  claim used_before(entries, offset + 1)
-    == used_before(entries, offset) + Int(tag_among(entries, offset) != empty)
-
-  spec index = used_before(entries, offset)
-  prove (tag_among(entries, offset) != empty)
-    == (entries[index] != unused and offset_in(entries[index]) == offset)
-  prove index + 1 == entries.size or entries[index + 1] >= min((offset + 1) * step, Int(unused))
+  if low < high { ranks_count_cells(line, low, high - 1) }
 }
 
 proof fn tags_move(before: [Entry], after: [Entry], distance: Int) {
@@ -78,30 +64,6 @@ spec fn after_delete(entries: [Entry], removed: Entry, i: Int) -> Entry {
   if entries[i] < removed { entries[i] } else { entries.get(i + 1) else unused }
 }
 
-// Whether `more` is `fewer` with an entry at the index, in place of an unused one at the end.
-spec fn is_with(more: [Entry], fewer: [Entry], index: Int) -> Bool {
-  more.size == fewer.size
-    and 0 <= index < more.size
-    and more[index] != unused
-    and fewer[fewer.size - 1] == unused
-    and every i in 0..more.size {
-      i == index or more[i] == fewer[if i < index { i } else { i - 1 }]
-    }
-}
-
-proof fn tags_differ_once(more: [Entry], fewer: [Entry], index: Int) {
-  require is_with(more, fewer, index), is_in_order(more), is_in_order(fewer)
-  claim tag_among(more, offset_in(more[index])) == tag_of(more[index])
-  claim every offset: i128 {
-    tag_among(fewer, offset)
-      == if offset == offset_in(more[index]) { empty } else { tag_among(more, offset) }
-  }
-
-  prove every i in 0..fewer.size - 1 {
-    fewer[i] == more[if i < index { i } else { i + 1 }]
-  }
-}
-
 proof fn one_was_inserted(fewer: [Entry], more: [Entry], index: Int, added: Entry) {
   require is_padded(fewer), is_in_order(fewer), are_valid(fewer), fewer[fewer.size - 2] == unused
   require is_rank(fewer, added, index), tag_among(fewer, offset_in(added)) == empty
@@ -116,35 +78,6 @@ proof fn one_was_inserted(fewer: [Entry], more: [Entry], index: Int, added: Entr
   }
 
   prove more[index] == added
-  prove is_with(more, fewer, index)
-  prove is_in_order(more)
-
-  tags_differ_once(more, fewer, index)
-}
-
-proof fn one_was_deleted(more: [Entry], fewer: [Entry], index: Int) {
-  require is_padded(more),
-    is_in_order(more),
-    are_valid(more),
-    0 <= index < more.size,
-    more[index] != unused
-  require more.size == fewer.size,
-    every i in 0..more.size { fewer[i] == after_delete(more, more[index], i) }
-  claim is_padded(fewer) and is_in_order(fewer) and are_valid(fewer)
-  claim every found in fewer { more.has(found) }
-  claim every offset: i128 {
-    tag_among(fewer, offset)
-      == if offset == offset_in(more[index]) { empty } else { tag_among(more, offset) }
-  }
-
-  prove every i in 0..fewer.size - 1 {
-    fewer[i] == more[if i < index { i } else { i + 1 }]
-  }
-
-  prove is_with(more, fewer, index)
-  prove is_in_order(fewer)
-
-  tags_differ_once(more, fewer, index)
 }
 
 // Whether an entry is for the next cell after the one before it, and has the same tag.
@@ -155,11 +88,6 @@ spec fn follows(entries: [Entry], i: Int) -> Bool {
 // Whether the entries in `from..to` are neighbors with one tag.
 spec fn are_neighbors(entries: [Entry], from: Int, to: Int) -> Bool {
   every i in from + 1..to { follows(entries, i) }
-}
-
-proof fn neighbors_are_even(entries: [Entry], from: Int, to: Int) {
-  require 0 <= from <= to <= entries.size, are_neighbors(entries, from, to)
-  claim every i in from..to { entries[i] == entries[from] + (i - from) * step }
 }
 
 proof fn stretch_reaches_back(entries: [Entry], end: Int, middle: Entry, length: Int) {
@@ -178,14 +106,11 @@ proof fn stretch_reaches_back(entries: [Entry], end: Int, middle: Entry, length:
     length,
   )
 
-  neighbors_are_even(entries, end - length, end)
   prove every offset in offset_in(middle) - length..offset_in(middle) {
     tag_among(entries, offset) == tag_of(middle)
   } by {
     prove entries[end + offset - offset_in(middle)] == offset * step + tag_of(middle)
   }
-
-  prove length == end or entries[end - length - 1] != middle - (length + 1) * step
 }
 
 proof fn stretch_reaches_on(entries: [Entry], start: Int, middle: Entry, length: Int) {
@@ -202,14 +127,9 @@ proof fn stretch_reaches_on(entries: [Entry], start: Int, middle: Entry, length:
     length == 0 or not follows(entries, start + length)
   claim reaches_on(offset => tag_among(entries, offset), offset_in(middle), tag_of(middle), length)
 
-  prove every i in start..start + length { entries[i] != unused }
-
-  neighbors_are_even(entries, start, start + length)
   prove every offset in offset_in(middle) + 1..offset_in(middle) + length + 1 {
     tag_among(entries, offset) == tag_of(middle)
   } by {
     prove entries[start + offset - offset_in(middle) - 1] == offset * step + tag_of(middle)
   }
-
-  prove entries[start + length] == unused or entries[start + length] != middle + (length + 1) * step
 }

@@ -93,12 +93,6 @@ proof fn forecast_comes_true<T: Equal + Copy>(
       } by {
         walked_split_is_right(before, after, before, point, split.whole.axis, placed)
       }
-
-      prove every run in report.created {
-        is_run(after, run) and run.first == point and run.last == point
-      } by {
-        walked_split_is_right(before, after, before, point, run.axis, placed)
-      }
     }
   }
 }

@@ -99,7 +99,6 @@ proof fn walk_crosses_a_stretch<T: Equal + Copy + Owned>(
 
   if cell_on(axis, number, from) is some(start) { places_follow_steps(start, axis, sign) }
   if from != to {
-    prove holds(cells, axis, number, from + sign, value)
     walk_crosses_a_stretch(cells, axis, number, from + sign, to, sign, value)
   }
 }
@@ -177,7 +176,6 @@ proof fn continued_values_are_equal<T: Equal + Copy + Owned>(
   claim every at in first..last + 1 { value_on(cells, hole, axis, number, at) == value }
 
   if first < last {
-    prove index.tag(axis, number, last) == continues_run
     prove value_on(cells, hole, axis, number, last - 1) == value_on(cells, hole, axis, number, last)
     continued_values_are_equal(index, cells, hole, palette, axis, number, first, last - 1, value)
   }
@@ -200,10 +198,6 @@ proof fn unlisted_reach_is_walked<T: Equal + Copy + Owned>(
 
   spec number = line_number(point, axis)
   spec here = along(point, axis)
-  tags_follow_values(palette, value)
-  places_follow_steps(point, axis, -1)
-  places_follow_steps(point, axis, 1)
-  prove holds(cells, axis, number, here - 1, value) == (reach.before > 0)
   prove holds(cells, axis, number, here + 1, value) == (reach.after > 0)
   if reach.before > 0 {
     continued_values_are_equal(
@@ -218,7 +212,6 @@ proof fn unlisted_reach_is_walked<T: Equal + Copy + Owned>(
       value,
     )
     prove value_on(cells, hole, axis, number, here - reach.before) == value
-    prove index.tag(axis, number, here - reach.before) != continues_run
     prove not holds(cells, axis, number, here - reach.before - 1, value)
   }
 

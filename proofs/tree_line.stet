@@ -74,17 +74,6 @@ proof fn one_more_key(more: [i128], fewer: [i128], at: Int, tag: Tag) {
         != is_relinked(at, tag_among(fewer, at - 1) == tag, tag_among(fewer, at + 1) == tag, other))
   }
 
-  prove every other: i128 {
-    more.has(other) == (other == key(at, tag) or fewer.has(other))
-  }
-
   prove more.has(key(at, tag))
   prove every other in fewer { more.has(other) }
-  prove every other in more { other == key(at, tag) or fewer.has(other) }
-  prove tag_among(fewer, at) == empty and tag_among(more, at) == tag
-  prove every other: i128 {
-    other == at or tag_among(more, other) == tag_among(fewer, other)
-  }
-
-  prove are_keys(more) and are_keys(fewer)
 }
