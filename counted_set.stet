@@ -231,7 +231,7 @@ fn Node.add(edit self, key: i128, max_width: Width) -> Bool {
     }
   }
 
-  @size += 1
+  @size = one_more(@size)
   true
 }
 
@@ -319,12 +319,18 @@ fn Node.append(edit self, take upper: Node) {
   @size += upper.size
   match edit @body {
     :leaf(keys) => {
-      :leaf(more) = take upper.body else panic("a leaf's siblings are leaves")
+      :leaf(more) = take upper.body else mixed_siblings()
       keys.append(more)
     }
     :branch(children) => {
-      :branch(more) = take upper.body else panic("a branch's siblings are branches")
+      :branch(more) = take upper.body else mixed_siblings()
       children.append(more)
     }
   }
 }
+
+// These two are apart from their callers, so that proved.stet can allow their panics and no others.
+
+inline fn one_more(size: Size) -> Size { size + 1 }
+
+fn mixed_siblings() -> never { panic("a node's children are all leaves or all branches") }

@@ -7,9 +7,6 @@
 
 pub module
 
-// The claims are about calls that return, so each index and sum has to be proved too.
-must only panic explicitly
-
 part definitions, proofs/indexing, proofs/runs, proofs/reports
 
 import masks

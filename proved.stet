@@ -1,5 +1,7 @@
 // What a caller can prove from the board's claims, about the harms that a game has to avoid.
 
+import ./counted_set
+import ./tags
 import ./geometry { steps_between }
 import ./lineboard { Axis, Board, Direction, Point, Run, covers }
 
@@ -35,6 +37,36 @@ pub fn previewed_run(board: Board<Int>, point: Point, player: Int) -> Run? {
   }
 
   board.preview_place(point, player).joined.first()?.whole
+}
+
+// The other claims are about calls that return, so this makes every call, on any board. It isn't
+// `must only panic explicitly` in lineboard.stet, since each caller would then have to prove the
+// guards in the calls that are inlined.
+pub fn make_every_call(
+  edit board: Board<Int>,
+  a: Point,
+  b: Point,
+  value: Int,
+  axis: Axis,
+  direction: Direction,
+) {
+  claim never panics except [
+    counted_set.mixed_siblings,
+    counted_set.one_more,
+    tags.run_length,
+    "deep recursion",
+  ]
+
+  _ = Board<Int>.new()
+  _ = a.step(direction)
+  _ = board.get(a)
+  _ = board.first_from(a, direction)
+  _ = board.count_between(a, b) catch _ { 0 }
+  _ = board.run_through(a, axis)
+  _ = board.preview_place(a, value)
+  _ = board.preview_remove(a)
+  board.place(a, value)
+  board.remove(b)
 }
 
 // A generic function is only proved for the types that it's used with. The demo and the benchmarks
