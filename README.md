@@ -89,40 +89,51 @@ include the caller's own work, as the memory does.
 | `vast`: the wide game in a field a million square | 4.5 s | 215 MB |
 | `tiny`: 200,000 boards of six pieces | 0.4 s | under 2 MB |
 
-bench/main.stet times each call on a million cells. In a full square, a query took 50 to 120 ns and
-a write about 0.5 µs. In one long row, or with cells 10^12 apart, a query took 0.2 to 1.4 µs and a
-write 1.5 to 4.5 µs. Memory peaked at 410 MB, since a cell that's alone on its lines costs the most.
+bench/main.stet times each call on a million cells. In a full square, a query took 50 to 120 ns, a
+write about 0.5 µs, and a preview of an overwrite 1.3 µs. In one long row, or with cells 10^12
+apart, a query took 0.15 to 1.4 µs, a preview 0.5 to 2 µs and a write 1.3 to 4.5 µs. Memory peaked
+at 410 MB, since a cell that's alone on its lines costs the most.
 
 ## What's proved
-These hold for every call that returns, on any board and at any coordinates. They're checked for
-boards of Int, and the code does nothing with a value but copy and compare it.
-
-- A write changes only its own cell of `cells`. A preview can't change the board, since it's only
-  allowed to read it.
-- `count_between` fails if the two cells share no line, and only then.
-
-The B+ tree in counted_set.stet is also proved to answer as a sorted list would. How the board uses
-it is only tested.
-
-## What's only tested
-These are written as `tested claim`s, in the terms of definitions.stet and the end of geometry.stet.
-They haven't been proved for the present index.
+These hold for every call that returns, on any board and at any coordinates. They're the claims in
+lineboard.stet, whose terms are in definitions.stet and at the end of geometry.stet.
 
 - `first_from` gives the nearest occupied cell ahead, and none only if there isn't one.
-- `count_between` gives the count that a walk would.
+- `count_between` gives the count that a walk would. It fails if the two cells share no line, and
+  only then.
+- `run_through` gives a run that has the cell in it, and none only if the cell is empty.
 - Every run that's returned or reported holds equal values with no gap, and can't be extended at
   either end. A run that a write ended is judged on the board as it was before. A value that isn't
   equal to itself, such as NaN, is always a run of its own.
 - A report names every run that appeared or disappeared. Each entry is about the written cell, and
   there's exactly one on each axis for a value that left, and one for a value that arrived.
-- A write returns the same report as its preview.
+- Each of a report's lists is in the order row, column, diagonal, anti-diagonal.
+- A write returns the same report as its preview. A preview also has claims of its own, so all that's
+  said of reports holds even if the write is never made.
+- A write changes only its own cell of `cells`. A preview can't change the board, since it's only
+  allowed to read it.
+- `step` moves one cell along its direction's axis, and `length` counts both ends of a run.
 
-These have only ordinary tests:
+The proofs go all the way down, through the three forms of line and the B+ tree, and assume only the
+claims of Stet's standard library. What the index relies on is stated as claims on its types. They
+also show that a line is only built again as a list if it has fewer than 32 cells.
 
-- That each direction's name matches the way that it goes, and `get`, `step` and `length`.
-- The cost. test/costs.py counts the work of each call on each form of line, and fails if a wider
-  gap adds any, or if 16 times the cells doubles it. Other tests check that the trees stay balanced.
-- That no call panics. Some indexes and sums are checked at run time.
+Your own proofs can rest on these claims, and proved.stet has three that do. Here they're proved for
+values of Int, F64, Text and simple variants. Stet proves them again for your type of value, which
+can take about a minute the first time.
+
+No call panics on a board of Int, apart from these, which are checked at run time:
+
+- That a B+ tree's leaves are all at one depth, and that a call on it fits on the stack. Its balance
+  is only tested.
+- That a line has no more than 2^56 cells, which no memory could hold.
+- That the `length` of a run that you built yourself fits in an Int.
+
+## What's only tested
+- That each direction's name matches the way that it goes, and that `get` reads `cells`.
+- The cost, and that each call ends. test/costs.py counts the work of each call on each form of
+  line, and fails if a wider gap adds any, or if 16 times the cells doubles it. Other tests check
+  that the trees stay balanced. The times above are measured by hand.
 
 The tests also compare every query and report with a board that walks from cell to cell
 (tests/walking.tests) and one that has no index (tests/plain.tests), in the middle of the board and
