@@ -108,7 +108,7 @@ lineboard.stet, whose terms are in definitions.stet and at the end of geometry.s
 - A report names every run that appeared or disappeared. Each entry is about the written cell, and
   there's exactly one on each axis for a value that left, and one for a value that arrived.
 - Each of a report's lists is in the order row, column, diagonal, anti-diagonal.
-- A write returns the same report as its preview. A preview also has claims of its own, so all that's
+- A write returns the same report as its preview. A preview also has claims of its own, so what's
   said of reports holds even if the write is never made.
 - A write changes only its own cell of `cells`. A preview can't change the board, since it's only
   allowed to read it.
@@ -119,8 +119,8 @@ claims of Stet's standard library. What the index relies on is stated as claims 
 also show that a line is only built again as a list if it has fewer than 32 cells.
 
 Your own proofs can rest on these claims, and proved.stet has three that do. Here they're proved for
-values of Int, F64, Text and simple variants. Stet proves them again for your type of value, which
-can take about a minute the first time.
+boards of Int and F64. Stet proves them again for your type of value, which can take about a minute
+the first time.
 
 No call panics on a board of Int, apart from these, which are checked at run time:
 

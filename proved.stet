@@ -1,9 +1,9 @@
 // What a caller can prove from the board's claims, about the harms that a game has to avoid.
 
 import ./counted_set
-import ./tags
 import ./geometry { steps_between }
 import ./lineboard { Axis, Board, Direction, Point, Run, covers }
+import ./tags
 
 // A piece that's just been placed is never missed by its neighbor, or by a count across it.
 pub fn placed_piece_blocks(edit board: Board<Int>, a: Point, piece: Point, b: Point) -> Bool {
