@@ -69,16 +69,25 @@ pub fn make_every_call(
   board.remove(b)
 }
 
-// A generic function is only proved for the types that it's used with. The demo and the benchmarks
-// use Int, Text and variants. This adds floats, where NaN isn't equal to itself, and 0.0 and -0.0
-// are equal but not the same.
-pub fn use_floats(a: Point, b: Point, value: F64, axis: Axis, direction: Direction) {
-  var board = Board<F64>.new()
+// A generic function is only proved for the types that it's used with, and a program can't be
+// released unless the proofs go through for its own. The demo and the benchmarks use Int, Text and
+// variants. This adds the types whose `==` is more than a match of bits: NaN isn't equal to itself,
+// 0.0 and -0.0 are equal, and so are Sets and Maps that are in different orders.
+pub data Crate { labels: Set<Text>, weights: Map<Text, F64>, sizes: List<F32> }
+
+pub fn use_other_values(a: Point, b: Point, float: F64, crate: Crate, direction: Direction) {
+  use_value(a, b, float, direction)
+  use_value(a, b, crate, direction)
+}
+
+fn use_value<T: Equal + Copy + Owned>(a: Point, b: Point, value: T, direction: Direction) {
+  var board = Board<T>.new()
   _ = board.preview_place(a, value)
   board.place(a, value)
+  _ = board.get(b)
   _ = board.first_from(b, direction)
   _ = board.count_between(a, b)
-  _ = board.run_through(b, axis)
+  _ = board.run_through(b, direction.axis)
   _ = board.preview_remove(b)
   board.remove(b)
 }
