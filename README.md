@@ -33,7 +33,7 @@ demo/main.stet has a rook, a laser among mirrors and five in a row. Build it wit
 `stet build demo/main.stet -o tmp/demo`.
 
 Any pair of Ints is a cell. x grows to the right and y grows downward, and lines don't wrap around.
-A value can be of any type that can be copied and compared with `==`.
+A value can be of nearly any type that can be copied and compared with `==` (see Values).
 
 | Call | What it gives |
 |-|-|
@@ -58,6 +58,15 @@ cell is a run of length 1.
 
 A part is none if the run ends at the written cell. If a write leaves the cell's value equal to what
 it was, all three lists are empty.
+
+## Values
+A run only means something if `==` is symmetric and transitive, so your release proves those two
+laws of your type, in equality.stet. It stops there for two kinds of type:
+
+- One whose own `equals` breaks a law, as "nearly equal" does. Tests and plain builds don't check
+  the laws, and give wrong runs for such a type.
+- A recursive one that holds floats, Sets or Maps, as a JSON tree does. It obeys the laws, but Stet
+  can't prove that. Put an id on the board, and keep the values elsewhere.
 
 ## Cost
 With n occupied cells, each call takes O(log n) time, plus a few hash map operations, however far it
@@ -119,8 +128,8 @@ claims of Stet's standard library. What the index relies on is stated as claims 
 also show that a line is only built again as a list if it has fewer than 32 cells.
 
 Your own proofs can rest on these claims, and proved.stet has three that do. Here they're proved for
-boards of Int and F64. Stet proves them again for your type of value, which can take about a minute
-the first time.
+boards of Int, of F64, and of a record that holds a Set, a Map and floats. Stet proves them again for
+your type of value, which can take two minutes the first time. slow/release.sh tries that.
 
 No call panics on a board of Int, apart from these, which are checked at run time:
 

@@ -29,7 +29,7 @@ pub spec fn is_linked<T: Equal + Copy>(
 ) -> Bool {
   cells.has(point)
     and cell_at(point, axis, sign) is some(next)
-    and cells.get(next) == cells.get(point)
+    and is_equal(cells.get(next), cells.get(point))
 }
 
 // Whether a stretch holds equal values with no gap, and can't be extended at either end.
@@ -37,7 +37,9 @@ pub spec fn is_run<T: Equal + Copy>(cells: Map<Point, T>, run: Run) -> Bool {
   covers(run, run.last)
     and cells.has(run.first)
     and (every point: Point {
-      if covers(run, point) and point != run.first { cells.get(point) == cells.get(run.first) }
+      if covers(run, point) and point != run.first {
+        is_equal(cells.get(point), cells.get(run.first))
+      }
     })
     and not is_linked(cells, run.first, run.axis, -1)
     and not is_linked(cells, run.last, run.axis, 1)
@@ -79,7 +81,7 @@ pub spec fn is_report<T: Equal + Copy>(
 ) -> Bool {
   opaque
 
-  changed = before.get(point) != after.get(point)
+  changed = not is_equal(before.get(point), after.get(point))
   identical(report.previous, before.get(point))
     and (every split in report.broken { is_split(before, after, point, split) })
     and (every run in report.created {
@@ -145,7 +147,7 @@ pub spec fn walk_to_end<T: Equal + Copy>(
   claim not is_linked(cells, result, axis, sign)
   claim every point: Point {
     if is_ahead(start, point, axis, sign) and distance(point, result, axis, sign) >= 0 {
-      cells.has(point) and cells.get(point) == cells.get(start)
+      cells.has(point) and is_equal(cells.get(point), cells.get(start))
     }
   }
 
@@ -160,13 +162,13 @@ pub spec fn walked_split<T: Equal + Copy>(
   axis: Axis,
   value: T,
 ) -> Split {
-  leading: Run? = if cell_at(point, axis, -1) is some(last) and cells.get(last) == value {
+  leading: Run? = if cell_at(point, axis, -1) is some(last) and is_equal(cells.get(last), value) {
     Run { axis, first: walk_to_end(cells, last, axis, -1), last }
   } else {
     none
   }
 
-  trailing: Run? = if cell_at(point, axis, 1) is some(first) and cells.get(first) == value {
+  trailing: Run? = if cell_at(point, axis, 1) is some(first) and is_equal(cells.get(first), value) {
     Run { axis, first, last: walk_to_end(cells, first, axis, 1) }
   } else {
     none
@@ -199,7 +201,7 @@ pub spec fn is_forecast<T: Equal + Copy>(
   value: T?,
   report: Report<T>,
 ) -> Bool {
-  changes = cells.get(point) != value
+  changes = not is_equal(cells.get(point), value)
   lost: [Split] = if changes and cells.get(point) is some(previous) {
     walked_splits(cells, point, previous)
   } else {

@@ -2,6 +2,7 @@
 
 part proofs/index
 
+import ./equality { is_equal }
 import ./geometry {
   Axis, Direction, Point, ahead, along, cell_at, cell_on, in_line, line_number, moved, point_on,
   places_follow_steps,

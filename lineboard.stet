@@ -10,6 +10,7 @@ pub module
 part definitions, proofs/indexing, proofs/runs, proofs/reports
 
 import masks
+import ./equality { is_equal }
 import ./geometry {
   ahead, along, cell_at, cell_on, line_number, numbers_follow_lines, places_follow_steps, distance,
   in_line, is_ahead, shared_axis, steps_between, steps_to,

@@ -3,6 +3,7 @@
 // Most games have only a few values. The first few that a board sees are *listed*, and each has a
 // tag of its own. All the rest share two tags, which say where their runs start.
 
+import ./equality { is_equal }
 import ./tags { Tag }
 
 const max_listed = 5
@@ -11,25 +12,27 @@ pub const continues_run: Tag = 7  // An unlisted value that is.
 
 // A value is never taken off the list, and it's listed at its first placement or never.
 pub type Palette<T: Equal + Copy + Owned> { listed: List<T> = [] } where listed.size <= max_listed
-  claim every i in 0..@listed.size, j in 0..@listed.size { (@listed[i] == @listed[j]) == (i == j) }
+  claim every i in 0..@listed.size, j in 0..@listed.size {
+    is_equal(@listed[i], @listed[j]) == (i == j)
+  }
 
 // A value's own tag, or none if it's unlisted.
 pub spec fn Palette.listing(self, value: T) -> Tag? {
   opaque
 
   claim if result is some(tag) {
-    1 <= tag <= @listed.size and @listed[tag - 1] == value
+    1 <= tag <= @listed.size and is_equal(@listed[tag - 1], value)
   } else {
-    every other in @listed { other != value }
+    every other in @listed { not is_equal(other, value) }
   }
 
-  index = @listed.find_where(other => other == value) else return none
+  index = @listed.find_where(other => is_equal(other, value)) else return none
   index + 1
 }
 
 // Whether a value is listed already, or never will be.
 pub spec fn Palette.is_settled(self, value: T) -> Bool {
-  @listing(value) is not none or @listed.size == max_listed or value != value
+  @listing(value) is not none or @listed.size == max_listed or not is_equal(value, value)
 }
 
 // Whether each value that was settled in an earlier palette still has the same listing.
@@ -47,13 +50,13 @@ pub spec fn Palette.extends(self, earlier: Palette<T>) -> Bool {
 pub proof fn tags_follow_values<T: Equal + Copy + Owned>(palette: Palette<T>, value: T) {
   claim if palette.listing(value) is some(tag) { 0 < tag < starts_run }
   claim every other: T {
-    other != value or palette.listing(other) == palette.listing(value)
+    not is_equal(other, value) or palette.listing(other) == palette.listing(value)
   }
 
   claim every other: T {
     palette.listing(value) is none
       or palette.listing(other) != palette.listing(value)
-      or other == value
+      or is_equal(other, value)
   }
 }
 
@@ -66,6 +69,8 @@ pub inline fn Palette.tag_of(self, value: T) -> Tag? {
   // This doesn't stop at a match, since the processor couldn't predict where that would be.
   var tag = 0
   for i in 0..max_listed {
+    invariant tag == if @listing(value) is some(own) and own <= i { own } else { 0 }
+
     if i < @listed.size {
       tag = if @listed[i] == value { i + 1 } else { tag }
     }

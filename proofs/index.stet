@@ -12,7 +12,7 @@ spec fn is_occupied<T>(cells: Map<Point, T>, cell: Point?) -> Bool {
 }
 
 spec fn holds<T: Equal + Copy>(cells: Map<Point, T>, cell: Point?, value: T) -> Bool {
-  cell is some(point) and cells.get(point) == value
+  cell is some(point) and is_equal(cells.get(point), value)
 }
 
 // Whether each place that has a tag is a cell. A diagonal has places that aren't.

@@ -36,7 +36,7 @@ spec fn value_on<T: Equal + Copy + Owned>(
 // The tag of a cell, given what it holds and what the one before it does.
 spec fn tag_for<T: Equal + Copy + Owned>(palette: Palette<T>, value: T?, previous: T?) -> Tag {
   held = value else return empty
-  palette.listing(held) else if previous == value { continues_run } else { starts_run }
+  palette.listing(held) else if is_equal(previous, value) { continues_run } else { starts_run }
 }
 
 // Whether every value on the board is listed already, or never will be.
@@ -135,7 +135,7 @@ proof fn equal_value_keeps_tags<T: Equal + Copy + Owned>(
   point: Point,
 ) {
   require indexes(index, before, none, palette), agree_elsewhere(before, after, point)
-  require after.has(point), before.get(point) == after.get(point)
+  require after.has(point), is_equal(before.get(point), after.get(point))
   claim indexes(index, after, none, palette)
 }
 
@@ -204,11 +204,12 @@ proof fn tags_by_a_hole<T: Equal + Copy + Owned>(
   claim every axis: Axis {
     if palette.listing(cells[point]) is none
         and cell_at(point, axis, 1) is some(next)
-        and cells.get(next) == cells[point] {
+        and is_equal(cells.get(next), cells[point]) {
       index.tag_by(point, axis, along(point, axis) + 1) == starts_run
     }
   } by {
     places_follow_steps(point, axis, 1)
+    tags_follow_values(palette, cells[point])
   }
 }
 

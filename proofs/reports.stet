@@ -12,7 +12,7 @@ proof fn walked_split_is_right<T: Equal + Copy>(
   value: T,
 ) {
   require agree_elsewhere(joined, cells, point), agree_elsewhere(parted, cells, point)
-  require identical(joined.get(point), some(value)), parted.get(point) != value
+  require identical(joined.get(point), some(value)), not is_equal(parted.get(point), value)
   claim is_split(joined, parted, point, walked_split(cells, point, axis, value))
 }
 
@@ -24,7 +24,7 @@ proof fn forecast_has_each_axis<T: Equal + Copy>(
 ) {
   require is_forecast(cells, point, value, report)
 
-  spec changes = cells.get(point) != value
+  spec changes = not is_equal(cells.get(point), value)
   claim every split in report.broken {
     cells.get(point) is some(previous)
       and split == walked_split(cells, point, split.whole.axis, previous)
@@ -80,7 +80,7 @@ proof fn forecast_comes_true<T: Equal + Copy>(
   claim is_report(before, after, point, report)
 
   forecast_has_each_axis(before, point, value, report)
-  if before.get(point) != value {
+  if not is_equal(before.get(point), value) {
     if before.get(point) is some(previous) {
       prove every split in report.broken { is_split(before, after, point, split) } by {
         walked_split_is_right(before, before, after, point, split.whole.axis, previous)

@@ -58,7 +58,7 @@ spec fn holds<T: Equal + Copy + Owned>(
   at: Int,
   value: T,
 ) -> Bool {
-  value_on(cells, none, axis, number, at) == value
+  is_equal(value_on(cells, none, axis, number, at), value)
 }
 
 // Whether the cells on each side of this one hold the value, for that reach and no further.
@@ -170,13 +170,16 @@ proof fn continued_values_are_equal<T: Equal + Copy + Owned>(
 ) {
   require indexes(index, cells, hole, palette), first <= last
   require every at in first + 1..last + 1 { index.tag(axis, number, at) == continues_run }
-  require value_on(cells, hole, axis, number, first) == value
-    or value_on(cells, hole, axis, number, last) == value
+  require is_equal(value_on(cells, hole, axis, number, first), value)
+    or is_equal(value_on(cells, hole, axis, number, last), value)
   decreases last - first
-  claim every at in first..last + 1 { value_on(cells, hole, axis, number, at) == value }
+  claim every at in first..last + 1 { is_equal(value_on(cells, hole, axis, number, at), value) }
 
   if first < last {
-    prove value_on(cells, hole, axis, number, last - 1) == value_on(cells, hole, axis, number, last)
+    prove is_equal(
+      value_on(cells, hole, axis, number, last - 1),
+      value_on(cells, hole, axis, number, last),
+    )
     continued_values_are_equal(index, cells, hole, palette, axis, number, first, last - 1, value)
   }
 }
@@ -198,6 +201,7 @@ proof fn unlisted_reach_is_walked<T: Equal + Copy + Owned>(
 
   spec number = line_number(point, axis)
   spec here = along(point, axis)
+  tags_follow_values(palette, value)
   prove holds(cells, axis, number, here + 1, value) == (reach.after > 0)
   if reach.before > 0 {
     continued_values_are_equal(
@@ -211,7 +215,7 @@ proof fn unlisted_reach_is_walked<T: Equal + Copy + Owned>(
       here - 1,
       value,
     )
-    prove value_on(cells, hole, axis, number, here - reach.before) == value
+    prove is_equal(value_on(cells, hole, axis, number, here - reach.before), value)
     prove not holds(cells, axis, number, here - reach.before - 1, value)
   }
 
@@ -227,7 +231,7 @@ proof fn unlisted_reach_is_walked<T: Equal + Copy + Owned>(
       here + reach.after,
       value,
     )
-    prove value_on(cells, hole, axis, number, here + reach.after) == value
+    prove is_equal(value_on(cells, hole, axis, number, here + reach.after), value)
     prove index.tag(axis, number, here + reach.after + 1) != continues_run
     prove not holds(cells, axis, number, here + reach.after + 1, value)
   }
