@@ -1,43 +1,8 @@
-// What a caller can prove from the board's claims, about the harms that a game has to avoid.
+// The claims that are about all of the board's calls together.
 
 import ./counted_set
-import ./geometry { steps_between }
-import ./lineboard { Axis, Board, Direction, Point, Run, covers }
+import ./lineboard { Axis, Board, Direction, Point }
 import ./tags
-
-// A piece that's just been placed is never missed by its neighbor, or by a count across it.
-pub fn placed_piece_blocks(edit board: Board<Int>, a: Point, piece: Point, b: Point) -> Bool {
-  require a.y == piece.y and piece.y == b.y, a.x + 1 == piece.x, piece.x < b.x
-  claim succeeds and result
-
-  board.place(piece, 1)
-  prove steps_between(a, b, :row)[0] == 1
-  board.first_from(a, :right) == piece and board.count_between(a, b) > 0
-}
-
-// A piece that's been removed is never seen again.
-pub fn removed_piece_is_gone(
-  edit board: Board<Int>,
-  piece: Point,
-  start: Point,
-  direction: Direction,
-) -> Bool {
-  claim result
-
-  board.remove(piece)
-  board.first_from(start, direction) != piece and board.run_through(piece, direction.axis) is none
-}
-
-// A preview never promises a win that counts an empty cell, or another player's piece.
-pub fn previewed_run(board: Board<Int>, point: Point, player: Int) -> Run? {
-  claim if result is some(run) {
-    every cell: Point {
-      if covers(run, cell) and cell != point { board.cells.get(cell) == player }
-    }
-  }
-
-  board.preview_place(point, player).joined.first()?.whole
-}
 
 // The other claims are about calls that return, so this makes every call, on any board. It isn't
 // `must only panic explicitly` in lineboard.stet, since each caller would then have to prove the
