@@ -127,9 +127,10 @@ The proofs go all the way down, through the three forms of line and the B+ tree,
 claims of Stet's standard library. What the index relies on is stated as claims on its types. They
 also show that a line is only built again as a list if it has fewer than 32 cells.
 
-Your own proofs can rest on these claims, and demo/proofs.stet has three that do. Here they're proved for
-boards of Int, of F64, and of a record that holds a Set, a Map and floats. Stet proves them again for
-your type of value, which can take two minutes the first time. slow/release.sh tries that.
+Your own proofs can rest on these claims, and demo/proofs.stet has three that do. For the terms about
+steps and distances, import `games/lineboard/geometry`. Here the claims are proved for boards of
+Int, of F64, and of a record that holds a Set, a Map and floats. Stet proves them again for your
+type of value, which can take two minutes the first time. slow/release.sh tries that.
 
 No call panics on a board of Int, apart from these, which are checked at run time:
 

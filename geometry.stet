@@ -1,4 +1,7 @@
-// The cells of a board, and the straight lines through them.
+// The cells of a board, and the straight lines through them. Callers get the types from
+// lineboard.stet, and only need this module for the terms at its end, to use in their own proofs.
+
+pub module
 
 // A cell. x grows to the right, and y grows downward.
 pub data Point { x: Int, y: Int }
@@ -38,7 +41,7 @@ pub fn Point.step(self, direction: Direction) -> Point? {
 
 // Returns the cell that's some steps forward, or backward if they're negative. It's none if one of
 // its coordinates wouldn't fit in an Int.
-pub fn moved(start: Point, axis: Axis, steps: i128) -> Point? {
+internal fn moved(start: Point, axis: Axis, steps: i128) -> Point? {
   claim result == cell_at(start, axis, steps)
 
   if not -line_size < steps < line_size { return none }
@@ -48,7 +51,7 @@ pub fn moved(start: Point, axis: Axis, steps: i128) -> Point? {
 }
 
 // The same, for a cell that's known to be on the board.
-pub inline fn ahead(start: Point, axis: Axis, steps: Int) -> Point {
+internal inline fn ahead(start: Point, axis: Axis, steps: Int) -> Point {
   proved require cell_at(start, axis, steps) is not none, steps > Int.min_value()
   claim result == cell_at(start, axis, steps)
 
@@ -56,7 +59,7 @@ pub inline fn ahead(start: Point, axis: Axis, steps: Int) -> Point {
 }
 
 // Returns an axis on which two cells share a line, if there is one.
-pub fn shared_axis(a: Point, b: Point) -> Axis? {
+internal fn shared_axis(a: Point, b: Point) -> Axis? {
   claim if result is some(axis) {
     in_line(a, b, axis)
   } else {
@@ -76,7 +79,7 @@ pub fn shared_axis(a: Point, b: Point) -> Axis? {
 const line_size: i128 = 1 << 64
 
 // Returns the number of the line that a cell is on. There are twice as many diagonals as Ints.
-pub inline fn line_number(point: Point, axis: Axis) -> i128 {
+internal inline fn line_number(point: Point, axis: Axis) -> i128 {
   match axis {
     :row => point.y
     :column => point.x
@@ -86,12 +89,12 @@ pub inline fn line_number(point: Point, axis: Axis) -> i128 {
 }
 
 // Returns where a cell is on its line. A step forward adds 1 to it.
-pub inline fn along(point: Point, axis: Axis) -> Int {
+internal inline fn along(point: Point, axis: Axis) -> Int {
   if axis == :column { point.y } else { point.x }
 }
 
 // Returns the cell at some place on a line.
-pub inline fn point_on(axis: Axis, line: i128, at: Int) -> Point {
+internal inline fn point_on(axis: Axis, line: i128, at: Int) -> Point {
   proved require cell_on(axis, line, at) is not none
   claim line_number(result, axis) == line and along(result, axis) == at
 
@@ -146,7 +149,7 @@ pub spec fn cell_at(start: Point, axis: Axis, steps: Int) -> Point? {
 }
 
 // The cell at some place on a line, or none if that's off the board.
-pub spec fn cell_on(axis: Axis, line: Int, at: Int) -> Point? {
+internal spec fn cell_on(axis: Axis, line: Int, at: Int) -> Point? {
   claim if result is some(point) {
     line_number(point, axis) == line and along(point, axis) == at
   }
@@ -166,12 +169,12 @@ pub spec fn steps_between(a: Point, b: Point, axis: Axis) -> [Int] {
   range_list(min(steps_to(a, b, axis), 0) + 1, max(steps_to(a, b, axis), 0))
 }
 
-pub proof fn numbers_follow_lines(a: Point, b: Point, axis: Axis) {
+internal proof fn numbers_follow_lines(a: Point, b: Point, axis: Axis) {
   claim in_line(a, b, axis) == (line_number(a, axis) == line_number(b, axis))
   claim along(b, axis) - along(a, axis) == steps_to(a, b, axis)
 }
 
-pub proof fn places_follow_steps(start: Point, axis: Axis, steps: Int) {
+internal proof fn places_follow_steps(start: Point, axis: Axis, steps: Int) {
   claim cell_on(axis, line_number(start, axis), along(start, axis) + steps)
     == cell_at(start, axis, steps)
 }

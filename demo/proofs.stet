@@ -1,5 +1,5 @@
-// What a caller can prove from the board's claims, about the harms that a game has to avoid. Like any
-// file in this folder, it sees only what a user of the package would.
+// What a caller can prove from the board's claims, about the harms that a game has to avoid. Like
+// any file in this folder, it sees only what a user of the package would.
 
 import geometry { steps_between }
 import lineboard { Board, Direction, Point, Run, covers }
