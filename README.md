@@ -109,7 +109,7 @@ lineboard.stet, whose terms are in definitions.stet and at the end of geometry.s
 
 - `first_from` gives the nearest occupied cell ahead, and none only if there isn't one.
 - `count_between` gives the count that a walk would. It fails if the two cells share no line, and
-  only then.
+  only then, and its failure names them.
 - `run_through` gives a run that has the cell in it, and none only if the cell is empty.
 - Every run that's returned or reported holds equal values with no gap, and can't be extended at
   either end. A run that a write ended is judged on the board as it was before. A value that isn't
@@ -121,7 +121,8 @@ lineboard.stet, whose terms are in definitions.stet and at the end of geometry.s
   said of reports holds even if the write is never made.
 - A write changes only its own cell of `cells`. A preview can't change the board, since it's only
   allowed to read it.
-- `step` moves one cell along its direction's axis, and `length` counts both ends of a run.
+- `get` gives what `cells` holds, and `length` counts both ends of a run.
+- `step` moves one cell, the way that its direction is named, and `first_from` looks the same way.
 
 The proofs go all the way down, through the three forms of line and the B+ tree, and assume only the
 claims of Stet's standard library. What the index relies on is stated as claims on its types. They
@@ -140,7 +141,6 @@ No call panics on a board of Int, apart from these, which are checked at run tim
 - That the `length` of a run that you built yourself fits in an Int.
 
 ## What's only tested
-- That each direction's name matches the way that it goes, and that `get` reads `cells`.
 - The cost, and that each call ends. test/costs.py counts the work of each call on each form of
   line, and fails if a wider gap adds any, or if 16 times the cells doubles it. Other tests check
   that the trees stay balanced. The times above are measured by hand.

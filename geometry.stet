@@ -36,6 +36,14 @@ pub table Direction | axis: Axis     | sign: Int {
 pub fn Point.step(self, direction: Direction) -> Point? {
   claim result == cell_at(self, direction.axis, direction.sign)
 
+  // Each direction goes the way that it's named.
+  claim if result is some(next) {
+    (next.x > @x) == (direction is :right | :up_right | :down_right)
+      and (next.x < @x) == (direction is :left | :up_left | :down_left)
+      and (next.y > @y) == (direction is :down | :down_left | :down_right)
+      and (next.y < @y) == (direction is :up | :up_left | :up_right)
+  }
+
   moved(self, direction.axis, direction.sign)
 }
 

@@ -70,7 +70,11 @@ pub fn Board.new() -> Board<T> {
 }
 
 // Returns a cell's value, or none if it's empty.
-pub fn Board.get(self, point: Point) -> read T? { @cells.get(point) }
+pub fn Board.get(self, point: Point) -> read T? {
+  claim identical(result, @cells.get(point))
+
+  @cells.get(point)
+}
 
 // Returns the first occupied cell in a direction. The start is skipped, and needn't be occupied.
 pub fn Board.first_from(self, start: Point, direction: Direction) -> Point? {
@@ -94,6 +98,7 @@ pub fn Board.first_from(self, start: Point, direction: Direction) -> Point? {
 // Counts the occupied cells between two others, in either order. Those two aren't counted.
 pub fn Board.count_between(self, a: Point, b: Point) -> Int fails NotInLine {
   claim succeeds == any axis: Axis { in_line(a, b, axis) }
+  claim if fails NotInLine(cells) { cells == NotInLine { a, b } }
   claim every axis: Axis {
     if succeeds and in_line(a, b, axis) {
       result == steps_between(a, b, axis)
