@@ -133,17 +133,17 @@ steps and distances, import `games/lineboard/geometry`. Here the claims are prov
 Int, of F64, and of a record that holds a Set, a Map and floats. Stet proves them again for your
 type of value, which can take two minutes the first time. slow/release.sh tries that.
 
-No call panics on a board of Int, apart from these, which are checked at run time:
+On a board of Int, every call ends, and none panics apart from these, which are checked at run time:
 
 - That a B+ tree's leaves are all at one depth, and that a call on it fits on the stack. Its balance
   is only tested.
-- That a line has no more than 2^56 cells, which no memory could hold.
-- That the `length` of a run that you built yourself fits in an Int.
+- That no tree and no run has more than 2^56 cells, which no memory could hold.
+- That a run's `length` fits in an Int, which only one that you built yourself could break.
 
 ## What's only tested
-- The cost, and that each call ends. test/costs.py counts the work of each call on each form of
-  line, and fails if a wider gap adds any, or if 16 times the cells doubles it. Other tests check
-  that the trees stay balanced. The times above are measured by hand.
+The cost. test/costs.py counts the work of each call on each form of line, and fails if a wider gap
+adds any, or if 16 times the cells doubles it. Other tests check that the trees stay balanced. The
+times above are measured by hand.
 
 The tests also compare every query and report with a board that walks from cell to cell
 (tests/walking.tests) and one that has no index (tests/plain.tests), in the middle of the board and

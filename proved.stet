@@ -1,7 +1,8 @@
 // The claims that are about all of the board's calls together.
 
 import ./counted_set
-import ./lineboard { Axis, Board, Direction, Point }
+import ./geometry { steps_to }
+import ./lineboard { Axis, Board, Direction, Point, Run }
 import ./tags
 
 // The other claims are about calls that return, so this makes every call, on any board. It isn't
@@ -14,7 +15,9 @@ pub fn make_every_call(
   value: Int,
   axis: Axis,
   direction: Direction,
+  is_placing: Bool,
 ) {
+  claim terminates
   claim never panics except [
     counted_set.mixed_siblings,
     counted_set.one_more,
@@ -30,8 +33,18 @@ pub fn make_every_call(
   _ = board.run_through(a, axis)
   _ = board.preview_place(a, value)
   _ = board.preview_remove(a)
-  board.place(a, value)
-  board.remove(b)
+
+  // One write after the other would leave out some boards, such as an empty one.
+  if is_placing { board.place(a, value) } else { board.remove(a) }
+}
+
+// A run's length only panics if it doesn't fit in an Int.
+pub fn measure(run: Run) -> Int {
+  proved require steps_to(run.first, run.last, run.axis).abs() < Int.max_value()
+  claim terminates
+  claim never panics
+
+  run.length()
 }
 
 // A generic function is only proved for the types that it's used with, and a program can't be

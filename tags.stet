@@ -15,6 +15,8 @@ pub data Reach { before: Size, after: Size }
 pub const lone = Reach { before: 0, after: 0 }
 
 pub inline fn run_length(cells: i128) -> Size {
+  proved require cells >= 0
+
   Size.of(cells) else panic("a run's cells fit in memory")
 }
 
