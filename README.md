@@ -126,7 +126,8 @@ lineboard.stet, whose terms are in definitions.stet and at the end of geometry.s
 
 The proofs go all the way down, through the three forms of line and the B+ tree, and assume only the
 claims of Stet's standard library. What the index relies on is stated as claims on its types. They
-also show that a line is only built again as a list if it has fewer than 32 cells.
+also show that a line is only built again as a list if it has fewer than 32 cells, and that a tree's
+leaves are all at one depth, which for n keys is at most log2(n).
 
 Your own proofs can rest on these claims, and demo/proofs.stet has three that do. For the terms about
 steps and distances, import `games/lineboard/geometry`. Here the claims are proved for boards of
@@ -135,15 +136,14 @@ type of value, which can take two minutes the first time. slow/release.sh tries 
 
 On a board of Int, every call ends, and none panics apart from these, which are checked at run time:
 
-- That a B+ tree's leaves are all at one depth, and that a call on it fits on the stack. Its balance
-  is only tested.
+- That a call on a B+ tree fits on the stack.
 - That no tree and no run has more than 2^56 cells, which no memory could hold.
 - That a run's `length` fits in an Int, which only one that you built yourself could break.
 
 ## What's only tested
 The cost. test/costs.py counts the work of each call on each form of line, and fails if a wider gap
-adds any, or if 16 times the cells doubles it. Other tests check that the trees stay balanced. The
-times above are measured by hand.
+adds any, or if 16 times the cells doubles it. Other tests check that a tree's nodes stay between a
+quarter full and full. The times above are measured by hand.
 
 The tests also compare every query and report with a board that walks from cell to cell
 (tests/walking.tests) and one that has no index (tests/plain.tests), in the middle of the board and

@@ -211,7 +211,7 @@ fn Node.add(edit self, key: i128, max_width: Width) -> Bool {
   claim result == not keys_of(old self).has(key)
   claim if result { is_with(keys_of(self), keys_of(old self), key) } else { self == old self }
   claim @width() >= (old self).width()
-  claim (@body is :leaf(_)) == (old @body is :leaf(_))
+  claim height_of(self) == height_of(old self)
 
   match edit @body {
     :leaf(keys) => {
@@ -241,6 +241,7 @@ fn Node.remove(edit self, key: i128, max_width: Width) -> Bool {
   claim result == keys_of(old self).has(key)
   claim if result { is_with(keys_of(old self), keys_of(self), key) } else { self == old self }
   claim @width() >= (old self).width() - 1
+  claim height_of(self) == height_of(old self)
 
   match edit @body {
     :leaf(keys) => {
@@ -267,6 +268,7 @@ fn Node.remove(edit self, key: i128, max_width: Width) -> Bool {
 fn split_if_wide(edit nodes: List<Node>, at: Int, max_width: Width) {
   proved require are_children(nodes), 0 <= at < nodes.size
   claim are_children(nodes) and keys_in(nodes) == keys_in(old nodes)
+  claim height_of(nodes[0]) == height_of((old nodes)[0])
   claim nodes.size == old nodes.size + Int((old nodes)[at].width() > max_width)
 
   if nodes[at].width() <= max_width { return }
@@ -277,12 +279,13 @@ fn split_if_wide(edit nodes: List<Node>, at: Int, max_width: Width) {
 // A node is merged at a quarter of the limit and not at half, so that adding and removing one key
 // doesn't split and merge it each time.
 fn merge_if_narrow(edit nodes: List<Node>, at: Int, max_width: Width) {
-  proved require nodes.size >= 2, 0 <= at < nodes.size, is_countable(nodes)
+  proved require nodes.size >= 2, 0 <= at < nodes.size, is_countable(nodes), are_level(nodes)
   proved require every i, node in nodes {
     node.width() >= if i == at { 1 } else { 2 }
   }
 
   claim are_children(nodes) and keys_in(nodes) == keys_in(old nodes)
+  claim height_of(nodes[0]) == height_of((old nodes)[0])
   claim nodes.size >= old nodes.size - 1
 
   if nodes[at].width() >= max_width / 4 { return }
@@ -300,6 +303,7 @@ fn Node.split_off_half(edit self) -> Node {
   proved require @width() >= 4
   claim keys_of(self) + keys_of(result) == keys_of(old self)
   claim @width() >= 2 and result.width() >= 2
+  claim height_of(self) == height_of(old self) and height_of(result) == height_of(self)
 
   upper = match edit @body {
     :leaf(keys) => leaf_of(keys.split_off(keys.size / 2))
@@ -312,25 +316,23 @@ fn Node.split_off_half(edit self) -> Node {
 
 // Takes over the keys or children of the next sibling.
 fn Node.append(edit self, take upper: Node) {
-  proved require @width() >= 1, @size + upper.size <= max_size
+  proved require @width() >= 1, @size + upper.size <= max_size, height_of(upper) == height_of(self)
+  claim height_of(self) == height_of(old self)
   claim keys_of(self) == keys_of(old self) + keys_of(old upper)
   claim @width() == (old self).width() + (old upper).width()
 
   @size += upper.size
   match edit @body {
     :leaf(keys) => {
-      :leaf(more) = take upper.body else mixed_siblings()
+      :leaf(more) = take upper.body else never
       keys.append(more)
     }
     :branch(children) => {
-      :branch(more) = take upper.body else mixed_siblings()
+      :branch(more) = take upper.body else never
       children.append(more)
     }
   }
 }
 
-// These two are apart from their callers, so that proved.stet can allow their panics and no others.
-
+// This is apart from its caller, so that proved.stet can allow its panic and no other.
 inline fn one_more(size: Size) -> Size { size + 1 }
-
-fn mixed_siblings() -> never { panic("a node's children are all leaves or all branches") }

@@ -18,12 +18,7 @@ pub fn make_every_call(
   is_placing: Bool,
 ) {
   claim terminates
-  claim never panics except [
-    counted_set.mixed_siblings,
-    counted_set.one_more,
-    tags.run_length,
-    "deep recursion",
-  ]
+  claim never panics except [counted_set.one_more, tags.run_length, "deep recursion"]
 
   _ = Board<Int>.new()
   _ = a.step(direction)

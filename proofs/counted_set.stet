@@ -11,9 +11,23 @@ spec fn keys_of(node: Node) -> [i128] {
 
 spec fn keys_in(nodes: [Node]) -> [i128] { nodes.flat_map(node => keys_of(node)) }
 
+// How many levels are below a node.
+spec fn height_of(node: Node) -> Int {
+  claim result >= 0 and (result == 0) == (node.body is :leaf(_))
+
+  match node.body {
+    :leaf(_) => 0
+    :branch(children) => if children.is_empty() { 1 } else { 1 + height_of(children[0]) }
+  }
+}
+
+spec fn are_level(nodes: [Node]) -> Bool {
+  every node in nodes { height_of(node) == height_of(nodes[0]) }
+}
+
 // Whether these can be a branch's children. Each is wide enough to lose a key and not be empty.
 spec fn are_children(nodes: [Node]) -> Bool {
-  nodes.size >= 1 and every node in nodes { node.width() >= 2 }
+  nodes.size >= 1 and are_level(nodes) and every node in nodes { node.width() >= 2 }
 }
 
 const max_size = 1 << 56  // The greatest Size.
@@ -111,4 +125,22 @@ proof fn child_gained(more: [Node], fewer: [Node], at: Int, key: i128) {
     keys_in(fewer[at + 1..]),
     key,
   )
+}
+
+// A tree of n keys has no more than log2(n) levels below its root.
+pub proof fn is_shallow(set: CountedSet) {
+  claim set.root.body is :leaf(_) or 2 << height_of(set.root) <= set.members().size
+
+  if set.root.body is :branch(_) { doubles_at_each_level(set.root) }
+  summary_is_right(set.root)
+}
+
+proof fn doubles_at_each_level(node: Node) {
+  require node.width() >= 2
+  claim 2 << height_of(node) <= node.size
+
+  if node.body is :branch(children) {
+    doubles_at_each_level(children[0])
+    doubles_at_each_level(children[1])
+  }
 }
