@@ -147,4 +147,5 @@ quarter full and full. The times above are measured by hand.
 
 The tests also compare every query and report with a board that walks from cell to cell
 (tests/walking.tests) and one that has no index (tests/plain.tests), in the middle of the board and
-at its edges. test/games.sh checks the games' totals in an optimized build.
+at its edges. tests/values.tests does so for other types of value, and test/games.sh checks the
+games' totals in an optimized build.
