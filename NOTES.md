@@ -8,6 +8,11 @@
 - **May a board's spacing affect its speed?** The spec says that the cost never depends on how much
   empty space is crossed. Here that's read as being about each call: looking further along a line
   costs no more. But a line whose cells are close together is kept in a faster form (see README.md).
+  On a row of four pieces, a write takes about 55 ns if the gap in it is 10 cells, and 200 ns if
+  it's a million or any more. The alternative is to keep every line as trees, at the slower speed.
+- **What's the length of a run that a caller made up?** The spec only has runs that the board gives.
+  Here anyone can build a `Run`, and if its ends are swapped or not in line, `length` still gives a
+  number, which may be negative. The alternative is to refuse to build such a run.
 
 ## Rules that must always hold
 1. The first occupied cell in a direction is the one that I'd reach by walking cell by cell.

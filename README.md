@@ -141,9 +141,9 @@ On a board of Int, every call ends, and none panics apart from these, which are 
 - That a run's `length` fits in an Int, which only one that you built yourself could break.
 
 ## What's only tested
-The cost. test/costs.py counts the work of each call on each form of line, and fails if a wider gap
-adds any, or if 16 times the cells doubles it. Other tests check that a tree's nodes stay between a
-quarter full and full. The times above are measured by hand.
+The cost. test/costs.py counts the work of each call on each form of line. It fails if a wider gap
+adds any while the line keeps its form, or if 16 times the cells doubles it. Other tests check that
+a tree's nodes stay between a quarter full and full. The times above are measured by hand.
 
 The tests also compare every query and report with a board that walks from cell to cell
 (tests/walking.tests) and one that has no index (tests/plain.tests), in the middle of the board and

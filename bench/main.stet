@@ -1,5 +1,5 @@
 // Times each call on large boards. The same shapes are tried with neighbors 1 and 10^12 cells
-// apart, to show that empty space costs nothing.
+// apart, which puts their lines in different forms.
 
 import lineboard { Board, Point }
 import random

@@ -1,4 +1,4 @@
-// The terms that the index's claims are written in. They're about tags, and proofs/lineboard.stet
+// The terms that the index's claims are written in. They're about tags, and proofs/indexing.stet
 // says what those mean for the board's values.
 
 part of index
