@@ -199,7 +199,6 @@ fn Node.count_below(self, key: i128) -> Int {
       at = child_for(children, key)
       proof total_is_right(children[..at])
       prove keys_in(children[..at]).count(other => other < key) == keys_in(children[..at]).size
-      prove keys_in(children[at + 1..]).count(other => other < key) == 0
       total_size(children[..at]) + children[at].count_below(key)
     }
   }
@@ -293,8 +292,6 @@ fn merge_if_narrow(edit nodes: List<Node>, at: Int, max_width: Width) {
   upper = nodes.remove(lower + 1)
   nodes[lower].append(upper)
   proof keys_around(nodes, lower)
-  proof keys_around(old nodes, lower)
-  proof keys_around((old nodes)[lower + 1..], 0)
   split_if_wide(edit nodes, lower, max_width)
 }
 

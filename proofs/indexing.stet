@@ -249,6 +249,8 @@ proof fn addition_fills_the_hole<T: Equal + Copy + Owned>(
   } by {
     places_follow_steps(point, axis, -1)
     places_follow_steps(point, axis, 1)
+
+    // Only the tags of this cell and the next one can have changed.
     cases is_place_of(point, axis, number, at), is_place_of(point, axis, number, at - 1)
   }
 }

@@ -202,6 +202,8 @@ proof fn unlisted_reach_is_walked<T: Equal + Copy + Owned>(
   spec number = line_number(point, axis)
   spec here = along(point, axis)
   tags_follow_values(palette, value)
+
+  // The next cell's tag can't say whether it's in the run, so its value does.
   prove holds(cells, axis, number, here + 1, value) == (reach.after > 0)
   if reach.before > 0 {
     continued_values_are_equal(
