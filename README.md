@@ -129,9 +129,9 @@ claims of Stet's standard library. What the index relies on is stated as claims 
 also show that a line is only built again as a list if it has fewer than 32 cells, and that a tree's
 leaves are all at one depth, which for n keys is at most log2(n).
 
-Your own proofs can rest on these claims, and demo/proofs.stet has three that do. For the terms about
-steps and distances, import `games/lineboard/geometry`. Here the claims are proved for boards of
-Int, of F64, and of a record that holds a Set, a Map and floats. Stet proves them again for your
+Your own proofs can rest on these claims, and demo/proofs.stet has three that do. For the terms
+about steps and distances, import `games/lineboard/geometry`. Here the claims are proved for boards
+of Int, of F64, and of a record that holds a Set, a Map and floats. Stet proves them again for your
 type of value, which can take two minutes the first time. slow/release.sh tries that.
 
 On a board of Int, every call ends, and none panics apart from these, which are checked at run time:
@@ -147,5 +147,5 @@ a tree's nodes stay between a quarter full and full. The times above are measure
 
 The tests also compare every query and report with a board that walks from cell to cell
 (tests/walking.tests) and one that has no index (tests/plain.tests), in the middle of the board and
-at its edges. tests/values.tests does so for other types of value, and test/games.sh checks the
-games' totals in an optimized build.
+at its edges. tests/values.tests compares runs and reports for other types of value, and
+test/games.sh checks the games' totals in an optimized build.
