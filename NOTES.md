@@ -1,18 +1,11 @@
 # Notes
 
 ## Open questions about the spec
-- **Is a lone cell a run?** The spec doesn't say. Here it is a run of length 1, so every occupied
-  cell is in exactly one run on each axis, and a lone placement reports four created runs.
-- **Does "the count between two cells" include those two?** Here it doesn't, so 0 means that the
-  way between them is clear.
-- **May a board's spacing affect its speed?** The spec says that the cost never depends on how much
-  empty space is crossed. Here that's read as being about each call: looking further along a line
-  costs no more. But a line whose cells are close together is kept in a faster form (see README.md).
-  On a row of four pieces, a write takes about 55 ns if the gap in it is 10 cells, and 200 ns if
-  it's a million or any more. The alternative is to keep every line as trees, at the slower speed.
-- **What's the length of a run that a caller made up?** The spec only has runs that the board gives.
-  Here anyone can build a `Run`, and if its ends are swapped or not in line, `length` still gives a
-  number, which may be negative. The alternative is to refuse to build such a run.
+- **Is a NaN that's moved or swapped to its own cell a changed cell?** The ticket says that such a
+  step changes nothing, and also that a named cell is changed if its contents aren't equal to what
+  they were, which a NaN never is. Here the board stays the same, and the report lists the cell and
+  its four runs, as `place` does for a NaN on a NaN. The alternative is that such a step names no
+  cell.
 
 ## Rules that must always hold
 1. The first occupied cell in a direction is the one that I'd reach by walking cell by cell.
@@ -21,9 +14,25 @@
 4. A write reports every run that it created, joined or broke, and no others.
 5. A preview gives the same report as the write, and leaves the board unchanged.
 6. A write changes only the cell that I named.
-7. No call costs more because it crosses more empty space.
+7. No call costs more because it crosses more empty space. Spacing may affect speed, within a bound
+   that doesn't grow with distance.
+8. A turn happens whole or not at all, and changes only cells that its steps name.
+9. A turn's report names exactly the runs that ended and began, and none that only existed halfway.
+10. A turn's preview gives the same report or failure, and leaves the board unchanged.
 
 ## Other rules
 - A run that grows by one cell counts as joined, and one that loses an end cell, or its only cell,
   counts as broken.
 - Each list in a report is in the order row, column, diagonal, anti-diagonal.
+- A length only has meaning for a run that the board gave.
+- A turn's steps put, empty, move or swap, in order, and leave the board as single writes would. So
+  a value that's equal to the one in its cell is still stored, though the cell isn't a changed one.
+- A move from a cell that's empty when its step comes, even to itself, refuses the turn. The failure
+  gives the first such step's position, from 0, and the cell.
+- A turn's changed cells are those that a step named and whose contents aren't equal to what they
+  were, in order of y and then x.
+- A run survives a turn if both boards have it and none of its cells changed. The others are listed
+  once each, in order of axis and then of their first cell's y and x.
+- The value that's listed with a run is the one in its first cell.
+- Taking a turn back restores its changed cells, and reports its two lists of runs, exchanged.
+- A turn's time is in proportion to its steps, times a logarithm, however long its runs are.
