@@ -7,7 +7,7 @@
 
 pub module
 
-part definitions, proofs/indexing, proofs/runs, proofs/reports
+part turns, definitions, proofs/indexing, proofs/runs, proofs/reports
 
 import masks
 import ./equality { is_equal }

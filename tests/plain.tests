@@ -1,7 +1,9 @@
 // A board with no index, which looks at every cell to answer a question. Unlike the one in
 // walking.tests, it can have cells any distance apart, and it writes whole reports.
 
-import lineboard { Axis, Direction, Point, Report, Run, Split }
+import lineboard {
+  Axis, Change, Direction, NothingToMove, Point, Report, Run, Split, Step, TurnReport,
+}
 
 pub data Plain<T: Equal + Copy + Owned> { cells: Map<Point, T> = Map() }
 
@@ -73,5 +75,48 @@ pub fn Plain.write(edit self, point: Point, value: T?) -> Report<T> {
   }
 
   if value is some(placed) { @cells[point] = placed } else { _ = @cells.swap_remove(point) }
+  report
+}
+
+// Makes a turn by single writes on a copy, and then compares the two boards.
+pub fn Plain.make_turn(edit self, steps: [Step<T>]) -> TurnReport<T> {
+  var after = copy self, named = Set<Point>()
+  for position, step in steps {
+    match step {
+      :place(point, value) => {
+        named.add(point)
+        _ = after.write(point, some(value))
+      }
+
+      :remove(point) => {
+        named.add(point)
+        _ = after.write(point, none)
+      }
+
+      :move(from, to) => {
+        named.extend([from, to])
+        if not after.cells.has(from) { fail NothingToMove { step: position, point: from } }
+        if from != to { _ = after.write(to, after.write(from, none).previous) }
+      }
+
+      :swap(a, b) => {
+        named.extend([a, b])
+        (in_a, in_b) = (copy after.cells.get(a), copy after.cells.get(b))
+        _ = after.write(a, in_b)
+        _ = after.write(b, in_a)
+      }
+    }
+  }
+
+  changed = named.keys()
+    .filter(point => @cells.get(point) != after.cells.get(point))
+    .sorted_by(point => (point.y, point.x))
+  report = TurnReport<T> {
+    changed: changed.map(point => {
+      Change { point, before: @cells.get(point), after: after.cells.get(point) }
+    }),
+  }
+
+  self = after
   report
 }

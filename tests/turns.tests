@@ -1,0 +1,85 @@
+// Random turns, compared with a board that makes them by single writes and has no index.
+
+import lineboard { Axis, Board, Change, Direction, NothingToMove, Point, Step, TurnReport }
+import random { Rng }
+import ./plain { Plain }
+
+// Floats show the most. The two zeros are equal but can be told apart, NaN isn't equal to itself,
+// and there are too many others for each to have a tag.
+const floats = [0.0, -0.0, 1.0, 0.0 / 0.0, 2.0, 3.0, 4.0, 5.0, 6.0]
+
+table Variety | values: Int {
+  zeros       | 2
+  few         | 4
+  many        | 9
+}
+
+// The cells that a game uses, as the numbers that each coordinate can be.
+type Field = small | wide | scattered | edges
+
+fn Field.coordinates(self) -> List<Int> {
+  (low, high) = (Int.min_value(), Int.max_value())
+  match self {
+    :small => [-1, 0, 1]
+    :wide => [-3, -2, -1, 0, 1, 2, 3]
+    :scattered => [0, 1, 2, 500, 501, 1 << 40, (1 << 40) + 1]
+    :edges => [low, low + 1, low + 2, high - 2, high - 1, high]
+  }
+}
+
+fn any_point(edit rng: Rng, field: Field) -> Point {
+  coordinates = field.coordinates()
+  Point(coordinates[rng.below(coordinates.size)], coordinates[rng.below(coordinates.size)])
+}
+
+fn any_step(edit rng: Rng, field: Field, variety: Variety) -> Step<F64> {
+  (a, b) = (any_point(edit rng, field), any_point(edit rng, field))
+  match rng.below(12) {
+    0 => :move(a, b)
+    1 => :remove(a)
+    2..=4 => :swap(a, b)
+    else => :place(a, floats[rng.below(variety.values)])
+  }
+}
+
+// Floats are compared by their bits, so that a wrong zero is seen and a NaN matches.
+fn bits_of(report: TurnReport<F64>) -> TurnReport<u64> {
+  TurnReport {
+    changed: report.changed.map(change => {
+      Change { point: change.point, before: change.before?.bits(), after: change.after?.bits() }
+    }),
+  }
+}
+
+fn expect_same_boards(board: Board<F64>, plain: Plain<F64>, probe: Point) {
+  expect board.cells.size == plain.cells.size
+  for point, value in plain.cells { expect board.get(point)?.bits() == value.bits() }
+  for axis in Axis.all {
+    expect board.run_through(probe, axis) == plain.run_through(probe, axis)
+  }
+
+  for way in Direction.all {
+    expect board.first_from(probe, way) == plain.first_from(probe, way)
+  }
+}
+
+fn play(edit board: Board<F64>, edit plain: Plain<F64>, steps: [Step<F64>]) {
+  expected = plain.make_turn(steps) catch refusal {
+    expect board.preview_turn(steps) fails refusal
+    expect board.make_turn(steps) fails refusal
+    return
+  }
+
+  expect bits_of(board.preview_turn(steps)) == bits_of(expected)
+  expect bits_of(board.make_turn(steps)) == bits_of(expected)
+}
+
+test "turns match a plain board" (field: Field, variety: Variety, seed: u32) {
+  set_time_limit(120s)
+  var board = Board<F64>.new(), plain = Plain<F64> {}, rng = random.new(seed)
+  for _ in 0..30 {
+    steps = List.filled_by(rng.below(1 << rng.below(6)), _ => any_step(edit rng, field, variety))
+    play(edit board, edit plain, steps)
+    expect_same_boards(board, plain, any_point(edit rng, field))
+  }
+}
