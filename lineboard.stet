@@ -13,10 +13,11 @@ import masks
 import ./equality { is_equal }
 import ./geometry {
   ahead, along, cell_at, cell_on, line_number, numbers_follow_lines, places_follow_steps, distance,
-  in_line, is_ahead, shared_axis, steps_between, steps_to,
+  in_line, is_ahead, moved, shared_axis, steps_between, steps_to,
 }
 import ./index { Index, Reaches, is_place_of }
 import ./palette { Palette, continues_run, starts_run, tags_follow_values }
+import ./stops { Stops, sort_along }
 import ./tags { Reach, Tag, count_in, empty, is_reach, lone }
 
 pub type Point = geometry.Point

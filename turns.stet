@@ -11,13 +11,20 @@ pub type Step<T> =
   | move(Point, Point)  // Moves the first cell's value to the second, in place of any that's there.
   | swap(Point, Point)  // Swaps the contents of two cells. Either or both may be empty.
 
-// How the board after a turn differs from the board before it.
+// How the board after a turn differs from the board before it. A run survives if both boards have
+// it, and none of its cells changed. Cells are in order of y and then x, and runs are in order of
+// their axis and then their first cell.
 pub data TurnReport<T> {
-  changed: List<Change<T>> = [],  // In order of y, and then x.
+  changed: List<Change<T>> = [],
+  ended: List<RunOf<T>> = [],  // The runs of the board before that didn't survive.
+  begun: List<RunOf<T>> = [],  // The runs of the board after that aren't survivors.
 }
 
 // A cell that a step named, and whose contents aren't equal to what they were.
 pub data Change<T> { point: Point, before: T?, after: T? }
+
+// A run, and the value in its first cell.
+pub data RunOf<T> { run: Run, value: T }
 
 // A turn would move from a cell that's empty by then. Its steps are counted from 0.
 pub data NothingToMove { step: Int, point: Point }
@@ -72,11 +79,103 @@ fn Board.lift(self, edit writes: Writes<T>, point: Point) -> T? {
   if writes.put(point, none) is some(written) { written } else { copy @cells.get(point) }
 }
 
+// Returns what a cell would hold after the writes.
+fn Board.get_after(self, writes: Writes<T>, point: Point) -> read T? {
+  written = writes.get(point) else return @cells.get(point)
+  written
+}
+
 fn Board.report_of(self, writes: Writes<T>) -> TurnReport<T> {
-  var points = writes.keys()
-  points.retain(point => writes[point] != @cells.get(point))
-  points.sort_by(point => (point.y, point.x))
+  var changed = writes.keys()
+  changed.retain(point => writes[point] != @cells.get(point))
+  changed.sort_by(point => (point.y, point.x))
+  no_writes = Writes<T>()
   TurnReport {
-    changed: points.map(point => Change { point, before: @cells.get(point), after: writes[point] }),
+    changed: changed.map(point => Change {
+      point,
+      before: @cells.get(point),
+      after: writes[point],
+    }),
+    ended: @runs_only_in(no_writes, writes, changed),
+    begun: @runs_only_in(writes, no_writes, changed),
   }
+}
+
+// The rest of this file compares the two sides of a turn. Each is the board with some writes laid
+// over it, of which the side before the turn has none.
+
+// Returns the runs of one side that aren't survivors.
+fn Board.runs_only_in(self, side: Writes<T>, other: Writes<T>, changed: [Point]) -> List<RunOf<T>> {
+  var runs = Axis.all.flat_map(axis => {
+    @runs_through(side, @disturbed_cells(side, other, changed, axis), axis)
+  })
+
+  runs.sort_by(run => (Int(run.axis), run.first.y, run.first.x))
+  runs.map(run => RunOf { run, value: @get_after(side, run.first) else never })
+}
+
+// A run isn't a survivor if it has a changed cell, or if one extends it on the other side. This
+// returns those cells, and the ends that they extend.
+fn Board.disturbed_cells(
+  self,
+  side: Writes<T>,
+  other: Writes<T>,
+  changed: [Point],
+  axis: Axis,
+) -> List<Point> {
+  var points = List<Point>()
+  for point in changed {
+    if @get_after(side, point) is not none { points.push(point) }
+    value = @get_after(other, point) else continue
+    for sign in [-1, 1] {
+      if moved(point, axis, sign) is some(next) and @get_after(side, next) == value {
+        points.push(next)
+      }
+    }
+  }
+
+  points
+}
+
+// Returns the runs that some occupied cells are in.
+fn Board.runs_through(self, side: Writes<T>, take points: List<Point>, axis: Axis) -> List<Run> {
+  // Finding a run takes a step for each write in it, so it's only done for the first of its cells.
+  sort_along(edit points, axis)
+  stops = Stops(side.keys(), axis)
+  var runs = List<Run>()
+  for point in points {
+    if runs.last() is some(run) and run.has(point) { continue }
+    first = @end_of_run(side, stops, point, -1)
+    runs.push(Run { axis, first, last: @end_of_run(side, stops, point, 1) })
+  }
+
+  runs
+}
+
+fn Run.has(self, point: Point) -> Bool {
+  line_number(point, @axis) == line_number(@first, @axis)
+    and along(@first, @axis) <= along(point, @axis) <= along(@last, @axis)
+}
+
+// Returns the last cell of a run, or its first if the sign is -1. It steps through the written
+// cells, which are the stops, and jumps over the others.
+fn Board.end_of_run(self, side: Writes<T>, stops: Stops, start: Point, sign: Int) -> Point {
+  var end = start
+  while moved(end, stops.axis, sign) is some(next)
+      and @get_after(side, next) == @get_after(side, end) {
+    end = if side.has(next) { next } else { @jump(stops, next, sign) }
+  }
+
+  end
+}
+
+// Returns the end of a cell's run on the board as it is, or the cell before a stop if that's
+// sooner.
+fn Board.jump(self, stops: Stops, start: Point, sign: Int) -> Point {
+  run = @run_through(start, stops.axis) else never
+  if stops.first_from(start, sign) is some(stop) and run.has(stop) {
+    return ahead(stop, stops.axis, -sign)
+  }
+
+  if sign > 0 { run.last } else { run.first }
 }

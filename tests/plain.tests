@@ -2,7 +2,7 @@
 // walking.tests, it can have cells any distance apart, and it writes whole reports.
 
 import lineboard {
-  Axis, Change, Direction, NothingToMove, Point, Report, Run, Split, Step, TurnReport,
+  Axis, Change, Direction, NothingToMove, Point, Report, Run, RunOf, Split, Step, TurnReport,
 }
 
 pub data Plain<T: Equal + Copy + Owned> { cells: Map<Point, T> = Map() }
@@ -115,8 +115,26 @@ pub fn Plain.make_turn(edit self, steps: [Step<T>]) -> TurnReport<T> {
     changed: changed.map(point => {
       Change { point, before: @cells.get(point), after: after.cells.get(point) }
     }),
+    ended: @runs_missing_from(after, changed),
+    begun: after.runs_missing_from(self, changed),
   }
 
   self = after
   report
+}
+
+// Lists every run of this board, and leaves out the survivors.
+fn Plain.runs_missing_from(self, other: Plain<T>, changed: [Point]) -> List<RunOf<T>> {
+  var listed = List<RunOf<T>>()
+  points = @cells.keys().sorted_by(point => (point.y, point.x))
+  for axis in Axis.all {
+    touched = changed.filter_map(point => @run_through(point, axis))
+    for point in points {
+      run = @run_through(point, axis) else panic("the cell is occupied")
+      survives = other.run_through(point, axis) == run and not touched.has(run)
+      if run.first == point and not survives { listed.push(RunOf { run, value: @cells[point] }) }
+    }
+  }
+
+  listed
 }

@@ -1,6 +1,6 @@
 // The cases of the ticket that asked for turns.
 
-import lineboard { Board, Change, NothingToMove, Point, Step, TurnReport }
+import lineboard { Axis, Board, Change, NothingToMove, Point, Run, RunOf, Step, TurnReport }
 
 const low = Int.min_value()
 const high = Int.max_value()
@@ -27,22 +27,43 @@ fn change(x: Int, y: Int, before: Piece?, after: Piece?) -> Change<Piece> {
   Change { point: Point(x, y), before, after }
 }
 
+fn run(value: Piece, axis: Axis, first: (Int, Int), last: (Int, Int)) -> RunOf<Piece> {
+  RunOf { run: Run { axis, first: Point(first.0, first.1), last: Point(last.0, last.1) }, value }
+}
+
+fn lone(value: Piece, axis: Axis, cell: (Int, Int)) -> RunOf<Piece> { run(value, axis, cell, cell) }
+
+// Returns the runs of length 1 on the other three axes, for some cells of row 0.
+fn uprights(cells: [(Piece, Int)]) -> List<RunOf<Piece>> {
+  Axis.all[1..].flat_map(axis => cells.map(((value, x)) => lone(value, axis, (x, 0))))
+}
+
 test "a slide along its own run" {
   var board = board_of([(0, 0), (1, 0), (2, 0), (3, 0)])
   report = play(edit board, [:move(Point(0, 0), Point(4, 0))])
   expect report.changed == [change(0, 0, :a, none), change(4, 0, none, :a)]
+  expect report.ended == [run(:a, :row, (0, 0), (3, 0))] + uprights([(:a, 0)])
+  expect report.begun == [run(:a, :row, (1, 0), (4, 0))] + uprights([(:a, 4)])
 }
 
 test "a swap" {
   var board = board_of([(0, 0), (1, 0), (3, 0)], [(2, 0)])
   report = play(edit board, [:swap(Point(2, 0), Point(3, 0))])
   expect report.changed == [change(2, 0, :b, :a), change(3, 0, :a, :b)]
+  expect report.ended
+    == [run(:a, :row, (0, 0), (1, 0)), lone(:b, :row, (2, 0)), lone(:a, :row, (3, 0))]
+      + uprights([(:b, 2), (:a, 3)])
+  expect report.begun
+    == [run(:a, :row, (0, 0), (2, 0)), lone(:b, :row, (3, 0))] + uprights([(:a, 2), (:b, 3)])
 }
 
 test "a stone that flips two" {
   var board = board_of([(0, 0)], [(1, 0), (2, 0)])
   report = play(edit board, [3, 1, 2].map(x => Step<Piece>.place(Point(x, 0), :a)))
   expect report.changed == [change(1, 0, :b, :a), change(2, 0, :b, :a), change(3, 0, none, :a)]
+  expect report.ended
+    == [lone(:a, :row, (0, 0)), run(:b, :row, (1, 0), (2, 0))] + uprights([(:b, 1), (:b, 2)])
+  expect report.begun == [run(:a, :row, (0, 0), (3, 0))] + uprights([(:a, 1), (:a, 2), (:a, 3)])
 }
 
 test "a turn that comes to nothing" {
@@ -88,10 +109,37 @@ test "a capture from corner to corner" {
   var board = board_of([(low, low), (high - 1, high - 1)], [(high, high)])
   report = play(edit board, [:move(Point(low, low), Point(high, high))])
   expect report.changed == [change(low, low, :a, none), change(high, high, :b, :a)]
+
+  least = (low, low)
+  inner = (high - 1, high - 1)
+  greatest = (high, high)
+  expect report.ended == [
+    lone(:a, :row, least),
+    lone(:b, :row, greatest),
+    lone(:a, :column, least),
+    lone(:b, :column, greatest),
+    lone(:a, :diagonal, least),
+    lone(:a, :diagonal, inner),
+    lone(:b, :diagonal, greatest),
+    lone(:a, :anti_diagonal, least),
+    lone(:b, :anti_diagonal, greatest),
+  ]
+
+  expect report.begun == [
+    lone(:a, :row, greatest),
+    lone(:a, :column, greatest),
+    run(:a, :diagonal, inner, greatest),
+    lone(:a, :anti_diagonal, greatest),
+  ]
 }
 
 test "the order on an anti-diagonal" {
   var board = board_of([(0, 2), (1, 1), (2, 0), (5, 1), (6, 0)])
   report = play(edit board, [:remove(Point(1, 1)), :swap(Point(9, 9), Point(6, 0))])
   expect report.changed == [change(6, 0, :a, none), change(1, 1, :a, none), change(9, 9, none, :a)]
+  expect report.ended.size == 8 and report.begun.size == 7
+  expect report.ended[6..]
+    == [run(:a, :anti_diagonal, (5, 1), (6, 0)), run(:a, :anti_diagonal, (0, 2), (2, 0))]
+  expect report.begun[3..]
+    == [(2, 0), (5, 1), (0, 2), (9, 9)].map(cell => lone(:a, :anti_diagonal, cell))
 }

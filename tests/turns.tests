@@ -1,6 +1,6 @@
 // Random turns, compared with a board that makes them by single writes and has no index.
 
-import lineboard { Axis, Board, Change, Direction, NothingToMove, Point, Step, TurnReport }
+import lineboard { Axis, Board, Change, Direction, NothingToMove, Point, RunOf, Step, TurnReport }
 import random { Rng }
 import ./plain { Plain }
 
@@ -48,6 +48,8 @@ fn bits_of(report: TurnReport<F64>) -> TurnReport<u64> {
     changed: report.changed.map(change => {
       Change { point: change.point, before: change.before?.bits(), after: change.after?.bits() }
     }),
+    ended: report.ended.map(entry => RunOf { run: entry.run, value: entry.value.bits() }),
+    begun: report.begun.map(entry => RunOf { run: entry.run, value: entry.value.bits() }),
   }
 }
 

@@ -1,13 +1,21 @@
 // Boards of values whose `==` is more than a match of bits, compared with a board that has no
 // index.
 
-import lineboard { Axis, Board, Point, Report, Run, Split }
+import lineboard { Axis, Board, Point, Report, Run, Split, Step, TurnReport }
 import random
 import ./plain { Plain }
 
 // Reports can't be compared whole, since a previous value of NaN isn't equal to itself.
 fn outline<T>(report: Report<T>) -> (Bool, List<Run>, List<Split>, List<Split>) {
   (report.previous is none, report.created, report.joined, report.broken)
+}
+
+fn turn_outline<T>(report: TurnReport<T>) -> (List<(Point, Bool, Bool)>, List<Run>, List<Run>) {
+  (
+    report.changed.map(change => (change.point, change.before is none, change.after is none)),
+    report.ended.map(entry => entry.run),
+    report.begun.map(entry => entry.run),
+  )
 }
 
 // Each list has more than five distinct values, so some of them have no tag of their own.
@@ -28,6 +36,19 @@ fn expect_plain_answers<T: Equal + Copy + Owned>(values: [T], seed: u32) {
     for axis in Axis.all {
       expect board.run_through(point, axis) == plain.run_through(point, axis)
     }
+  }
+
+  for _ in 0..20 {
+    cells = List.filled_by(4, _ => Point(rng.below(3), rng.below(3)))
+    steps: List<Step<T>> = [
+      :place(cells[0], values[rng.below(values.size)]),
+      :move(cells[0], cells[1]),
+      :swap(cells[2], cells[3]),
+    ]
+
+    expected = turn_outline(plain.make_turn(steps))
+    expect turn_outline(board.preview_turn(steps)) == expected
+    expect turn_outline(board.make_turn(steps)) == expected
   }
 }
 
