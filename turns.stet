@@ -52,6 +52,14 @@ pub fn Board.preview_turn(self, steps: [Step<T>]) -> TurnReport<T> fails Nothing
   @report_of(@writes_of(steps))
 }
 
+// Returns a turn that gives each changed cell its old contents again.
+pub fn TurnReport.undo_steps<T: Copy>(self) -> List<Step<T>> {
+  @changed.map(change => match change.before {
+    some(value) => Step<T>.place(change.point, value)
+    none => Step<T>.remove(change.point)
+  })
+}
+
 fn Board.writes_of(self, steps: [Step<T>]) -> Writes<T> fails NothingToMove {
   var writes = Writes<T>()
   for position, step in steps {

@@ -46,7 +46,7 @@ test "a slide along its own run" {
   expect report.begun == [run(:a, :row, (1, 0), (4, 0))] + uprights([(:a, 4)])
 }
 
-test "a swap" {
+test "a swap, taken back" {
   var board = board_of([(0, 0), (1, 0), (3, 0)], [(2, 0)])
   report = play(edit board, [:swap(Point(2, 0), Point(3, 0))])
   expect report.changed == [change(2, 0, :b, :a), change(3, 0, :a, :b)]
@@ -55,6 +55,10 @@ test "a swap" {
       + uprights([(:b, 2), (:a, 3)])
   expect report.begun
     == [run(:a, :row, (0, 0), (2, 0)), lone(:b, :row, (3, 0))] + uprights([(:a, 2), (:b, 3)])
+
+  undone = play(edit board, report.undo_steps())
+  expect board.cells == board_of([(0, 0), (1, 0), (3, 0)], [(2, 0)]).cells
+  expect undone.ended == report.begun and undone.begun == report.ended
 }
 
 test "a stone that flips two" {

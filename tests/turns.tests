@@ -85,3 +85,42 @@ test "turns match a plain board" (field: Field, variety: Variety, seed: u32) {
     expect_same_boards(board, plain, any_point(edit rng, field))
   }
 }
+
+// A zero that replaced the other one isn't a change, so it isn't taken back.
+fn is_alike(a: F64, b: F64) -> Bool { a == b or (a.is_nan() and b.is_nan()) }
+
+fn expect_alike(a: [RunOf<F64>], b: [RunOf<F64>]) {
+  expect a.size == b.size
+  for i, entry in a {
+    expect entry.run == b[i].run and is_alike(entry.value, b[i].value)
+  }
+}
+
+test "taking a turn back restores the cells, and exchanges the runs" (
+  field: Field,
+  variety: Variety,
+  seed: u32,
+) {
+  set_time_limit(120s)
+  var board = Board<F64>.new(), rng = random.new(seed)
+  for _ in 0..30 {
+    steps = List.filled_by(rng.below(12), _ => any_step(edit rng, field, variety))
+    before = copy board.cells
+    report = board.make_turn(steps) catch NothingToMove { .. } { continue }
+    var restored = copy board
+    undone = restored.make_turn(report.undo_steps())
+    expect_alike(undone.ended, report.begun)
+    expect_alike(undone.begun, report.ended)
+    expect restored.cells.size == before.size
+    for point, value in before { expect is_alike(restored.cells[point], value) }
+  }
+}
+
+test "a NaN is a changed cell only if a step names it" {
+  var board = Board<F64>.new()
+  for x in 0..3 { board.place(Point(x, 0), 0.0 / 0.0) }
+  report = board.make_turn([:move(Point(1, 0), Point(1, 0))])
+  expect report.changed.map(change => change.point) == [Point(1, 0)]
+  expect report.ended.size == 4 and report.begun.size == 4
+  expect (report.ended + report.begun).all(entry => entry.run.first == Point(1, 0))
+}
