@@ -37,3 +37,6 @@ check(costs("cross_gap", ["Form.all", "Values.all", "Direction.all", "Call.all"]
 
 # A line with 16 times the cells has one more level in its trees.
 check(costs("use_run", ["Values.all", "Call.all"]), 2)
+
+# A turn of 16 times the steps has more to sort, but finds each run only once.
+check(costs("sweep_run", ["Values.all", "Sweep.all"]), 2 * 16)

@@ -1,6 +1,6 @@
 // The boards and calls whose work test/costs.py compares.
 
-import lineboard { Board, Direction, Point }
+import lineboard { Board, Direction, Point, Step }
 
 // A gap that's narrow and one that's wide, for each form of line. They have the same low bits, so
 // the lines that cross them take the same slots.
@@ -10,7 +10,7 @@ table Form | narrow: Int | wide: Int {
   tree     | 8199        | (1 << 61) + 7
 }
 
-type Call = first_from | from_outside | count_between | run_through | previews | writes
+type Call = first_from | from_outside | count_between | run_through | previews | writes | turns
 type Values = listed | unlisted
 
 fn cell(direction: Direction, steps: Int) -> Point {
@@ -38,6 +38,10 @@ fn make(edit board: Board<Int>, call: Call, direction: Direction, end: Int) {
     :run_through => expect board.run_through(point, direction.axis) is not none
     :previews => expect board.preview_place(point, 2).broken == board.preview_remove(point).broken
     :writes => expect board.remove(point).previous == 1 and board.place(point, 1).joined.size == 1
+    :turns => {
+      report = board.make_turn([:move(point, cell(direction, -1))])
+      expect board.make_turn(report.undo_steps()).ended == report.begun
+    }
   }
 }
 
@@ -57,6 +61,33 @@ fn use_run(values: Values, call: Call, is_long: Bool, n: Int) {
   for _ in 0..n { make(edit board, call, :right, length / 2) }
 }
 
+// What a long turn does to every second cell of a row.
+type Sweep = cuts | mends | rewrites
+
+// Previews a turn that works along one run, from its last cell to its first.
+fn sweep_run(values: Values, sweep: Sweep, is_long: Bool, n: Int) {
+  count = if is_long { 512 } else { 32 }
+  var board = board_for(values)
+  for x in 0..2 * count {
+    if x % 2 == 0 or sweep is not :mends { board.place(Point(x, 0), 1) }
+  }
+
+  steps = List.filled_by(count, i => {
+    point = Point(2 * (count - i) - 1, 0)
+    if sweep is :cuts or (sweep is :rewrites and i == 0) {
+      Step<Int>.remove(point)
+    } else {
+      :place(point, 1)
+    }
+  })
+
+  for _ in 0..n { expect not board.preview_turn(steps).begun.is_empty() }
+}
+
 test "the calls that are measured find what they look for" {
   cross_gap(each(Form.all), each(Values.all), :up_right, each(Call.all), each(false, true), 2)
+}
+
+test "the long turns that are measured change a run" {
+  sweep_run(each(Values.all), each(Sweep.all), false, 1)
 }
