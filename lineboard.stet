@@ -7,7 +7,13 @@
 
 pub module
 
-part turns, definitions, proofs/indexing, proofs/runs, proofs/reports
+part turns
+part definitions
+part turn_definitions
+part proofs/indexing
+part proofs/runs
+part proofs/reports
+part proofs/turns
 
 import masks
 import ./equality { is_equal }

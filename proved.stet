@@ -2,7 +2,7 @@
 
 import ./counted_set
 import ./geometry { steps_to }
-import ./lineboard { Axis, Board, Direction, Point, Run }
+import ./lineboard { Axis, Board, Direction, Point, Run, Step }
 import ./tags
 
 // The other claims are about calls that return, so this makes every call, on any board. It isn't
@@ -63,4 +63,8 @@ fn use_value<T: Equal + Copy + Owned>(a: Point, b: Point, value: T, direction: D
   _ = board.run_through(b, direction.axis)
   _ = board.preview_remove(b)
   board.remove(b)
+
+  steps: List<Step<T>> = [:place(a, value), :move(a, b)]
+  _ = board.preview_turn(steps)
+  board.make_turn(board.make_turn(steps).undo_steps())
 }

@@ -38,9 +38,23 @@ type Writes<T> = Map<Point, T?>
 
 // Carries out the steps in order. If it fails, the board is left as it was.
 pub fn Board.make_turn(edit self, steps: [Step<T>]) -> ignorable TurnReport<T> fails NothingToMove {
+  claim fails == is_refused(old @cells, steps)
+  claim if fails NothingToMove(failure) { is_refusal(old @cells, steps, failure) }
+  claim if fails { identical(self, old self) } else { is_turn(old @cells, @cells, steps) }
+  claim every point: Point {
+    is_named(steps, point) or identical(@cells.get(point), (old @cells).get(point))
+  }
+
   writes = @writes_of(steps)
   report = @report_of(writes)
   for point, contents in writes {
+    invariant every cell: Point {
+      identical(
+        @cells.get(cell),
+        if _rest.has(cell) { (old @cells).get(cell) } else { held_with(old @cells, writes, cell) },
+      )
+    }
+
     if contents is some(value) { @place(point, value) } else { @remove(point) }
   }
 
@@ -49,6 +63,9 @@ pub fn Board.make_turn(edit self, steps: [Step<T>]) -> ignorable TurnReport<T> f
 
 // Returns the report that `make_turn` would, or fails as it would.
 pub fn Board.preview_turn(self, steps: [Step<T>]) -> TurnReport<T> fails NothingToMove {
+  claim fails == is_refused(@cells, steps)
+  claim if fails NothingToMove(failure) { is_refusal(@cells, steps, failure) }
+
   @report_of(@writes_of(steps))
 }
 
@@ -61,8 +78,15 @@ pub fn TurnReport.undo_steps<T: Copy>(self) -> List<Step<T>> {
 }
 
 fn Board.writes_of(self, steps: [Step<T>]) -> Writes<T> fails NothingToMove {
+  claim fails == is_refused(@cells, steps)
+  claim if fails NothingToMove(failure) { is_refusal(@cells, steps, failure) }
+  claim if succeeds { are_writes_of(@cells, result, steps, steps.size) }
+
   var writes = Writes<T>()
   for position, step in steps {
+    invariant are_writes_of(@cells, writes, steps, position)
+    invariant every earlier in 0..position { not is_stuck(@cells, steps, earlier) }
+
     match step {
       :place(point, value) => writes[point] = some(value)
       :remove(point) => writes[point] = none
