@@ -13,7 +13,7 @@ part turn_definitions
 part proofs/indexing
 part proofs/runs
 part proofs/reports
-part proofs/turns
+part proofs/turns, proofs/turn_runs
 
 import masks
 import ./equality { is_equal }
@@ -23,7 +23,7 @@ import ./geometry {
 }
 import ./index { Index, Reaches, is_place_of }
 import ./palette { Palette, continues_run, starts_run, tags_follow_values }
-import ./stops { Stops, sort_along }
+import ./stops { Stops, is_before, sort_along }
 import ./tags { Reach, Tag, count_in, empty, is_reach, lone }
 
 pub type Point = geometry.Point

@@ -113,6 +113,8 @@ fn Board.lift(self, edit writes: Writes<T>, point: Point) -> T? {
 
 // Returns what a cell would hold after the writes.
 fn Board.get_after(self, writes: Writes<T>, point: Point) -> read T? {
+  claim identical(result, held_with(@cells, writes, point))
+
   written = writes.get(point) else return @cells.get(point)
   written
 }
@@ -155,8 +157,16 @@ fn Board.disturbed_cells(
   changed: [Point],
   axis: Axis,
 ) -> List<Point> {
+  claim every cell: Point {
+    result.has(cell) == is_disturbed(@cells, side, other, changed, axis, cell)
+  }
+
   var points = List<Point>()
-  for point in changed {
+  for done, point in changed {
+    invariant every cell: Point {
+      points.has(cell) == is_disturbed(@cells, side, other, changed[..done], axis, cell)
+    }
+
     if @get_after(side, point) is not none { points.push(point) }
     value = @get_after(other, point) else continue
     for sign in [-1, 1] {
@@ -171,20 +181,62 @@ fn Board.disturbed_cells(
 
 // Returns the runs that some occupied cells are in.
 fn Board.runs_through(self, side: Writes<T>, take points: List<Point>, axis: Axis) -> List<Run> {
+  proved require every point in points { held_with(@cells, side, point) is not none }
+  claim every run in result {
+    run.axis == axis
+      and is_run_with(@cells, side, run)
+      and any point in old points { covers(run, point) }
+  }
+
+  claim every point in old points {
+    any run in result { covers(run, point) }
+  }
+
+  claim every i in 0..result.size, j in i + 1..result.size {
+    is_before(result[i].first, result[j].first, axis)
+  }
+
   // Finding a run takes a step for each write in it, so it's only done for the first of its cells.
   sort_along(edit points, axis)
   stops = Stops(side.keys(), axis)
   var runs = List<Run>()
-  for point in points {
+  for done, point in points {
+    invariant every run in runs {
+      run.axis == axis
+        and is_run_with(@cells, side, run)
+        and any i in 0..done { covers(run, points[i]) }
+    }
+
+    invariant every i in 0..done {
+      any run in runs { covers(run, points[i]) }
+    }
+
+    invariant every i in 0..runs.size, j in i + 1..runs.size {
+      is_before(runs[i].first, runs[j].first, axis)
+    }
+
     if runs.last() is some(run) and run.has(point) { continue }
-    first = @end_of_run(side, stops, point, -1)
-    runs.push(Run { axis, first, last: @end_of_run(side, stops, point, 1) })
+    found = @run_after(side, stops, point)
+    proof if runs.last() is some(run) { runs_keep_order(@cells, side, run, found, point) }
+    runs.push(found)
   }
 
   runs
 }
 
+// Returns the run that an occupied cell is in, after the writes.
+fn Board.run_after(self, side: Writes<T>, stops: Stops, point: Point) -> Run {
+  proved require held_with(@cells, side, point) is not none,
+    every cell: Point { stops.has(cell) == side.has(cell) }
+  claim result.axis == stops.axis and covers(result, point) and is_run_with(@cells, side, result)
+
+  first = @end_of_run(side, stops, point, -1)
+  Run { axis: stops.axis, first, last: @end_of_run(side, stops, point, 1) }
+}
+
 fn Run.has(self, point: Point) -> Bool {
+  claim result == covers(self, point)
+
   line_number(point, @axis) == line_number(@first, @axis)
     and along(@first, @axis) <= along(point, @axis) <= along(@last, @axis)
 }
@@ -192,9 +244,17 @@ fn Run.has(self, point: Point) -> Bool {
 // Returns the last cell of a run, or its first if the sign is -1. It steps through the written
 // cells, which are the stops, and jumps over the others.
 fn Board.end_of_run(self, side: Writes<T>, stops: Stops, start: Point, sign: Int) -> Point {
+  proved require sign == 1 or sign == -1, held_with(@cells, side, start) is not none
+  proved require every cell: Point { stops.has(cell) == side.has(cell) }
+  claim is_stretch(@cells, side, start, result, stops.axis, sign)
+  claim not is_linked_with(@cells, side, result, stops.axis, sign)
+
   var end = start
   while moved(end, stops.axis, sign) is some(next)
       and @get_after(side, next) == @get_after(side, end) {
+    invariant is_stretch(@cells, side, start, end, stops.axis, sign)
+    decreases (1 << 64) - distance(start, end, stops.axis, sign)
+
     end = if side.has(next) { next } else { @jump(stops, next, sign) }
   }
 
@@ -204,6 +264,14 @@ fn Board.end_of_run(self, side: Writes<T>, stops: Stops, start: Point, sign: Int
 // Returns the end of a cell's run on the board as it is, or the cell before a stop if that's
 // sooner.
 fn Board.jump(self, stops: Stops, start: Point, sign: Int) -> Point {
+  proved require sign == 1 or sign == -1, @cells.has(start)
+  claim in_line(start, result, stops.axis) and distance(start, result, stops.axis, sign) >= 0
+  claim every point: Point {
+    if is_ahead(start, point, stops.axis, sign) and distance(point, result, stops.axis, sign) >= 0 {
+      not stops.has(point) and is_equal(@cells.get(point), @cells.get(start))
+    }
+  }
+
   run = @run_through(start, stops.axis) else never
   if stops.first_from(start, sign) is some(stop) and run.has(stop) {
     return ahead(stop, stops.axis, -sign)
