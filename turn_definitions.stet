@@ -66,3 +66,94 @@ pub spec fn is_refusal<T: Copy>(
     and from == failure.point
     and every earlier in 0..failure.step { not is_stuck(cells, steps, earlier) }
 }
+
+pub spec fn is_changed<T: Equal + Copy>(
+  before: Map<Point, T>,
+  after: Map<Point, T>,
+  steps: [Step<T>],
+  point: Point,
+) -> Bool {
+  is_named(steps, point) and not is_equal(before.get(point), after.get(point))
+}
+
+pub spec fn survives<T: Equal + Copy>(
+  before: Map<Point, T>,
+  after: Map<Point, T>,
+  steps: [Step<T>],
+  run: Run,
+) -> Bool {
+  is_run(before, run) and is_run(after, run) and every point: Point {
+    not (covers(run, point) and is_changed(before, after, steps, point))
+  }
+}
+
+// Cells are listed in order of y, and then x.
+pub spec fn cell_precedes(a: Point, b: Point) -> Bool { a.y < b.y or (a.y == b.y and a.x < b.x) }
+
+// Runs are listed in the order row, column, diagonal, anti-diagonal, and then by their first cells.
+pub spec fn run_precedes(a: Run, b: Run) -> Bool {
+  Int(a.axis) < Int(b.axis) or (a.axis == b.axis and cell_precedes(a.first, b.first))
+}
+
+// Whether a list has just the changed cells, once each and in order, with their contents.
+pub spec fn lists_changes<T: Equal + Copy>(
+  before: Map<Point, T>,
+  after: Map<Point, T>,
+  steps: [Step<T>],
+  changes: [Change<T>],
+) -> Bool {
+  (every point: Point {
+    is_changed(before, after, steps, point) == any change in changes { change.point == point }
+  })
+    and (every change in changes {
+      identical(change.before, before.get(change.point))
+        and identical(change.after, after.get(change.point))
+    })
+    and every i in 0..changes.size, j in i + 1..changes.size {
+      cell_precedes(changes[i].point, changes[j].point)
+    }
+}
+
+// Whether a list has just the runs of one side of a turn that aren't survivors, once each and in
+// order, with their values.
+pub spec fn lists_runs<T: Equal + Copy>(
+  side: Map<Point, T>,
+  other: Map<Point, T>,
+  steps: [Step<T>],
+  entries: [RunOf<T>],
+) -> Bool {
+  (every run: Run {
+    (is_run(side, run) and not survives(side, other, steps, run))
+      == any entry in entries { entry.run == run }
+  })
+    and (every entry in entries { identical(side.get(entry.run.first), some(entry.value)) })
+    and every i in 0..entries.size, j in i + 1..entries.size {
+      run_precedes(entries[i].run, entries[j].run)
+    }
+}
+
+pub spec fn is_turn_report<T: Equal + Copy>(
+  before: Map<Point, T>,
+  after: Map<Point, T>,
+  steps: [Step<T>],
+  report: TurnReport<T>,
+) -> Bool {
+  opaque
+
+  lists_changes(before, after, steps, report.changed)
+    and lists_runs(before, after, steps, report.ended)
+    and lists_runs(after, before, steps, report.begun)
+}
+
+// Whether a report would be true of the turn, if the turn were made.
+pub spec fn foretells_turn<T: Equal + Copy>(
+  cells: Map<Point, T>,
+  steps: [Step<T>],
+  report: TurnReport<T>,
+) -> Bool {
+  opaque
+
+  every after: Map<Point, T> {
+    if is_turn(cells, after, steps) { is_turn_report(cells, after, steps, report) }
+  }
+}

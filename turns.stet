@@ -45,6 +45,11 @@ pub fn Board.make_turn(edit self, steps: [Step<T>]) -> ignorable TurnReport<T> f
     is_named(steps, point) or identical(@cells.get(point), (old @cells).get(point))
   }
 
+  claim if succeeds { is_turn_report(old @cells, @cells, steps, result) }
+  claim if succeeds and (old self).preview_turn(steps) returns preview {
+    identical(result, preview)
+  }
+
   writes = @writes_of(steps)
   report = @report_of(writes)
   for point, contents in writes {
@@ -58,6 +63,7 @@ pub fn Board.make_turn(edit self, steps: [Step<T>]) -> ignorable TurnReport<T> f
     if contents is some(value) { @place(point, value) } else { @remove(point) }
   }
 
+  proof turn_comes_true(old @cells, @cells, steps, writes, report)
   report
 }
 
@@ -65,8 +71,12 @@ pub fn Board.make_turn(edit self, steps: [Step<T>]) -> ignorable TurnReport<T> f
 pub fn Board.preview_turn(self, steps: [Step<T>]) -> TurnReport<T> fails NothingToMove {
   claim fails == is_refused(@cells, steps)
   claim if fails NothingToMove(failure) { is_refusal(@cells, steps, failure) }
+  claim if succeeds { foretells_turn(@cells, steps, result) }
 
-  @report_of(@writes_of(steps))
+  writes = @writes_of(steps)
+  report = @report_of(writes)
+  proof turn_is_foretold(@cells, steps, writes, report)
+  report
 }
 
 // Returns a turn that gives each changed cell its old contents again.
@@ -120,9 +130,9 @@ fn Board.get_after(self, writes: Writes<T>, point: Point) -> read T? {
 }
 
 fn Board.report_of(self, writes: Writes<T>) -> TurnReport<T> {
-  var changed = writes.keys()
-  changed.retain(point => writes[point] != @cells.get(point))
-  changed.sort_by(point => (point.y, point.x))
+  claim reports_writes(@cells, writes, result)
+
+  changed = @changed_cells(writes)
   no_writes = Writes<T>()
   TurnReport {
     changed: changed.map(point => Change {
@@ -135,14 +145,37 @@ fn Board.report_of(self, writes: Writes<T>) -> TurnReport<T> {
   }
 }
 
+fn Board.changed_cells(self, writes: Writes<T>) -> List<Point> {
+  claim are_changed_cells(@cells, writes, result)
+
+  var changed = writes.keys()
+  changed.retain(point => writes[point] != @cells.get(point))
+  changed.sort_by(point => (point.y, point.x))
+  changed
+}
+
 // The rest of this file compares the two sides of a turn. Each is the board with some writes laid
 // over it, of which the side before the turn has none.
 
 // Returns the runs of one side that aren't survivors.
 fn Board.runs_only_in(self, side: Writes<T>, other: Writes<T>, changed: [Point]) -> List<RunOf<T>> {
-  var runs = Axis.all.flat_map(axis => {
-    @runs_through(side, @disturbed_cells(side, other, changed, axis), axis)
-  })
+  proved require are_differences(@cells, side, other, changed)
+  claim lists_lost_runs(@cells, side, other, changed, result)
+
+  var runs = List<Run>()
+  for done, axis in Axis.all {
+    invariant every run: Run {
+      runs.has(run) == (Int(run.axis) < done and is_lost(@cells, side, other, changed, run))
+    }
+
+    invariant runs.all_distinct(run => (run.axis, run.first))
+
+    points = @disturbed_cells(side, other, changed, axis)
+    spec disturbed = points
+    found = @runs_through(side, points, axis)
+    proof disturbed_runs_are_the_lost_ones(@cells, side, other, changed, axis, disturbed, found)
+    runs.append(found)
+  }
 
   runs.sort_by(run => (Int(run.axis), run.first.y, run.first.x))
   runs.map(run => RunOf { run, value: @get_after(side, run.first) else never })
@@ -182,16 +215,7 @@ fn Board.disturbed_cells(
 // Returns the runs that some occupied cells are in.
 fn Board.runs_through(self, side: Writes<T>, take points: List<Point>, axis: Axis) -> List<Run> {
   proved require every point in points { held_with(@cells, side, point) is not none }
-  claim every run in result {
-    run.axis == axis
-      and is_run_with(@cells, side, run)
-      and any point in old points { covers(run, point) }
-  }
-
-  claim every point in old points {
-    any run in result { covers(run, point) }
-  }
-
+  claim are_runs_through(@cells, side, old points, axis, result)
   claim every i in 0..result.size, j in i + 1..result.size {
     is_before(result[i].first, result[j].first, axis)
   }

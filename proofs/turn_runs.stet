@@ -104,3 +104,184 @@ spec fn is_disturbed<T: Equal + Copy>(
         and changed.has(beyond)
         and is_equal(held, held_with(cells, other, beyond))))
 }
+
+// Whether each cell that's said to be changed differs between the sides, and no other does.
+spec fn are_differences<T: Equal + Copy>(
+  cells: Map<Point, T>,
+  side: Writes<T>,
+  other: Writes<T>,
+  changed: [Point],
+) -> Bool {
+  every point: Point {
+    (a, b) = (held_with(cells, side, point), held_with(cells, other, point))
+    if changed.has(point) { not is_equal(a, b) } else { is_equal(a, b) or identical(a, b) }
+  }
+}
+
+// Whether this is a run of one side that isn't a survivor.
+spec fn is_lost<T: Equal + Copy>(
+  cells: Map<Point, T>,
+  side: Writes<T>,
+  other: Writes<T>,
+  changed: [Point],
+  run: Run,
+) -> Bool {
+  is_run_with(cells, side, run)
+    and (not is_run_with(cells, other, run) or any point in changed { covers(run, point) })
+}
+
+proof fn disturbed_run_is_lost<T: Equal + Copy>(
+  cells: Map<Point, T>,
+  side: Writes<T>,
+  other: Writes<T>,
+  changed: [Point],
+  run: Run,
+  point: Point,
+) {
+  require are_differences(cells, side, other, changed), is_run_with(cells, side, run)
+  require covers(run, point), is_disturbed(cells, side, other, changed, run.axis, point)
+  claim is_lost(cells, side, other, changed, run)
+}
+
+proof fn lost_run_is_disturbed<T: Equal + Copy>(
+  cells: Map<Point, T>,
+  side: Writes<T>,
+  other: Writes<T>,
+  changed: [Point],
+  run: Run,
+) {
+  require are_differences(cells, side, other, changed), is_lost(cells, side, other, changed, run)
+  claim any point: Point {
+    covers(run, point) and is_disturbed(cells, side, other, changed, run.axis, point)
+  }
+
+  if changed.first_where(point => covers(run, point)) is some(point) {
+    prove is_disturbed(cells, side, other, changed, run.axis, point)
+  } else {
+    // The run's cells are equal on both sides, so it's extended at one of its ends.
+    prove is_linked_with(cells, other, run.first, run.axis, -1)
+      or is_linked_with(cells, other, run.last, run.axis, 1)
+    prove is_disturbed(cells, side, other, changed, run.axis, run.first)
+      or is_disturbed(cells, side, other, changed, run.axis, run.last)
+  }
+}
+
+// Whether these are the runs that some cells are in.
+spec fn are_runs_through<T: Equal + Copy>(
+  cells: Map<Point, T>,
+  side: Writes<T>,
+  points: [Point],
+  axis: Axis,
+  runs: [Run],
+) -> Bool {
+  (every run in runs {
+    run.axis == axis
+      and is_run_with(cells, side, run)
+      and any point in points { covers(run, point) }
+  })
+    and every point in points {
+      any run in runs { covers(run, point) }
+    }
+}
+
+proof fn disturbed_runs_are_the_lost_ones<T: Equal + Copy>(
+  cells: Map<Point, T>,
+  side: Writes<T>,
+  other: Writes<T>,
+  changed: [Point],
+  axis: Axis,
+  points: [Point],
+  runs: [Run],
+) {
+  require are_differences(cells, side, other, changed),
+    are_runs_through(cells, side, points, axis, runs)
+  require every point: Point {
+    points.has(point) == is_disturbed(cells, side, other, changed, axis, point)
+  }
+
+  claim every run: Run {
+    runs.has(run) == (run.axis == axis and is_lost(cells, side, other, changed, run))
+  }
+
+  prove every run in runs { is_lost(cells, side, other, changed, run) } by {
+    if points.first_where(point => covers(run, point)) is some(point) {
+      disturbed_run_is_lost(cells, side, other, changed, run, point)
+    }
+  }
+
+  prove every run: Run {
+    if run.axis == axis and is_lost(cells, side, other, changed, run) { runs.has(run) }
+  } by {
+    lost_run_is_disturbed(cells, side, other, changed, run)
+    if points.first_where(point => covers(run, point)) is some(point)
+        and runs.first_where(found => covers(found, point)) is some(found) {
+      runs_with_never_overlap(cells, side, run, found, point)
+    }
+  }
+}
+
+// This is `lists_runs`, on a board that has some writes laid over it.
+spec fn lists_lost_runs<T: Equal + Copy>(
+  cells: Map<Point, T>,
+  side: Writes<T>,
+  other: Writes<T>,
+  changed: [Point],
+  entries: [RunOf<T>],
+) -> Bool {
+  opaque
+
+  (every run: Run {
+    is_lost(cells, side, other, changed, run) == any entry in entries { entry.run == run }
+  })
+    and (every entry in entries {
+      identical(held_with(cells, side, entry.run.first), some(entry.value))
+    })
+    and every i in 0..entries.size, j in i + 1..entries.size {
+      run_precedes(entries[i].run, entries[j].run)
+    }
+}
+
+spec fn is_laid_over<T: Equal + Copy>(
+  cells: Map<Point, T>,
+  writes: Writes<T>,
+  board: Map<Point, T>,
+) -> Bool {
+  every point: Point { identical(board.get(point), held_with(cells, writes, point)) }
+}
+
+proof fn runs_are_the_same<T: Equal + Copy>(
+  cells: Map<Point, T>,
+  writes: Writes<T>,
+  board: Map<Point, T>,
+  run: Run,
+) {
+  require is_laid_over(cells, writes, board)
+  claim is_run_with(cells, writes, run) == is_run(board, run)
+}
+
+proof fn lost_runs_are_listed<T: Equal + Copy>(
+  cells: Map<Point, T>,
+  side: Writes<T>,
+  other: Writes<T>,
+  side_board: Map<Point, T>,
+  other_board: Map<Point, T>,
+  steps: [Step<T>],
+  changed: [Point],
+  entries: [RunOf<T>],
+) {
+  require is_laid_over(cells, side, side_board), is_laid_over(cells, other, other_board)
+  require every point: Point {
+    changed.has(point) == is_changed(side_board, other_board, steps, point)
+  }
+
+  require lists_lost_runs(cells, side, other, changed, entries)
+  claim lists_runs(side_board, other_board, steps, entries)
+
+  prove every run: Run {
+    is_lost(cells, side, other, changed, run)
+      == (is_run(side_board, run) and not survives(side_board, other_board, steps, run))
+  } by {
+    runs_are_the_same(cells, side, side_board, run)
+    runs_are_the_same(cells, other, other_board, run)
+  }
+}

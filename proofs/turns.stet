@@ -1,4 +1,4 @@
-// Why a turn's writes do what its steps say.
+// Why a turn's writes do what its steps say, and why a report of them is true of the turn.
 
 part of lineboard
 
@@ -19,4 +19,73 @@ spec fn are_writes_of<T: Copy>(
     and every point: Point {
       identical(held_with(cells, writes, point), held_after(cells, steps, done, point))
     }
+}
+
+spec fn are_changed_cells<T: Equal + Copy>(
+  cells: Map<Point, T>,
+  writes: Writes<T>,
+  changed: [Point],
+) -> Bool {
+  (every point: Point {
+    changed.has(point) == (writes.has(point) and not is_equal(writes[point], cells.get(point)))
+  })
+    and every i in 0..changed.size, j in i + 1..changed.size {
+      cell_precedes(changed[i], changed[j])
+    }
+}
+
+// This is `is_turn_report` in terms of the writes, since a preview has no board after them.
+spec fn reports_writes<T: Equal + Copy>(
+  cells: Map<Point, T>,
+  writes: Writes<T>,
+  report: TurnReport<T>,
+) -> Bool {
+  opaque
+
+  changed = report.changed.map(change => change.point)
+  are_changed_cells(cells, writes, changed)
+    and (every change in report.changed {
+      identical(change.before, cells.get(change.point))
+        and identical(change.after, held_with(cells, writes, change.point))
+    })
+    and lists_lost_runs(cells, Writes<T>(), writes, changed, report.ended)
+    and lists_lost_runs(cells, writes, Writes<T>(), changed, report.begun)
+}
+
+proof fn turn_comes_true<T: Equal + Copy>(
+  before: Map<Point, T>,
+  after: Map<Point, T>,
+  steps: [Step<T>],
+  writes: Writes<T>,
+  report: TurnReport<T>,
+) {
+  require are_writes_of(before, writes, steps, steps.size), reports_writes(before, writes, report)
+  require is_turn(before, after, steps)
+  claim is_turn_report(before, after, steps, report)
+
+  spec changed = report.changed.map(change => change.point)
+  prove is_laid_over(before, writes, after)
+  prove every point: Point {
+    changed.has(point) == is_changed(before, after, steps, point)
+  }
+
+  prove lists_changes(before, after, steps, report.changed)
+  lost_runs_are_listed(before, Writes<T>(), writes, before, after, steps, changed, report.ended)
+  lost_runs_are_listed(before, writes, Writes<T>(), after, before, steps, changed, report.begun)
+}
+
+proof fn turn_is_foretold<T: Equal + Copy>(
+  cells: Map<Point, T>,
+  steps: [Step<T>],
+  writes: Writes<T>,
+  report: TurnReport<T>,
+) {
+  require are_writes_of(cells, writes, steps, steps.size), reports_writes(cells, writes, report)
+  claim foretells_turn(cells, steps, report)
+
+  prove every after: Map<Point, T> {
+    if is_turn(cells, after, steps) { is_turn_report(cells, after, steps, report) }
+  } by {
+    turn_comes_true(cells, after, steps, writes, report)
+  }
 }
