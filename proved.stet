@@ -1,8 +1,14 @@
 // The claims that are about all of the board's calls together.
 
+part proofs/undo
+
 import ./counted_set
+import ./equality { is_equal }
 import ./geometry { steps_to }
-import ./lineboard { Axis, Board, Direction, Point, Run, Step }
+import ./lineboard {
+  Axis, Board, Direction, Point, Run, RunOf, Step, TurnReport, held_after, is_changed, is_named,
+  is_refused, is_run, is_turn, is_turn_report, is_undo, lists_runs, run_precedes, survives,
+}
 import ./tags
 
 // The other claims are about calls that return, so this makes every call, on any board. It isn't
@@ -42,6 +48,42 @@ pub fn measure(run: Run) -> Int {
   run.length()
 }
 
+// Makes a turn and takes it back. That's never refused, it gives each cell its old contents or
+// equal ones, and it reports the same runs, exchanged.
+fn take_back<T: Equal + Copy + Owned>(
+  edit board: Board<T>,
+  steps: [Step<T>],
+) -> (TurnReport<T>, TurnReport<T>) {
+  claim fails == is_refused(old board.cells, steps)
+  claim every point: Point {
+    is_alike(board.cells.get(point), (old board.cells).get(point))
+  }
+
+  claim if succeeds {
+    (made, undone) = result
+    are_same_runs(undone.ended, made.begun)
+      and are_same_runs(undone.begun, made.ended)
+      and every change in made.changed { identical(board.cells.get(change.point), change.before) }
+  }
+
+  made = board.make_turn(steps)
+  spec after = board.cells
+  undo = made.undo_steps()
+  proof undo_restores_changes(old board.cells, after, steps, made, undo, undo.size)
+  undone = board.make_turn(undo)
+  proof undo_exchanges_runs(old board.cells, after, board.cells, steps, undo, made, undone)
+  (made, undone)
+}
+
+// Whether two values are equal, or are the same one, as a NaN may be.
+spec fn is_alike<T: Equal + Copy>(a: T?, b: T?) -> Bool { is_equal(a, b) or identical(a, b) }
+
+spec fn are_same_runs<T: Equal + Copy>(a: [RunOf<T>], b: [RunOf<T>]) -> Bool {
+  a.size == b.size and every i in 0..a.size {
+    a[i].run == b[i].run and is_alike(some(a[i].value), some(b[i].value))
+  }
+}
+
 // A generic function is only proved for the types that it's used with, and a program can't be
 // released unless the proofs go through for its own. The demo and the benchmarks use Int, Text and
 // variants. This adds the types whose `==` is more than a match of bits: NaN isn't equal to itself,
@@ -66,5 +108,5 @@ fn use_value<T: Equal + Copy + Owned>(a: Point, b: Point, value: T, direction: D
 
   steps: List<Step<T>> = [:place(a, value), :move(a, b)]
   _ = board.preview_turn(steps)
-  board.make_turn(board.make_turn(steps).undo_steps())
+  _ = take_back(edit board, steps)
 }

@@ -157,3 +157,14 @@ pub spec fn foretells_turn<T: Equal + Copy>(
     if is_turn(cells, after, steps) { is_turn_report(cells, after, steps, report) }
   }
 }
+
+// Whether there's a step for each changed cell, which gives it its old contents.
+pub spec fn is_undo<T: Copy>(report: TurnReport<T>, steps: [Step<T>]) -> Bool {
+  steps.size == report.changed.size and every i, change in report.changed {
+    match steps[i] {
+      :place(cell, value) => cell == change.point and identical(change.before, some(value))
+      :remove(cell) => cell == change.point and change.before is none
+      else => false
+    }
+  }
+}

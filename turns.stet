@@ -81,6 +81,8 @@ pub fn Board.preview_turn(self, steps: [Step<T>]) -> TurnReport<T> fails Nothing
 
 // Returns a turn that gives each changed cell its old contents again.
 pub fn TurnReport.undo_steps<T: Copy>(self) -> List<Step<T>> {
+  claim is_undo(self, result)
+
   @changed.map(change => match change.before {
     some(value) => Step<T>.place(change.point, value)
     none => Step<T>.remove(change.point)
