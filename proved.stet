@@ -39,6 +39,15 @@ pub fn make_every_call(
   if is_placing { board.place(a, value) } else { board.remove(a) }
 }
 
+// The same, for any turn.
+pub fn make_any_turn(edit board: Board<Int>, steps: [Step<Int>]) {
+  claim terminates
+  claim never panics except [counted_set.one_more, tags.run_length, "deep recursion"]
+
+  _ = board.preview_turn(steps) catch _ { TurnReport<Int> {} }
+  _ = take_back(edit board, steps) catch _ { return }
+}
+
 // A run's length only panics if it doesn't fit in an Int.
 pub fn measure(run: Run) -> Int {
   proved require steps_to(run.first, run.last, run.axis).abs() < Int.max_value()

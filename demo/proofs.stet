@@ -2,7 +2,7 @@
 // any file in this folder, it sees only what a user of the package would.
 
 import geometry { steps_between }
-import lineboard { Board, Direction, Point, Run, covers }
+import lineboard { Board, Direction, Point, Run, Step, covers }
 
 // A piece that's just been placed is never missed by its neighbor, or by a count across it.
 pub fn placed_piece_blocks(edit board: Board<Int>, a: Point, piece: Point, b: Point) -> Bool {
@@ -36,4 +36,14 @@ pub fn previewed_run(board: Board<Int>, point: Point, player: Int) -> Run? {
   }
 
   board.preview_place(point, player).joined.first()?.whole
+}
+
+// A preview of a slide never promises a win that counts the piece where it started.
+pub fn previewed_slide(board: Board<Int>, from: Point, to: Point) -> List<Run> {
+  require from != to
+  claim if succeeds {
+    every run in result { not covers(run, from) }
+  }
+
+  board.preview_turn([:move(from, to)]).begun.map(entry => entry.run)
 }
