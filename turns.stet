@@ -60,7 +60,7 @@ pub fn Board.make_turn(edit self, steps: [Step<T>]) -> ignorable TurnReport<T> f
       )
     }
 
-    if contents is some(value) { @place(point, value) } else { @remove(point) }
+    _ = if contents is some(value) { @store(point, value) } else { @clear(point) }
   }
 
   proof turn_comes_true(old @cells, @cells, steps, writes, report)
