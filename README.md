@@ -2,7 +2,8 @@
 
 A Stet package for a sparse board that indexes its occupied cells by row, column and both diagonals.
 It finds the next obstacle, counts what's between two cells and finds a run of equal values, all
-without stepping through cells. Each write reports the runs that it created, joined or broke.
+without stepping through cells. Each write reports the runs that it created, joined or broke, and a
+turn of several writes can be previewed, made and taken back as one.
 
 ## Using it
 Add it to your program with `stet add PATH-TO-THIS-FOLDER games/lineboard`.
@@ -43,6 +44,8 @@ A value can be of nearly any type that can be copied and compared with `==` (see
 | `run_through(point, axis)` | The whole `Run` that the cell is in, or none if it's empty. |
 | `place(point, value)`, `remove(point)` | A `Report`, after making the change. |
 | `preview_place(point, value)`, `preview_remove(point)` | The same `Report`, with no change. |
+| `make_turn(steps)` | A `TurnReport`, after making all of the steps. It fails with `NothingToMove`, and makes none, if a step moves from an empty cell. |
+| `preview_turn(steps)` | The same `TurnReport` or failure, with no change. |
 
 A `Direction` is `left`, `right`, `up`, `down`, `up_left`, `up_right`, `down_left` or `down_right`,
 and `point.step(direction)` is the next cell that way. An `Axis` is `row`, `column`, `diagonal` (\\)
@@ -59,6 +62,54 @@ cell is a run of length 1.
 A part is none if the run ends at the written cell. If a write leaves the cell's value equal to what
 it was, all three lists are empty.
 
+## Turns
+A turn is a list of steps, which are carried out in order. Its report compares the board before with
+the board after, so it never names a run that only existed halfway.
+
+```stet
+import games/lineboard { Board, Point, Step }
+
+type Stone = black | white
+
+fn main() {
+  var board = Board<Stone>.new()
+  for x in 0..4 { board.place(Point(x, 0), :black) }
+
+  slide: List<Step<Stone>> = [:move(Point(0, 0), Point(4, 0))]
+  wins = board.preview_turn(slide).begun.any(entry => entry.run.length() >= 5)
+  Console.print("{wins}")  // false, since the stone has left (0, 0)
+
+  report = board.make_turn(slide)
+  row = report.begun[0].run
+  Console.print("{row.first} to {row.last}")  // (1, 0) to (4, 0)
+
+  board.make_turn(report.undo_steps())  // The stone is back at (0, 0).
+}
+```
+
+| A `Step` | What it does |
+|-|-|
+| `:place(point, value)` | Puts a value in a cell, in place of any that's there. |
+| `:remove(point)` | Empties a cell, which may be empty already. |
+| `:move(from, to)` | Moves a value to any cell, in place of any that's there. |
+| `:swap(a, b)` | Swaps the contents of two cells. Either or both may be empty. |
+
+A move from a cell that's empty when its step comes refuses the whole turn. `NothingToMove` has the
+first such `step`, counted from 0, and that `point`.
+
+| A turn report's field | What it holds |
+|-|-|
+| `changed` | A `Change` for each cell that a step named, and whose contents aren't equal to what they were: its `point`, and its contents `before` and `after`. |
+| `ended` | A `RunOf` for each run of the board before that didn't survive: the `run`, and the `value` in its first cell. |
+| `begun` | The same, for each run of the board after that isn't a survivor. |
+
+A run survives if both boards have it, and none of its cells changed. Cells are in order of y and
+then x, and runs are in order of their axis and then their first cell.
+
+`report.undo_steps()` is a turn that gives each changed cell its old contents. If a step replaced a
+value by an equal one, such as 0.0 by -0.0, that cell isn't changed, so it keeps the new one. A NaN
+isn't equal to itself, so its cell is changed by any step that names it.
+
 ## Values
 A run only means something if `==` is symmetric and transitive, so your release proves those two
 laws of your type, in equality.stet. It stops there for two kinds of type:
@@ -71,7 +122,8 @@ laws of your type, in equality.stet. It stops there for two kinds of type:
 ## Cost
 With n occupied cells, each call takes O(log n) time, plus a few hash map operations, however far it
 looks. That's an average for writes, since now and then one grows a table, or turns a list of up to
-1,023 cells into trees. Each line is kept in the quickest of three forms that it fits:
+1,023 cells into trees. A turn of k steps, or its preview, takes O(k (log k + log n)), however long
+its runs are. Each line is kept in the quickest of three forms that it fits:
 
 | A line's cells | Its form | A call |
 |-|-|-|
@@ -103,6 +155,10 @@ write about 0.5 µs, and a preview of an overwrite 1.3 µs. In one long row, or 
 apart, a query took 0.15 to 1.4 µs, a preview 0.5 to 2 µs and a write 1.3 to 4.5 µs. Memory peaked
 at 410 MB, since a cell that's alone on its lines costs the most.
 
+bench/turns.stet times turns on a row of a million cells. A preview of one move took 3.4 µs. A turn
+that cut the row in 100,000 places took 0.5 s, and its preview 0.3 s. A turn that placed the whole
+row, and so reported three million runs, took 2.3 s.
+
 ## What's proved
 These hold for every call that returns, on any board and at any coordinates. They're the claims in
 lineboard.stet, whose terms are in definitions.stet and at the end of geometry.stet.
@@ -124,12 +180,26 @@ lineboard.stet, whose terms are in definitions.stet and at the end of geometry.s
 - `get` gives what `cells` holds, and `length` counts both ends of a run.
 - `step` moves one cell, the way that its direction is named, and `first_from` looks the same way.
 
+These hold for turns. They're the claims in turns.stet, whose terms are in turn_definitions.stet.
+
+- A turn fails if a step moves from a cell that's empty by then, and only then. The failure gives
+  the first such step and its cell, and the board is left as it was.
+- Otherwise each cell ends up with what the steps, taken in order, would leave in it. A cell that no
+  step names is left alone.
+- The report lists exactly the changed cells, with their old and new contents, and exactly the runs
+  that ended and began, with their values. Each is listed once, in the order given above.
+- A preview gives the same report or failure, and is only allowed to read the board. What's said of
+  reports holds even if the turn is never made.
+- `undo_steps` has one step for each changed cell, which gives it its old contents. Made next, that
+  turn is never refused, and reports the same runs, exchanged, with the same or equal values. That
+  last claim is in proved.stet.
+
 The proofs go all the way down, through the three forms of line and the B+ tree, and assume only the
 claims of Stet's standard library. What the index relies on is stated as claims on its types. They
 also show that a line is only built again as a list if it has fewer than 32 cells, and that a tree's
 leaves are all at one depth, which for n keys is at most log2(n).
 
-Your own proofs can rest on these claims, and demo/proofs.stet has three that do. For the terms
+Your own proofs can rest on these claims, and demo/proofs.stet has four that do. For the terms
 about steps and distances, import `games/lineboard/geometry`. Here the claims are proved for boards
 of Int, of F64, and of a record that holds a Set, a Map and floats. Stet proves them again for your
 type of value, which can take two minutes the first time. slow/release.sh tries that.
@@ -142,10 +212,13 @@ On a board of Int, every call ends, and none panics apart from these, which are 
 
 ## What's only tested
 The cost. test/costs.py counts the work of each call on each form of line. It fails if a wider gap
-adds any while the line keeps its form, or if 16 times the cells doubles it. Other tests check that
-a tree's nodes stay between a quarter full and full. The times above are measured by hand.
+adds any while the line keeps its form, or if 16 times the cells doubles it, or if 16 times a turn's
+steps doubles the work for each. test/turns.sh runs bench/turns.stet, which checks its reports, and
+that no 100,000 steps take 10 seconds. Other tests check that a tree's nodes stay between a quarter
+full and full. The times above are measured by hand.
 
 The tests also compare every query and report with a board that walks from cell to cell
 (tests/walking.tests) and one that has no index (tests/plain.tests), in the middle of the board and
-at its edges. tests/values.tests compares runs and reports for other types of value, and
+at its edges. tests/turns.tests compares turns with the same changes made by single writes on the
+second of those. tests/values.tests compares runs and reports for other types of value, and
 test/games.sh checks the games' totals in an optimized build.

@@ -1,19 +1,14 @@
 // A sparse board that indexes its occupied cells by row, column and both diagonals.
 //
 // Any pair of Ints is a cell. On a board with n occupied cells, each call takes O(log n) time on
-// average, however far it has to look.
+// average, however far it has to look. A turn takes about that for each step, and is in turns.stet.
 //
 // The writes and `preview_place` are `inline`, which saves a small board about 8% of its time.
 
 pub module
 
-part turns
-part definitions
-part turn_definitions
-part proofs/indexing
-part proofs/runs
-part proofs/reports
-part proofs/turns, proofs/turn_runs
+part turns, definitions, turn_definitions
+part proofs/indexing, proofs/runs, proofs/reports, proofs/turns, proofs/turn_runs
 
 import masks
 import ./equality { is_equal }

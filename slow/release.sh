@@ -18,6 +18,8 @@ fn main() {
   board.place(Point(1, 0), Set.of([2, 1]))
   board.place(Point(9, 0), Set.of([3]))
   board.remove(Point(9, 0))
+  _ = board.preview_turn([:swap(Point(0, 0), Point(9, 0))])
+  board.make_turn(board.make_turn([:move(Point(1, 0), Point(5, 5))]).undo_steps())
   Console.print("{board.run_through(Point(0, 0), :row)?.length() else 0}")
 }
 END
