@@ -78,7 +78,6 @@ fn take_back<T: Equal + Copy + Owned>(
   made = board.make_turn(steps)
   spec after = board.cells
   undo = made.undo_steps()
-  proof undo_restores_changes(old board.cells, after, steps, made, undo, undo.size)
   undone = board.make_turn(undo)
   proof undo_exchanges_runs(old board.cells, after, board.cells, steps, undo, made, undone)
   (made, undone)

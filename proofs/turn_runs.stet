@@ -78,10 +78,6 @@ proof fn runs_keep_order<T: Equal + Copy>(
     not covers(earlier, point),
     not is_before(point, earlier.first, later.axis)
   claim is_before(earlier.first, later.first, later.axis)
-
-  if covers(later, earlier.first) {
-    runs_with_never_overlap(cells, writes, earlier, later, earlier.first)
-  }
 }
 
 // Whether a cell is occupied on one side, and is changed or has a changed cell to extend it on the
@@ -155,14 +151,10 @@ proof fn lost_run_is_disturbed<T: Equal + Copy>(
     covers(run, point) and is_disturbed(cells, side, other, changed, run.axis, point)
   }
 
-  if changed.first_where(point => covers(run, point)) is some(point) {
-    prove is_disturbed(cells, side, other, changed, run.axis, point)
-  } else {
+  if not changed.any(point => covers(run, point)) {
     // The run's cells are equal on both sides, so it's extended at one of its ends.
     prove is_linked_with(cells, other, run.first, run.axis, -1)
       or is_linked_with(cells, other, run.last, run.axis, 1)
-    prove is_disturbed(cells, side, other, changed, run.axis, run.first)
-      or is_disturbed(cells, side, other, changed, run.axis, run.last)
   }
 }
 
@@ -282,6 +274,6 @@ proof fn lost_runs_are_listed<T: Equal + Copy>(
       == (is_run(side_board, run) and not survives(side_board, other_board, steps, run))
   } by {
     runs_are_the_same(cells, side, side_board, run)
-    runs_are_the_same(cells, other, other_board, run)
+    runs_are_the_same(cells, other, other_board, run)  // A survivor is judged on both boards.
   }
 }

@@ -64,12 +64,6 @@ proof fn turn_comes_true<T: Equal + Copy>(
   claim is_turn_report(before, after, steps, report)
 
   spec changed = report.changed.map(change => change.point)
-  prove is_laid_over(before, writes, after)
-  prove every point: Point {
-    changed.has(point) == is_changed(before, after, steps, point)
-  }
-
-  prove lists_changes(before, after, steps, report.changed)
   lost_runs_are_listed(before, Writes<T>(), writes, before, after, steps, changed, report.ended)
   lost_runs_are_listed(before, writes, Writes<T>(), after, before, steps, changed, report.begun)
 }

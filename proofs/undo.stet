@@ -61,7 +61,7 @@ proof fn alike_sides_list_the_same<T: Equal + Copy>(
   spec twin_runs = twin_entries.map(entry => entry.run)
   prove every run: Run { runs.has(run) == twin_runs.has(run) } by {
     alike_boards_share_runs(side, twin_side, run)
-    alike_boards_share_runs(other, twin_other, run)
+    alike_boards_share_runs(other, twin_other, run)  // A survivor is judged on both boards.
     prove survives(side, other, steps, run) == survives(twin_side, twin_other, twin_steps, run)
   }
 
@@ -88,18 +88,12 @@ proof fn undo_exchanges_runs<T: Equal + Copy>(
   claim are_same_runs(undone.ended, made.begun) and are_same_runs(undone.begun, made.ended)
 
   undo_restores_changes(before, after, steps, made, undo, undo.size)
+
+  // The second turn changes the same cells as the first, since it names no others.
   prove every point: Point {
     is_named(undo, point) == is_changed(before, after, steps, point)
   }
 
-  prove every point: Point {
-    identical(
-      restored.get(point),
-      if is_changed(before, after, steps, point) { before.get(point) } else { after.get(point) },
-    )
-  }
-
-  prove are_alike(restored, before)
   alike_sides_list_the_same(after, restored, undo, undone.ended, after, before, steps, made.begun)
   alike_sides_list_the_same(restored, after, undo, undone.begun, before, after, steps, made.ended)
 }
