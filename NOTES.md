@@ -1,11 +1,7 @@
 # Notes
 
 ## Open questions about the spec
-- **Is a NaN that's moved or swapped to its own cell a changed cell?** The ticket says that such a
-  step changes nothing, and also that a named cell is changed if its contents aren't equal to what
-  they were, which a NaN never is. Here the board stays the same, and the report lists the cell and
-  its four runs, as `place` does for a NaN on a NaN. The alternative is that such a step names no
-  cell.
+None.
 
 ## Rules that must always hold
 1. The first occupied cell in a direction is the one that I'd reach by walking cell by cell.
@@ -19,20 +15,30 @@
 8. A turn happens whole or not at all, and changes only cells that its steps name.
 9. A turn's report names exactly the runs that ended and began, and none that only existed halfway.
 10. A turn's preview gives the same report or failure, and leaves the board unchanged.
+11. A slide never passes over a piece or replaces one, and never stops while it could go on.
+12. A turn with slides gives the same report or failure, and leaves the same board, as it would with
+    the matching moves.
 
 ## Other rules
 - A run that grows by one cell counts as joined, and one that loses an end cell, or its only cell,
   counts as broken.
 - Each list in a report is in the order row, column, diagonal, anti-diagonal.
 - A length only has meaning for a run that the board gave.
-- A turn's steps put, empty, move or swap, in order, and leave the board as single writes would. So
-  a value that's equal to the one in its cell is still stored, though the cell isn't a changed one.
-- A move from a cell that's empty when its step comes, even to itself, refuses the turn. The failure
-  gives the first such step's position, from 0, and the cell.
+- A turn's steps put, empty, move, swap or slide, in order, and leave the board as single writes
+  would. So a value that's equal to the one in its cell is still stored, though the cell isn't a
+  changed one.
+- A slide sees the board as the earlier steps left it. It stops just before the first occupied cell,
+  at its limit or at the board's edge, whichever is nearest. If it can't advance, or its limit is 0
+  or less, it moves to its own cell.
+- A slide names its cell and the one where it stops, and not those that it crosses or that stop it.
+- A move or a slide from a cell that's empty when its step comes, even to itself, refuses the turn.
+  The failure gives the first such step's position, from 0, and the cell.
 - A turn's changed cells are those that a step named and whose contents aren't equal to what they
-  were, in order of y and then x.
+  were, in order of y and then x. So a NaN is changed by any step that names it, even one that
+  leaves it where it was.
 - A run survives a turn if both boards have it and none of its cells changed. The others are listed
   once each, in order of axis and then of their first cell's y and x.
 - The value that's listed with a run is the one in its first cell.
 - Taking a turn back restores its changed cells, and reports its two lists of runs, exchanged.
-- A turn's time is in proportion to its steps, times a logarithm, however long its runs are.
+- A turn's time is in proportion to its steps, times a logarithm, however long its runs are, and
+  however many cells its slides cross, even ones that it emptied itself.
