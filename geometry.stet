@@ -66,6 +66,20 @@ internal inline fn ahead(start: Point, axis: Axis, steps: Int) -> Point {
   Point(start.x + steps * axis.dx, start.y + steps * axis.dy)
 }
 
+// Returns the cell that's some steps in a direction, or the last one before the board's edge. It's
+// the start if the limit is 0 or less.
+internal fn moved_up_to(start: Point, direction: Direction, limit: Int) -> Point {
+  (axis, sign) = (direction.axis, direction.sign)
+  room = min(room_from(start.x, sign * axis.dx), room_from(start.y, sign * axis.dy))
+  ahead(start, axis, sign * Int(min(room, max(limit, 0))))
+}
+
+// Returns how many times a change of -1, 0 or 1 can be made to a coordinate.
+fn room_from(coordinate: i128, change: Int) -> i128 {
+  if change == 0 { return line_size }
+  if change > 0 { Int.max_value() - coordinate } else { coordinate - Int.min_value() }
+}
+
 // Returns an axis on which two cells share a line, if there is one.
 internal fn shared_axis(a: Point, b: Point) -> Axis? {
   claim if result is some(axis) {

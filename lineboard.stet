@@ -7,16 +7,17 @@
 
 pub module
 
-part turns, definitions, turn_definitions
+part turns, drafts, definitions, turn_definitions
 part proofs/indexing, proofs/runs, proofs/reports, proofs/turns, proofs/turn_runs
 
 import masks
 import ./equality { is_equal }
 import ./geometry {
   ahead, along, cell_at, cell_on, line_number, numbers_follow_lines, places_follow_steps, distance,
-  in_line, is_ahead, moved, shared_axis, steps_between, steps_to,
+  in_line, is_ahead, moved, moved_up_to, shared_axis, steps_between, steps_to,
 }
 import ./index { Index, Reaches, is_place_of }
+import ./lanes { Lanes }
 import ./palette { Palette, continues_run, starts_run, tags_follow_values }
 import ./stops { Stops, is_before, sort_along }
 import ./tags { Reach, Tag, count_in, empty, is_reach, lone }

@@ -38,7 +38,7 @@ pub spec fn is_turn<T: Copy>(
 pub spec fn is_named<T: Copy>(steps: [Step<T>], point: Point) -> Bool {
   any step in steps {
     match step {
-      :place(cell, _) | :remove(cell) => cell == point
+      :place(cell, _) | :remove(cell) | :slide(cell, _, _) => cell == point
       :move(a, b) | :swap(a, b) => a == point or b == point
     }
   }

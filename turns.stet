@@ -1,7 +1,7 @@
 // Turns, which change several cells at once.
 //
-// A turn is first worked out as a set of writes, without touching the board. Its report comes from
-// those, so a preview and the turn itself share all but the last loop.
+// A turn is first worked out as a set of writes, without touching the board, in drafts.stet. Its
+// report comes from those, so a preview and the turn itself share all but the last loop.
 
 part of lineboard
 
@@ -10,6 +10,10 @@ pub type Step<T> =
   | remove(Point)       // Empties a cell, which may be empty already.
   | move(Point, Point)  // Moves the first cell's value to the second, in place of any that's there.
   | swap(Point, Point)  // Swaps the contents of two cells. Either or both may be empty.
+
+  // Moves a cell's value in a direction, by at most that many cells. It stops sooner if it comes to
+  // an occupied cell or the board's edge.
+  | slide(Point, Direction, Int)
 
 // How the board after a turn differs from the board before it. A run survives if both boards have
 // it, and none of its cells changed. Cells are in order of y and then x, and runs are in order of
@@ -26,7 +30,7 @@ pub data Change<T> { point: Point, before: T?, after: T? }
 // A run, and the value in its first cell.
 pub data RunOf<T> { run: Run, value: T }
 
-// A turn would move from a cell that's empty by then. Its steps are counted from 0.
+// A turn would move or slide from a cell that's empty by then. Its steps are counted from 0.
 pub data NothingToMove { step: Int, point: Point }
 
 NothingToMove is Shown {
@@ -87,40 +91,6 @@ pub fn TurnReport.undo_steps<T: Copy>(self) -> List<Step<T>> {
     some(value) => Step<T>.place(change.point, value)
     none => Step<T>.remove(change.point)
   })
-}
-
-fn Board.writes_of(self, steps: [Step<T>]) -> Writes<T> fails NothingToMove {
-  claim fails == is_refused(@cells, steps)
-  claim if fails NothingToMove(failure) { is_refusal(@cells, steps, failure) }
-  claim if succeeds { are_writes_of(@cells, result, steps, steps.size) }
-
-  var writes = Writes<T>()
-  for position, step in steps {
-    invariant are_writes_of(@cells, writes, steps, position)
-    invariant every earlier in 0..position { not is_stuck(@cells, steps, earlier) }
-
-    match step {
-      :place(point, value) => writes[point] = some(value)
-      :remove(point) => writes[point] = none
-      :move(from, to) => {
-        value = @lift(edit writes, from) else fail NothingToMove { step: position, point: from }
-        writes[to] = some(value)
-      }
-
-      :swap(a, b) => {
-        from_a = @lift(edit writes, a)
-        writes[a] = @lift(edit writes, b)
-        writes[b] = from_a
-      }
-    }
-  }
-
-  writes
-}
-
-// Returns what a cell holds after the writes, and adds one that empties it.
-fn Board.lift(self, edit writes: Writes<T>, point: Point) -> T? {
-  if writes.put(point, none) is some(written) { written } else { copy @cells.get(point) }
 }
 
 // Returns what a cell would hold after the writes.

@@ -78,36 +78,67 @@ pub fn Plain.write(edit self, point: Point, value: T?) -> Report<T> {
   report
 }
 
-// Makes a turn by single writes on a copy, and then compares the two boards.
-pub fn Plain.make_turn(edit self, steps: [Step<T>]) -> TurnReport<T> {
-  var after = copy self, named = Set<Point>()
+// Returns the nearest of the three cells that a slide can stop at. It finds the edge by halving.
+pub fn Plain.slide_end(self, start: Point, direction: Direction, limit: Int) -> Point {
+  var most = i128(limit), steps: i128 = 0, end = start
+  if @first_from(start, direction) is some(piece) {
+    most = min(most, (steps_to(start, piece, direction) else panic("it's in line")) - 1)
+  }
+
+  for bit in reverse 0..63 {
+    further = steps + (1 << bit)
+    x = Int.of(start.x + further * direction.sign * direction.axis.dx) else continue
+    y = Int.of(start.y + further * direction.sign * direction.axis.dy) else continue
+    if further <= most { (steps, end) = (further, Point(x, y)) }
+  }
+
+  end
+}
+
+// Carries out some steps by single writes, and returns the cells that they name.
+pub fn Plain.make_steps(edit self, steps: [Step<T>]) -> Set<Point> {
+  var named = Set<Point>()
   for position, step in steps {
     match step {
       :place(point, value) => {
         named.add(point)
-        _ = after.write(point, some(value))
+        _ = @write(point, some(value))
       }
 
       :remove(point) => {
         named.add(point)
-        _ = after.write(point, none)
+        _ = @write(point, none)
       }
 
       :move(from, to) => {
         named.extend([from, to])
-        if not after.cells.has(from) { fail NothingToMove { step: position, point: from } }
-        if from != to { _ = after.write(to, after.write(from, none).previous) }
+        if not @cells.has(from) { fail NothingToMove { step: position, point: from } }
+        if from != to { _ = @write(to, @write(from, none).previous) }
       }
 
       :swap(a, b) => {
         named.extend([a, b])
-        (in_a, in_b) = (copy after.cells.get(a), copy after.cells.get(b))
-        _ = after.write(a, in_b)
-        _ = after.write(b, in_a)
+        (in_a, in_b) = (copy @cells.get(a), copy @cells.get(b))
+        _ = @write(a, in_b)
+        _ = @write(b, in_a)
+      }
+
+      :slide(from, direction, limit) => {
+        if not @cells.has(from) { fail NothingToMove { step: position, point: from } }
+        to = @slide_end(from, direction, limit)
+        named.extend([from, to])
+        if from != to { _ = @write(to, @write(from, none).previous) }
       }
     }
   }
 
+  named
+}
+
+// Makes a turn on a copy, and then compares the two boards.
+pub fn Plain.make_turn(edit self, steps: [Step<T>]) -> TurnReport<T> {
+  var after = copy self
+  named = after.make_steps(steps)
   changed = named.keys()
     .filter(point => @cells.get(point) != after.cells.get(point))
     .sorted_by(point => (point.y, point.x))

@@ -147,3 +147,113 @@ test "the order on an anti-diagonal" {
   expect report.begun[3..]
     == [(2, 0), (5, 1), (0, 2), (9, 9)].map(cell => lone(:a, :anti_diagonal, cell))
 }
+
+// The rest of this file is about slides. It starts with the cases of their ticket.
+
+fn lone_runs(x: Int, y: Int) -> List<RunOf<Piece>> { Axis.all.map(axis => lone(:a, axis, (x, y))) }
+
+// The report of a turn that takes an A from one cell to another, with no equal neighbor at either.
+fn lone_move(from: Point, to: Point) -> TurnReport<Piece> {
+  changes = [change(from.x, from.y, :a, none), change(to.x, to.y, none, :a)]
+  TurnReport {
+    changed: changes.sorted_by(entry => (entry.point.y, entry.point.x)),
+    ended: lone_runs(from.x, from.y),
+    begun: lone_runs(to.x, to.y),
+  }
+}
+
+test "a slide up to an obstacle" {
+  var board = board_of([(0, 0)], [(5, 0)])
+  expect play(edit board, [:slide(Point(0, 0), :right, 100)]) == lone_move(Point(0, 0), Point(4, 0))
+  expect board.cells == board_of([(4, 0)], [(5, 0)]).cells
+}
+
+test "a drop that makes four" {
+  var board = board_of([(3, 0), (3, 4), (3, 5), (3, 6)])
+  report = play(edit board, [:slide(Point(3, 0), :down, 10)])
+  expect report.changed == [change(3, 0, :a, none), change(3, 3, none, :a)]
+  expect report.ended == [
+    lone(:a, :row, (3, 0)),
+    lone(:a, :column, (3, 0)),
+    run(:a, :column, (3, 4), (3, 6)),
+    lone(:a, :diagonal, (3, 0)),
+    lone(:a, :anti_diagonal, (3, 0)),
+  ]
+
+  expect report.begun == [
+    lone(:a, :row, (3, 3)),
+    run(:a, :column, (3, 3), (3, 6)),
+    lone(:a, :diagonal, (3, 3)),
+    lone(:a, :anti_diagonal, (3, 3)),
+  ]
+}
+
+test "a slide's limit" {
+  (limit, steps) = each((2, 2), (4, 4), (5, 4), (high, 4), (0, 0), (-1, 0), (low, 0))
+  var board = board_of([(0, 0)], [(5, -5)])
+  expect play(edit board, [:slide(Point(0, 0), :up_right, limit)])
+    == if steps == 0 { TurnReport<Piece> {} } else { lone_move(Point(0, 0), Point(steps, -steps)) }
+  expect board.cells == board_of([(steps, -steps)], [(5, -5)]).cells
+}
+
+test "a slide with nowhere to go" {
+  var board = board_of([(0, 0), (1, 0)])
+  expect play(edit board, [:slide(Point(0, 0), :right, 9)]) == TurnReport<Piece> {}
+  expect board.cells == board_of([(0, 0), (1, 0)]).cells
+}
+
+test "a slide stops at the edge, and doesn't go on along it" {
+  var board = board_of([(high - 3, 0)])
+  expect play(edit board, [:slide(Point(high - 3, 0), :down_right, 10)])
+    == lone_move(Point(high - 3, 0), Point(high, 3))
+
+  board = board_of([(low, 7)])
+  expect play(edit board, [:slide(Point(low, 7), :up_left, 10)]) == TurnReport<Piece> {}
+  expect board.cells == board_of([(low, 7)]).cells
+}
+
+test "a slide round a corner, taken back" {
+  var board = board_of([(0, 0)], [(4, 0), (3, 6)])
+  report = play(edit board, [:slide(Point(0, 0), :right, 9), :slide(Point(3, 0), :down, 9)])
+  expect report == lone_move(Point(0, 0), Point(3, 5))
+
+  undone = play(edit board, report.undo_steps())
+  expect board.cells == board_of([(0, 0)], [(4, 0), (3, 6)]).cells
+  expect undone.ended == report.begun and undone.begun == report.ended
+}
+
+test "a slide from an empty cell is refused, whatever its limit" {
+  var board = board_of([(0, 0)], [(4, 0)])
+  steps: List<Step<Piece>> = [
+    :slide(Point(0, 0), :right, 9),
+    :slide(Point(0, 0), :down, each(0, -1, 9)),
+  ]
+
+  expect board.preview_turn(steps) fails NothingToMove { step: 1, point: Point { x: 0, y: 0 } }
+  expect board.make_turn(steps) fails NothingToMove { step: 1, point: Point { x: 0, y: 0 } }
+  expect board.cells == board_of([(0, 0)], [(4, 0)]).cells
+}
+
+test "a slide crosses the cells that its turn emptied, and stops at one that it filled" {
+  var board = board_of([(0, 0)], [(2, 0), (3, 0), (5, 0), (9, 0)])
+  steps: List<Step<Piece>> = [
+    :remove(Point(3, 0)),
+    :slide(Point(2, 0), :down, 1),
+    :swap(Point(5, 0), Point(7, 0)),
+    :slide(Point(0, 0), :right, 100),
+    :move(Point(7, 0), Point(-2, 0)),
+    :slide(Point(6, 0), :right, 100),
+    :slide(Point(8, 0), :left, 100),
+  ]
+
+  _ = play(edit board, steps)
+  expect board.cells == board_of([(-1, 0)], [(-2, 0), (2, 1), (9, 0)]).cells
+}
+
+test "the greatest limit is a limit, even with an obstacle that's further than any Int" {
+  var board = board_of([(low, low)], [(high, high)])
+  expect play(edit board, [:slide(Point(low, low), :down_right, high)])
+    == lone_move(Point(low, low), Point(-1, -1))
+  expect play(edit board, [:slide(Point(-1, -1), :down_right, high)])
+    == lone_move(Point(-1, -1), Point(high - 1, high - 1))
+}

@@ -119,8 +119,75 @@ test "taking a turn back restores the cells, and exchanges the runs" (
 test "a NaN is a changed cell only if a step names it" {
   var board = Board<F64>.new()
   for x in 0..3 { board.place(Point(x, 0), 0.0 / 0.0) }
-  report = board.make_turn([:move(Point(1, 0), Point(1, 0))])
+  step = each(
+    Step<F64>.move(Point(1, 0), Point(1, 0)),
+    Step<F64>.slide(Point(1, 0), :right, 9),
+    Step<F64>.slide(Point(1, 0), :down, 0),
+  )
+
+  report = board.make_turn([step])
   expect report.changed.map(change => change.point) == [Point(1, 0)]
   expect report.ended.size == 4 and report.begun.size == 4
   expect (report.ended + report.begun).all(entry => entry.run.first == Point(1, 0))
+}
+
+const limits = [Int.min_value(), -1, 0, 1, 2, 3, 5, 500, 1 << 40, Int.max_value()]
+
+// Returns a turn with many slides, and the same turn with the matching moves. Nearly every slide is
+// of a piece that's there by then, so that a long turn is seldom refused.
+fn any_slides(
+  edit rng: Rng,
+  take plain: Plain<F64>,
+  field: Field,
+  variety: Variety,
+) -> (List<Step<F64>>, List<Step<F64>>) {
+  var steps = List<Step<F64>>(), moves = List<Step<F64>>()
+  for _ in 0..rng.below(1 << rng.below(6)) {
+    pieces = plain.cells.keys()
+    if rng.below(2) == 0 and rng.choice(pieces) is some(piece) {
+      from = if rng.below(40) == 0 { any_point(edit rng, field) } else { piece }
+      (direction, limit) = (Direction.all[rng.below(8)], limits[rng.below(limits.size)])
+      steps.push(:slide(from, direction, limit))
+      moves.push(:move(from, plain.slide_end(from, direction, limit)))
+    } else {
+      step = any_step(edit rng, field, variety)
+      steps.push(step)
+      moves.push(step)
+    }
+
+    _ = plain.make_steps(moves.last_items(1)) catch NothingToMove { .. } { continue }
+  }
+
+  (steps, moves)
+}
+
+fn expect_same_turns(
+  take slid: Board<F64>,
+  take moved: Board<F64>,
+  steps: [Step<F64>],
+  moves: [Step<F64>],
+) {
+  expected = moved.make_turn(moves) catch refusal {
+    expect slid.make_turn(steps) fails refusal
+    return
+  }
+
+  expect bits_of(slid.make_turn(steps)) == bits_of(expected)
+  expect slid.cells.size == moved.cells.size
+  for point, value in moved.cells { expect slid.get(point)?.bits() == value.bits() }
+}
+
+test "turns with slides match a plain board, and the matching moves" (
+  field: Field,
+  variety: Variety,
+  seed: u32,
+) {
+  set_time_limit(120s)
+  var board = Board<F64>.new(), plain = Plain<F64> {}, rng = random.new(seed)
+  for _ in 0..15 {
+    (steps, moves) = any_slides(edit rng, plain, field, variety)
+    expect_same_turns(board, board, steps, moves)
+    play(edit board, edit plain, steps)
+    expect_same_boards(board, plain, any_point(edit rng, field))
+  }
 }
