@@ -49,6 +49,44 @@ fn cut_and_mend(edit board: Board<Int>) {
   check_runs(timed("Taking it back", 10s, () => board.make_turn(report.undo_steps())), parts, whole)
 }
 
+fn preview_slides(board: Board<Int>) {
+  (from, to) = (Point(500_000, 0), Point(500_000, 1 << 60))
+  expected = board.preview_turn([:move(from, to)])
+  timed("100,000 previews of one slide", 10s, () => {
+    for _ in 0..100_000 {
+      if board.preview_turn([:slide(from, :down, 1 << 60)]) != expected { panic("it slid wrongly") }
+    }
+  })
+}
+
+// Each slide crosses all of the cells that the turn emptied, and the next starts where it stopped.
+fn clear_and_shuttle(board: Board<Int>) {
+  cleared = List.filled_by(50_000, i => Point(i + 2, 0))
+  var steps = cleared.map(point => Step<Int>.remove(point))
+  for _ in 0..25_000 {
+    steps.push(:slide(Point(1, 0), :right, length))
+    steps.push(:slide(Point(50_001, 0), :left, length))
+  }
+
+  report = timed("50,000 slides across 50,000 emptied cells", 10s, () => board.preview_turn(steps))
+  check_runs(report, [row(0, length - 1)] + uprights(cleared), [row(0, 1), row(50_002, length - 1)])
+}
+
+// The last piece goes first, and each of the others comes to rest against the one before it.
+fn tilt(edit board: Board<Int>, points: [Point]) {
+  shift = 1 << 60
+  steps = points.reversed().map(point => {
+    Step<Int>.slide(point, :right, if point.x == length - 1 { shift } else { Int.max_value() })
+  })
+
+  report = timed("A turn that slides the whole row", 100s, () => board.make_turn(steps))
+  check_runs(
+    report,
+    [row(0, length - 1)] + uprights(points),
+    [row(shift, shift + length - 1)] + uprights(points.map(point => Point(point.x + shift, 0))),
+  )
+}
+
 fn main() {
   var board = Board<Int>.new()
   points = List.filled_by(length, x => Point(x, 0))
@@ -56,5 +94,8 @@ fn main() {
   report = timed("A turn that places the whole row", 100s, () => board.make_turn(steps))
   check_runs(report, [], [row(0, length - 1)] + uprights(points))
   preview_moves(board)
+  preview_slides(board)
+  clear_and_shuttle(board)
   cut_and_mend(edit board)
+  tilt(edit board, points)
 }

@@ -40,3 +40,6 @@ check(costs("use_run", ["Values.all", "Call.all"]), 2)
 
 # A turn of 16 times the steps has more to sort, but finds each run only once.
 check(costs("sweep_run", ["Values.all", "Sweep.all"]), 2 * 16)
+
+# Nor does each of its slides pay again for the cells that it has emptied.
+check(costs("shuttle", ["Values.all", "Clutter.all"]), 2 * 16)

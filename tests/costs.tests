@@ -10,7 +10,16 @@ table Form | narrow: Int | wide: Int {
   tree     | 8199        | (1 << 61) + 7
 }
 
-type Call = first_from | from_outside | count_between | run_through | previews | writes | turns
+type Call =
+  | first_from
+  | from_outside
+  | count_between
+  | run_through
+  | previews
+  | writes
+  | turns
+  | slides
+
 type Values = listed | unlisted
 
 fn cell(direction: Direction, steps: Int) -> Point {
@@ -41,6 +50,12 @@ fn make(edit board: Board<Int>, call: Call, direction: Direction, end: Int) {
     :turns => {
       report = board.make_turn([:move(point, cell(direction, -1))])
       expect board.make_turn(report.undo_steps()).ended == report.begun
+    }
+
+    // The piece crosses the gap to the emptied cell. In the middle of a run, it has no room.
+    :slides => {
+      report = board.preview_turn([:remove(point), :slide(start, direction, Int.max_value())])
+      expect report.changed.size == 1
     }
   }
 }
@@ -84,10 +99,43 @@ fn sweep_run(values: Values, sweep: Sweep, is_long: Bool, n: Int) {
   for _ in 0..n { expect not board.preview_turn(steps).begun.is_empty() }
 }
 
+// What's in the way of a long turn's slides, until the turn removes it.
+type Clutter = on_the_board | placed_by_the_turn
+
+// Previews a turn that clears a stretch of a row, and then slides a piece to and fro across it.
+fn shuttle(values: Values, clutter: Clutter, is_long: Bool, n: Int) {
+  count = if is_long { 512 } else { 32 }
+  var board = board_for(values), steps = List<Step<Int>>()
+
+  // The far cell makes the row a tree. A packed one is scanned, so its work grows until it's full.
+  for x in [-1, 0, count + 1, 1 << 40] { board.place(Point(x, 0), 1) }
+  for x in 1..=count {
+    match clutter {
+      :on_the_board => board.place(Point(x, 0), 2)
+      :placed_by_the_turn => steps.push(:place(Point(x, 0), 2))
+    }
+  }
+
+  for x in 1..=count { steps.push(:remove(Point(x, 0))) }
+  for _ in 0..count {
+    steps.push(:slide(Point(0, 0), :right, 2 * count))
+    steps.push(:slide(Point(count, 0), :left, 2 * count))
+  }
+
+  for _ in 0..n {
+    expect board.preview_turn(steps).changed.size
+      == if clutter is :on_the_board { count } else { 0 }
+  }
+}
+
 test "the calls that are measured find what they look for" {
   cross_gap(each(Form.all), each(Values.all), :up_right, each(Call.all), each(false, true), 2)
 }
 
 test "the long turns that are measured change a run" {
   sweep_run(each(Values.all), each(Sweep.all), false, 1)
+}
+
+test "the slides that are measured cross the whole stretch" {
+  shuttle(each(Values.all), each(Clutter.all), false, 1)
 }
