@@ -69,6 +69,10 @@ internal inline fn ahead(start: Point, axis: Axis, steps: Int) -> Point {
 // Returns the cell that's some steps in a direction, or the last one before the board's edge. It's
 // the start if the limit is 0 or less.
 internal fn moved_up_to(start: Point, direction: Direction, limit: Int) -> Point {
+  spec steps = distance(start, result, direction.axis, direction.sign)
+  claim in_line(start, result, direction.axis) and 0 <= steps <= max(limit, 0)
+  claim steps >= limit or cell_at(result, direction.axis, direction.sign) is none
+
   (axis, sign) = (direction.axis, direction.sign)
   room = min(room_from(start.x, sign * axis.dx), room_from(start.y, sign * axis.dy))
   ahead(start, axis, sign * Int(min(room, max(limit, 0))))

@@ -8,7 +8,7 @@
 pub module
 
 part turns, drafts, definitions, turn_definitions
-part proofs/indexing, proofs/runs, proofs/reports, proofs/turns, proofs/turn_runs
+part proofs/indexing, proofs/runs, proofs/reports, proofs/turns, proofs/turn_runs, proofs/slides
 
 import masks
 import ./equality { is_equal }

@@ -10,7 +10,7 @@ pub spec fn held_after<T: Copy>(
   done: Int,
   point: Point,
 ) -> T? {
-  decreases done
+  decreases (done, 0, 0)
 
   if not 0 < done <= steps.size { return cells.get(point) }
   match steps[done - 1] {
@@ -20,8 +20,55 @@ pub spec fn held_after<T: Copy>(
     :move(from, _) if from == point => none
     :swap(a, b) if a == point => held_after(cells, steps, done - 1, b)
     :swap(a, b) if b == point => held_after(cells, steps, done - 1, a)
+    :slide(from, direction, limit)
+      if slid_to(cells, steps, done - 1, from, direction, limit) == point =>
+        held_after(cells, steps, done - 1, from)
+    :slide(from, _, _) if from == point => none
     else => held_after(cells, steps, done - 1, point)
   }
+}
+
+// Where a slide stops, once the first few of a turn's steps are done. It steps from cell to cell
+// for as long as the next one is empty.
+pub spec fn slid_to<T: Copy>(
+  cells: Map<Point, T>,
+  steps: [Step<T>],
+  done: Int,
+  start: Point,
+  direction: Direction,
+  limit: Int,
+) -> Point {
+  decreases (done, 1, limit)
+
+  if done >= 0
+      and limit > 0
+      and cell_at(start, direction.axis, direction.sign) is some(next)
+      and held_after(cells, steps, done, next) is none {
+    slid_to(cells, steps, done, next, direction, limit - 1)
+  } else {
+    start
+  }
+}
+
+// Whether a slide from the start to the end is within its limit, comes to no piece, and can't go
+// on.
+pub spec fn is_slide(
+  is_occupied: fn(Point) -> Bool,
+  start: Point,
+  direction: Direction,
+  limit: Int,
+  end: Point,
+) -> Bool {
+  (axis, sign) = (direction.axis, direction.sign)
+  length = distance(start, end, axis, sign)
+  in_line(start, end, axis)
+    and 0 <= length <= max(limit, 0)
+    and (every point: Point {
+      if is_ahead(start, point, axis, sign) and distance(point, end, axis, sign) >= 0 {
+        not is_occupied(point)
+      }
+    })
+    and if length < limit and cell_at(end, axis, sign) is some(next) { is_occupied(next) }
 }
 
 // Whether `after` is `before` with all of a turn's steps done.
@@ -35,19 +82,29 @@ pub spec fn is_turn<T: Copy>(
   }
 }
 
-pub spec fn is_named<T: Copy>(steps: [Step<T>], point: Point) -> Bool {
-  any step in steps {
-    match step {
-      :place(cell, _) | :remove(cell) | :slide(cell, _, _) => cell == point
-      :move(a, b) | :swap(a, b) => a == point or b == point
-    }
+// Whether one of a turn's steps names a cell. A slide names its own, and the one where it stops.
+pub spec fn is_named_by<T: Copy>(
+  cells: Map<Point, T>,
+  steps: [Step<T>],
+  position: Int,
+  point: Point,
+) -> Bool {
+  0 <= position < steps.size and match steps[position] {
+    :place(cell, _) | :remove(cell) => cell == point
+    :move(a, b) | :swap(a, b) => a == point or b == point
+    :slide(from, direction, limit) =>
+      from == point or slid_to(cells, steps, position, from, direction, limit) == point
   }
 }
 
-// Whether a step is a move from a cell that's empty when it comes.
+pub spec fn is_named<T: Copy>(cells: Map<Point, T>, steps: [Step<T>], point: Point) -> Bool {
+  any position in 0..steps.size { is_named_by(cells, steps, position, point) }
+}
+
+// Whether a step is a move or a slide from a cell that's empty when it comes.
 pub spec fn is_stuck<T: Copy>(cells: Map<Point, T>, steps: [Step<T>], position: Int) -> Bool {
   0 <= position < steps.size
-    and steps[position] is :move(from, _)
+    and steps[position] is :move(from, _) | :slide(from, _, _)
     and held_after(cells, steps, position, from) is none
 }
 
@@ -62,7 +119,7 @@ pub spec fn is_refusal<T: Copy>(
   failure: NothingToMove,
 ) -> Bool {
   is_stuck(cells, steps, failure.step)
-    and steps[failure.step] is :move(from, _)
+    and steps[failure.step] is :move(from, _) | :slide(from, _, _)
     and from == failure.point
     and every earlier in 0..failure.step { not is_stuck(cells, steps, earlier) }
 }
@@ -73,7 +130,7 @@ pub spec fn is_changed<T: Equal + Copy>(
   steps: [Step<T>],
   point: Point,
 ) -> Bool {
-  is_named(steps, point) and not is_equal(before.get(point), after.get(point))
+  is_named(before, steps, point) and not is_equal(before.get(point), after.get(point))
 }
 
 pub spec fn survives<T: Equal + Copy>(
@@ -115,15 +172,16 @@ pub spec fn lists_changes<T: Equal + Copy>(
 }
 
 // Whether a list has just the runs of one side of a turn that aren't survivors, once each and in
-// order, with their values.
+// order, with their values. The side is either `before` or `after`.
 pub spec fn lists_runs<T: Equal + Copy>(
-  side: Map<Point, T>,
-  other: Map<Point, T>,
+  before: Map<Point, T>,
+  after: Map<Point, T>,
   steps: [Step<T>],
+  side: Map<Point, T>,
   entries: [RunOf<T>],
 ) -> Bool {
   (every run: Run {
-    (is_run(side, run) and not survives(side, other, steps, run))
+    (is_run(side, run) and not survives(before, after, steps, run))
       == any entry in entries { entry.run == run }
   })
     and (every entry in entries { identical(side.get(entry.run.first), some(entry.value)) })
@@ -141,8 +199,8 @@ pub spec fn is_turn_report<T: Equal + Copy>(
   opaque
 
   lists_changes(before, after, steps, report.changed)
-    and lists_runs(before, after, steps, report.ended)
-    and lists_runs(after, before, steps, report.begun)
+    and lists_runs(before, after, steps, before, report.ended)
+    and lists_runs(before, after, steps, after, report.begun)
 }
 
 // Whether a report would be true of the turn, if the turn were made.

@@ -46,7 +46,7 @@ pub fn Board.make_turn(edit self, steps: [Step<T>]) -> ignorable TurnReport<T> f
   claim if fails NothingToMove(failure) { is_refusal(old @cells, steps, failure) }
   claim if fails { identical(self, old self) } else { is_turn(old @cells, @cells, steps) }
   claim every point: Point {
-    is_named(steps, point) or identical(@cells.get(point), (old @cells).get(point))
+    is_named(old @cells, steps, point) or identical(@cells.get(point), (old @cells).get(point))
   }
 
   claim if succeeds { is_turn_report(old @cells, @cells, steps, result) }

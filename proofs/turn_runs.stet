@@ -251,27 +251,37 @@ proof fn runs_are_the_same<T: Equal + Copy>(
   claim is_run_with(cells, writes, run) == is_run(board, run)
 }
 
+// Whether two boards are those before and after a turn, in either order.
+spec fn are_sides<T: Copy>(
+  before: Map<Point, T>,
+  after: Map<Point, T>,
+  a: Map<Point, T>,
+  b: Map<Point, T>,
+) -> Bool {
+  (identical(a, before) and identical(b, after)) or (identical(a, after) and identical(b, before))
+}
+
 proof fn lost_runs_are_listed<T: Equal + Copy>(
   cells: Map<Point, T>,
   side: Writes<T>,
   other: Writes<T>,
   side_board: Map<Point, T>,
   other_board: Map<Point, T>,
+  after: Map<Point, T>,
   steps: [Step<T>],
   changed: [Point],
   entries: [RunOf<T>],
 ) {
   require is_laid_over(cells, side, side_board), is_laid_over(cells, other, other_board)
-  require every point: Point {
-    changed.has(point) == is_changed(side_board, other_board, steps, point)
-  }
+  require are_sides(cells, after, side_board, other_board)
+  require every point: Point { changed.has(point) == is_changed(cells, after, steps, point) }
 
   require lists_lost_runs(cells, side, other, changed, entries)
-  claim lists_runs(side_board, other_board, steps, entries)
+  claim lists_runs(cells, after, steps, side_board, entries)
 
   prove every run: Run {
     is_lost(cells, side, other, changed, run)
-      == (is_run(side_board, run) and not survives(side_board, other_board, steps, run))
+      == (is_run(side_board, run) and not survives(cells, after, steps, run))
   } by {
     runs_are_the_same(cells, side, side_board, run)
     runs_are_the_same(cells, other, other_board, run)  // A survivor is judged on both boards.

@@ -15,7 +15,9 @@ spec fn are_writes_of<T: Copy>(
 ) -> Bool {
   require 0 <= done <= steps.size
 
-  (every point: Point { writes.has(point) == is_named(steps[..done], point) })
+  (every point: Point {
+    writes.has(point) == any position in 0..done { is_named_by(cells, steps, position, point) }
+  })
     and every point: Point {
       identical(held_with(cells, writes, point), held_after(cells, steps, done, point))
     }
@@ -64,8 +66,28 @@ proof fn turn_comes_true<T: Equal + Copy>(
   claim is_turn_report(before, after, steps, report)
 
   spec changed = report.changed.map(change => change.point)
-  lost_runs_are_listed(before, Writes<T>(), writes, before, after, steps, changed, report.ended)
-  lost_runs_are_listed(before, writes, Writes<T>(), after, before, steps, changed, report.begun)
+  lost_runs_are_listed(
+    before,
+    Writes<T>(),
+    writes,
+    before,
+    after,
+    after,
+    steps,
+    changed,
+    report.ended,
+  )
+  lost_runs_are_listed(
+    before,
+    writes,
+    Writes<T>(),
+    after,
+    before,
+    after,
+    steps,
+    changed,
+    report.begun,
+  )
 }
 
 proof fn turn_is_foretold<T: Equal + Copy>(

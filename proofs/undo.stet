@@ -37,22 +37,24 @@ proof fn alike_boards_share_runs<T: Equal + Copy>(a: Map<Point, T>, b: Map<Point
   claim is_run(a, run) == is_run(b, run)
 }
 
-// Two turns with alike sides and the same changed cells list the same runs.
+// Two turns with alike sides and the same survivors list the same runs.
 proof fn alike_sides_list_the_same<T: Equal + Copy>(
-  side: Map<Point, T>,
-  other: Map<Point, T>,
+  before: Map<Point, T>,
+  after: Map<Point, T>,
   steps: [Step<T>],
+  side: Map<Point, T>,
   entries: [RunOf<T>],
-  twin_side: Map<Point, T>,
-  twin_other: Map<Point, T>,
+  twin_before: Map<Point, T>,
+  twin_after: Map<Point, T>,
   twin_steps: [Step<T>],
+  twin_side: Map<Point, T>,
   twin_entries: [RunOf<T>],
 ) {
-  require lists_runs(side, other, steps, entries),
-    lists_runs(twin_side, twin_other, twin_steps, twin_entries)
-  require are_alike(side, twin_side), are_alike(other, twin_other)
-  require every point: Point {
-    is_changed(side, other, steps, point) == is_changed(twin_side, twin_other, twin_steps, point)
+  require lists_runs(before, after, steps, side, entries),
+    lists_runs(twin_before, twin_after, twin_steps, twin_side, twin_entries)
+  require are_alike(side, twin_side)
+  require every run: Run {
+    survives(before, after, steps, run) == survives(twin_before, twin_after, twin_steps, run)
   }
 
   claim are_same_runs(entries, twin_entries)
@@ -61,8 +63,6 @@ proof fn alike_sides_list_the_same<T: Equal + Copy>(
   spec twin_runs = twin_entries.map(entry => entry.run)
   prove every run: Run { runs.has(run) == twin_runs.has(run) } by {
     alike_boards_share_runs(side, twin_side, run)
-    alike_boards_share_runs(other, twin_other, run)  // A survivor is judged on both boards.
-    prove survives(side, other, steps, run) == survives(twin_side, twin_other, twin_steps, run)
   }
 
   same_members_sorted(runs, twin_runs, (a, b) => run_precedes(a, b))
@@ -80,7 +80,7 @@ proof fn undo_exchanges_runs<T: Equal + Copy>(
   require is_turn_report(before, after, steps, made), is_undo(made, undo)
   require is_turn(after, restored, undo), is_turn_report(after, restored, undo, undone)
   require every point: Point {
-    is_named(steps, point) or identical(after.get(point), before.get(point))
+    is_named(before, steps, point) or identical(after.get(point), before.get(point))
   }
 
   claim are_alike(restored, before)
@@ -91,9 +91,19 @@ proof fn undo_exchanges_runs<T: Equal + Copy>(
 
   // The second turn changes the same cells as the first, since it names no others.
   prove every point: Point {
-    is_named(undo, point) == is_changed(before, after, steps, point)
+    is_named(after, undo, point) == is_changed(before, after, steps, point)
   }
 
-  alike_sides_list_the_same(after, restored, undo, undone.ended, after, before, steps, made.begun)
-  alike_sides_list_the_same(restored, after, undo, undone.begun, before, after, steps, made.ended)
+  prove every run: Run {
+    survives(after, restored, undo, run) == survives(before, after, steps, run)
+  } by {
+    alike_boards_share_runs(restored, before, run)
+  }
+
+  alike_sides_list_the_same(
+    after, restored, undo, after, undone.ended, before, after, steps, after, made.begun,
+  )
+  alike_sides_list_the_same(
+    after, restored, undo, restored, undone.begun, before, after, steps, before, made.ended,
+  )
 }
