@@ -1,13 +1,15 @@
 // The claims that are about all of the board's calls together.
 
-part proofs/undo
+part proofs/undo, proofs/matching_moves
 
 import ./counted_set
 import ./equality { is_equal }
 import ./geometry { steps_to }
 import ./lineboard {
   Axis, Board, Direction, Point, Run, RunOf, Step, TurnReport, held_after, is_changed, is_named,
-  is_refused, is_run, is_turn, is_turn_report, is_undo, lists_runs, run_precedes, survives,
+  is_refused, is_run, is_turn, is_turn_report, is_undo, lists_runs, NothingToMove, cell_precedes,
+  is_named_by, is_refusal, is_slide, is_stuck, lists_changes, only_one_slide, run_precedes,
+  survives,
 }
 import ./tags
 
@@ -92,6 +94,58 @@ spec fn are_same_runs<T: Equal + Copy>(a: [RunOf<T>], b: [RunOf<T>]) -> Bool {
   }
 }
 
+type Outcome<T> = made(TurnReport<T>) | refused(NothingToMove)
+
+// Makes a turn on one board, and the matching moves on its twin. They give the same report or
+// failure, and leave the same cells.
+fn slide_and_move<T: Equal + Copy + Owned>(
+  edit slid: Board<T>,
+  edit moved: Board<T>,
+  steps: [Step<T>],
+  moves: [Step<T>],
+) -> (Outcome<T>, Outcome<T>) {
+  spec cells = old slid.cells
+  claim if identical(old moved.cells, cells) and are_matching_moves(cells, steps, moves) {
+    identical(result.0, result.1)
+      and every point: Point { identical(slid.cells.get(point), moved.cells.get(point)) }
+  }
+
+  outcomes = (try_turn(edit slid, steps), try_turn(edit moved, moves))
+  proof if identical(old moved.cells, cells) and are_matching_moves(cells, steps, moves) {
+    matching_moves_end_alike(cells, steps, slid.cells, outcomes.0, moves, moved.cells, outcomes.1)
+  }
+
+  outcomes
+}
+
+fn try_turn<T: Equal + Copy + Owned>(edit board: Board<T>, steps: [Step<T>]) -> Outcome<T> {
+  claim is_outcome(old board.cells, board.cells, steps, result)
+
+  :made(board.make_turn(steps) catch refusal { return :refused(refusal) })
+}
+
+// Whether these are the same steps, but with each slide as a move to where it has to stop.
+spec fn are_matching_moves<T: Copy>(
+  cells: Map<Point, T>,
+  steps: [Step<T>],
+  moves: [Step<T>],
+) -> Bool {
+  moves.size == steps.size and every position, step in steps {
+    match step {
+      :slide(from, direction, limit) => moves[position] is :move(start, end)
+        and start == from
+        and is_slide(
+          point => held_after(cells, steps, position, point) is not none,
+          from,
+          direction,
+          limit,
+          end,
+        )
+      else => identical(moves[position], step)
+    }
+  }
+}
+
 // A generic function is only proved for the types that it's used with, and a program can't be
 // released unless the proofs go through for its own. The demo and the benchmarks use Int, Text and
 // variants. This adds the types whose `==` is more than a match of bits: NaN isn't equal to itself,
@@ -114,7 +168,9 @@ fn use_value<T: Equal + Copy + Owned>(a: Point, b: Point, value: T, direction: D
   _ = board.preview_remove(b)
   board.remove(b)
 
-  steps: List<Step<T>> = [:place(a, value), :move(a, b)]
+  steps: List<Step<T>> = [:place(a, value), :move(a, b), :slide(b, direction, 9)]
   _ = board.preview_turn(steps)
   _ = take_back(edit board, steps)
+  var twin = copy board
+  _ = slide_and_move(edit board, edit twin, steps, steps)
 }

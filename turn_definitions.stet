@@ -71,6 +71,31 @@ pub spec fn is_slide(
     and if length < limit and cell_at(end, axis, sign) is some(next) { is_occupied(next) }
 }
 
+// Just one cell fits `is_slide`, and `slid_to` gives it. Call this to prove something of a slide.
+pub proof fn only_one_slide<T: Copy>(
+  cells: Map<Point, T>,
+  steps: [Step<T>],
+  done: Int,
+  start: Point,
+  direction: Direction,
+  limit: Int,
+  end: Point,
+) {
+  require done >= 0
+  decreases max(limit, 0)
+  claim is_slide(
+    point => held_after(cells, steps, done, point) is not none,
+    start,
+    direction,
+    limit,
+    end,
+  ) == (end == slid_to(cells, steps, done, start, direction, limit))
+
+  if limit > 0 and cell_at(start, direction.axis, direction.sign) is some(next) {
+    only_one_slide(cells, steps, done, next, direction, limit - 1, end)
+  }
+}
+
 // Whether `after` is `before` with all of a turn's steps done.
 pub spec fn is_turn<T: Copy>(
   before: Map<Point, T>,

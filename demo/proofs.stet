@@ -2,7 +2,7 @@
 // any file in this folder, it sees only what a user of the package would.
 
 import geometry { steps_between }
-import lineboard { Board, Direction, Point, Run, Step, covers }
+import lineboard { Board, Direction, Point, Run, Step, covers, only_one_slide, slid_to }
 
 // A piece that's just been placed is never missed by its neighbor, or by a count across it.
 pub fn placed_piece_blocks(edit board: Board<Int>, a: Point, piece: Point, b: Point) -> Bool {
@@ -38,12 +38,40 @@ pub fn previewed_run(board: Board<Int>, point: Point, player: Int) -> Run? {
   board.preview_place(point, player).joined.first()?.whole
 }
 
-// A preview of a slide never promises a win that counts the piece where it started.
-pub fn previewed_slide(board: Board<Int>, from: Point, to: Point) -> List<Run> {
+// A preview of a move never promises a win that counts the piece where it started.
+pub fn previewed_move(board: Board<Int>, from: Point, to: Point) -> List<Run> {
   require from != to
   claim if succeeds {
     every run in result { not covers(run, from) }
   }
 
   board.preview_turn([:move(from, to)]).begun.map(entry => entry.run)
+}
+
+// A piece that's dropped is never lost, never harms another or falls through one, and is never left
+// in the air unless it has fallen as far as it may.
+pub fn drop_piece(edit board: Board<Int>, from: Point, height: Int) {
+  require board.cells.has(from), height >= 0
+  spec before = old board.cells
+  claim succeeds
+  claim every cell: Point {
+    if before.has(cell) and cell != from { board.cells.get(cell) == before.get(cell) }
+  }
+
+  claim any to: Point {
+    to.x == from.x
+      and from.y <= to.y <= from.y + height
+      and board.cells.get(to) == before.get(from)
+      and (every cell: Point {
+        if cell.x == from.x and from.y < cell.y <= to.y { not before.has(cell) }
+      })
+      and (to.y == from.y + height
+        or to.y == Int.max_value()
+        or before.has(Point { x: to.x, y: to.y + 1 }))
+  }
+
+  steps: List<Step<Int>> = [:slide(from, :down, height)]
+  spec to = slid_to(before, steps, 0, from, :down, height)
+  proof only_one_slide(before, steps, 0, from, :down, height, to)
+  board.make_turn(steps)
 }

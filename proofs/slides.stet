@@ -118,28 +118,3 @@ proof fn mark_guards_piece<T: Copy>(
     prove lanes.is_marked(piece, axis)
   }
 }
-
-// A walk stops at the only cell that a slide may stop at.
-proof fn only_one_slide<T: Copy>(
-  cells: Map<Point, T>,
-  steps: [Step<T>],
-  done: Int,
-  start: Point,
-  direction: Direction,
-  limit: Int,
-  end: Point,
-) {
-  require done >= 0
-  decreases max(limit, 0)
-  claim is_slide(
-    point => held_after(cells, steps, done, point) is not none,
-    start,
-    direction,
-    limit,
-    end,
-  ) == (end == slid_to(cells, steps, done, start, direction, limit))
-
-  if limit > 0 and cell_at(start, direction.axis, direction.sign) is some(next) {
-    only_one_slide(cells, steps, done, next, direction, limit - 1, end)
-  }
-}
