@@ -146,6 +146,11 @@ spec fn are_matching_moves<T: Copy>(
   }
 }
 
+// This has `slide_and_move` proved for boards of Int, as well as for the values below.
+pub fn slide_and_move_ints(edit slid: Board<Int>, edit moved: Board<Int>, steps: [Step<Int>]) {
+  _ = slide_and_move(edit slid, edit moved, steps, steps)
+}
+
 // A generic function is only proved for the types that it's used with, and a program can't be
 // released unless the proofs go through for its own. The demo and the benchmarks use Int, Text and
 // variants. This adds the types whose `==` is more than a match of bits: NaN isn't equal to itself,
