@@ -44,7 +44,7 @@ A value can be of nearly any type that can be copied and compared with `==` (see
 | `run_through(point, axis)` | The whole `Run` that the cell is in, or none if it's empty. |
 | `place(point, value)`, `remove(point)` | A `Report`, after making the change. |
 | `preview_place(point, value)`, `preview_remove(point)` | The same `Report`, with no change. |
-| `make_turn(steps)` | A `TurnReport`, after making all of the steps. It fails with `NothingToMove`, and makes none, if a step moves from an empty cell. |
+| `make_turn(steps)` | A `TurnReport`, after making all of the steps. It fails with `NothingToMove`, and makes none, if a step moves or slides from an empty cell. |
 | `preview_turn(steps)` | The same `TurnReport` or failure, with no change. |
 
 A `Direction` is `left`, `right`, `up`, `down`, `up_left`, `up_right`, `down_left` or `down_right`,
@@ -75,11 +75,11 @@ fn main() {
   var board = Board<Stone>.new()
   for x in 0..4 { board.place(Point(x, 0), :black) }
 
-  slide: List<Step<Stone>> = [:move(Point(0, 0), Point(4, 0))]
-  wins = board.preview_turn(slide).begun.any(entry => entry.run.length() >= 5)
+  steps: List<Step<Stone>> = [:move(Point(0, 0), Point(4, 0))]
+  wins = board.preview_turn(steps).begun.any(entry => entry.run.length() >= 5)
   Console.print("{wins}")  // false, since the stone has left (0, 0)
 
-  report = board.make_turn(slide)
+  report = board.make_turn(steps)
   row = report.begun[0].run
   Console.print("{row.first} to {row.last}")  // (1, 0) to (4, 0)
 
@@ -93,9 +93,10 @@ fn main() {
 | `:remove(point)` | Empties a cell, which may be empty already. |
 | `:move(from, to)` | Moves a value to any cell, in place of any that's there. |
 | `:swap(a, b)` | Swaps the contents of two cells. Either or both may be empty. |
+| `:slide(from, direction, limit)` | Moves a value in a direction until something stops it (see Slides). |
 
-A move from a cell that's empty when its step comes refuses the whole turn. `NothingToMove` has the
-first such `step`, counted from 0, and that `point`.
+A move or a slide from a cell that's empty when its step comes refuses the whole turn.
+`NothingToMove` has the first such `step`, counted from 0, and that `point`.
 
 | A turn report's field | What it holds |
 |-|-|
@@ -109,6 +110,33 @@ then x, and runs are in order of their axis and then their first cell.
 `report.undo_steps()` is a turn that gives each changed cell its old contents. If a step replaced a
 value by an equal one, such as 0.0 by -0.0, that cell isn't changed, so it keeps the new one. A NaN
 isn't equal to itself, so its cell is changed by any step that names it.
+
+## Slides
+A slide sees the board as its turn's earlier steps left it, and stops at the nearest of these:
+
+- The cell just before the first occupied one, whatever value that holds.
+- The cell that's the limit away. The limit is any Int, and a diagonal step counts as one cell.
+- The last cell that the coordinates allow. A diagonal slide doesn't go on along the edge.
+
+```stet
+import games/lineboard { Board, Point }
+
+type Disc = red | yellow
+
+fn main() {
+  var board = Board<Disc>.new()
+  for y in 4..=6 { board.place(Point(3, y), :red) }
+
+  report = board.make_turn([:place(Point(3, 0), :red), :slide(Point(3, 0), :down, 6)])
+  Console.print("{report.changed[0].point}")  // (3, 3), on top of the others
+
+  wins = report.begun.any(entry => entry.run.length() >= 4)
+  Console.print("{wins}")  // true
+}
+```
+
+It then counts as a move to that cell, in the report, in a preview and in taking the turn back. A
+piece that can't advance, or whose limit is 0 or less, moves to its own cell, which is no failure.
 
 ## Values
 A run only means something if `==` is symmetric and transitive, so your release proves those two
@@ -126,7 +154,7 @@ that type. A variant such as `blank | number(Int)` does the same job.
 With n occupied cells, each call takes O(log n) time, plus a few hash map operations, however far it
 looks. That's an average for writes, since now and then one grows a table, or turns a list of up to
 1,023 cells into trees. A turn of k steps, or its preview, takes O(k (log k + log n)), however long
-its runs are. Each line is kept in the quickest of three forms that it fits:
+its runs and its slides are. Each line is kept in the quickest of three forms that it fits:
 
 | A line's cells | Its form | A call |
 |-|-|-|
@@ -160,7 +188,10 @@ at 410 MB, since a cell that's alone on its lines costs the most.
 
 bench/turns.stet times turns on a row of a million cells. A preview of one move took 3.4 µs. A turn
 that cut the row in 100,000 places took 0.5 s, and its preview 0.3 s. A turn that placed the whole
-row, and so reported three million runs, took 2.3 s.
+row, and so reported three million runs, took 2.3 s. A preview of one slide took about as long as a
+move's, and a turn that slid every piece of the row took 9 s, as the matching moves did. Slides cost
+the most where many of them cross: a million, in all directions on the `wide` game's field, took
+10 s to preview, and the matching moves took 4.5 s.
 
 ## What's proved
 These hold for every call that returns, on any board and at any coordinates. They're the claims in
@@ -185,8 +216,8 @@ lineboard.stet, whose terms are in definitions.stet and at the end of geometry.s
 
 These hold for turns. They're the claims in turns.stet, whose terms are in turn_definitions.stet.
 
-- A turn fails if a step moves from a cell that's empty by then, and only then. The failure gives
-  the first such step and its cell, and the board is left as it was.
+- A turn fails if a step moves or slides from a cell that's empty by then, and only then. The
+  failure gives the first such step and its cell, and the board is left as it was.
 - Otherwise each cell ends up with what the steps, taken in order, would leave in it. A cell that no
   step names is left alone.
 - The report lists exactly the changed cells, with their old and new contents, and exactly the runs
@@ -196,13 +227,18 @@ These hold for turns. They're the claims in turns.stet, whose terms are in turn_
 - `undo_steps` has one step for each changed cell, which gives it its old contents. Made next, that
   turn is never refused, and reports the same runs, exchanged, with the same or equal values. That
   last claim is in proved.stet.
+- A slide stops where a walk from cell to cell would, on the board as the earlier steps left it. It
+  never passes over a piece, replaces one or goes past its limit, and never stops while it could go
+  on.
+- A turn with slides gives the same report or failure, and leaves the same value in each cell, as it
+  would with the matching moves. That's in proved.stet too.
 
 The proofs go all the way down, through the three forms of line and the B+ tree, and assume only the
 claims of Stet's standard library. What the index relies on is stated as claims on its types. They
 also show that a line is only built again as a list if it has fewer than 32 cells, and that a tree's
 leaves are all at one depth, which for n keys is at most log2(n).
 
-Your own proofs can rest on these claims, and demo/proofs.stet has four that do. For the terms
+Your own proofs can rest on these claims, and demo/proofs.stet has five that do. For the terms
 about steps and distances, import `games/lineboard/geometry`. Here the claims are proved for boards
 of Int, of F64, and of a record that holds a Set, a Map and floats. Stet proves them again for your
 type of value, which can take two minutes the first time. slow/release.sh tries that.
@@ -216,12 +252,13 @@ On a board of Int, every call ends, and none panics apart from these, which are 
 ## What's only tested
 The cost. test/costs.py counts the work of each call on each form of line. It fails if a wider gap
 adds any while the line keeps its form, or if 16 times the cells doubles it, or if 16 times a turn's
-steps doubles the work for each. test/turns.sh runs bench/turns.stet, which checks its reports, and
-that no 100,000 steps take 10 seconds. Other tests check that a tree's nodes stay between a quarter
-full and full. The times above are measured by hand.
+steps doubles the work for each, even with slides across cells that it emptied. test/turns.sh runs
+bench/turns.stet, which checks its reports, and that no 100,000 steps take 10 seconds. Other tests
+check that a tree's nodes stay between a quarter full and full. The times above are measured by
+hand.
 
 The tests also compare every query and report with a board that walks from cell to cell
 (tests/walking.tests) and one that has no index (tests/plain.tests), in the middle of the board and
 at its edges. tests/turns.tests compares turns with the same changes made by single writes on the
-second of those. tests/values.tests compares runs and reports for other types of value, and
-test/games.sh checks the games' totals in an optimized build.
+second of those, and slides with the matching moves. tests/values.tests compares runs and reports
+for other types of value, and test/games.sh checks the games' totals in an optimized build.

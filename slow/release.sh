@@ -20,6 +20,7 @@ fn main() {
   board.remove(Point(9, 0))
   _ = board.preview_turn([:swap(Point(0, 0), Point(9, 0))])
   board.make_turn(board.make_turn([:move(Point(1, 0), Point(5, 5))]).undo_steps())
+  board.make_turn([:move(Point(1, 0), Point(9, 0)), :slide(Point(9, 0), :left, 99)])
   Console.print("{board.run_through(Point(0, 0), :row)?.length() else 0}")
 }
 END
