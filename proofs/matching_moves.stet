@@ -74,10 +74,9 @@ proof fn only_one_report<T: Equal + Copy>(
     is_changed(before, after, steps, point) == is_changed(before, twin_after, twin_steps, point)
   }
 
-  prove every point: Point { points.has(point) == twin_points.has(point) }
   same_members_sorted(points, twin_points, (a, b) => cell_precedes(a, b))
-  prove identical(report.changed, twin_report.changed)
 
+  // The same runs survive both turns, so the same ones are listed.
   prove every run: Run {
     survives(before, after, steps, run) == survives(before, twin_after, twin_steps, run)
   } by {
@@ -88,12 +87,10 @@ proof fn only_one_report<T: Equal + Copy>(
     before, after, steps, before, report.ended, before, twin_after, twin_steps, before,
     twin_report.ended,
   )
-  prove identical(report.ended, twin_report.ended)
   alike_sides_list_the_same(
     before, after, steps, after, report.begun, before, twin_after, twin_steps, twin_after,
     twin_report.begun,
   )
-  prove identical(report.begun, twin_report.begun)
 }
 
 proof fn matching_moves_end_alike<T: Equal + Copy>(

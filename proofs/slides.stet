@@ -86,6 +86,8 @@ proof fn first_obstacle_is_marked<T: Copy>(
   }
 }
 
+// If the board had another piece on the way, that's either a nearer obstacle or an emptied cell to
+// start again from. If it didn't, this piece was written or is the next one, and so is marked.
 proof fn mark_guards_piece<T: Copy>(
   cells: Map<Point, T>,
   writes: Writes<T>,
@@ -115,6 +117,5 @@ proof fn mark_guards_piece<T: Copy>(
     }
   } else {
     prove writes.has(piece) or is_next_piece(cells, start, piece, axis, sign)
-    prove lanes.is_marked(piece, axis)
   }
 }

@@ -66,28 +66,11 @@ proof fn turn_comes_true<T: Equal + Copy>(
   claim is_turn_report(before, after, steps, report)
 
   spec changed = report.changed.map(change => change.point)
-  lost_runs_are_listed(
-    before,
-    Writes<T>(),
-    writes,
-    before,
-    after,
-    after,
-    steps,
-    changed,
-    report.ended,
-  )
-  lost_runs_are_listed(
-    before,
-    writes,
-    Writes<T>(),
-    after,
-    before,
-    after,
-    steps,
-    changed,
-    report.begun,
-  )
+  spec blank = Writes<T>()
+  lost_runs_are_listed(before, blank, writes, before, after, after, steps, changed, report.ended)
+
+  // The runs that began are those that the other side would lose.
+  lost_runs_are_listed(before, writes, blank, after, before, after, steps, changed, report.begun)
 }
 
 proof fn turn_is_foretold<T: Equal + Copy>(
