@@ -108,8 +108,10 @@ A run survives if both boards have it, and none of its cells changed. Cells are 
 then x, and runs are in order of their axis and then their first cell.
 
 `report.undo_steps()` is a turn that gives each changed cell its old contents. If a step replaced a
-value by an equal one, such as 0.0 by -0.0, that cell isn't changed, so it keeps the new one. A NaN
-isn't equal to itself, so its cell is changed by any step that names it.
+value by an equal one, such as 0.0 by -0.0, that cell isn't changed, so it keeps the new one. So if
+your type's own `equals` leaves out a field, such as a piece's id, taking a turn back can lose one
+piece and double another. A NaN isn't equal to itself, so its cell is changed by any step that names
+it.
 
 ## Slides
 A slide sees the board as its turn's earlier steps left it, and stops at the nearest of these:
@@ -147,8 +149,8 @@ laws of your type, in equality.stet. It stops there for two kinds of type:
 - A recursive one that holds floats, Sets or Maps, as a JSON tree does. It obeys the laws, but Stet
   can't prove that. Put an id on the board, and keep the values elsewhere.
 
-A board of `Int?` gives the right answers, but its release stops too, since the prover gets stuck on
-that type. A variant such as `blank | number(Int)` does the same job.
+A release also stops for some optional types, such as `Int?`, `Text?` and `List<Int>?`, since the
+prover gets stuck on them. A variant such as `blank | number(Int)` does the same job.
 
 ## Cost
 With n occupied cells, each call takes O(log n) time, plus a few hash map operations, however far it
@@ -194,8 +196,13 @@ the most where many of them cross: a million, in all directions on the `wide` ga
 10 s to preview, and the matching moves took 4.5 s.
 
 ## What's proved
-These hold for every call that returns, on any board and at any coordinates. They're the claims in
-lineboard.stet, whose terms are in definitions.stet and at the end of geometry.stet.
+The rules below are proved for every call that returns, whatever is on the board and at any
+coordinates. Stet proves them for one type of value at a time. Here that's done for Int, for F64,
+and for a record that holds a Set, a Map and floats. For other types, see "Your own type" below.
+
+### Queries and writes
+These are the claims in lineboard.stet, whose terms are in definitions.stet and at the end of
+geometry.stet.
 
 - `first_from` gives the nearest occupied cell ahead, and none only if there isn't one.
 - `count_between` gives the count that a walk would. It fails if the two cells share no line, and
@@ -204,50 +211,59 @@ lineboard.stet, whose terms are in definitions.stet and at the end of geometry.s
 - Every run that's returned or reported holds equal values with no gap, and can't be extended at
   either end. A run that a write ended is judged on the board as it was before. A value that isn't
   equal to itself, such as NaN, is always a run of its own.
-- A report names every run that appeared or disappeared. Each entry is about the written cell, and
-  there's exactly one on each axis for a value that left, and one for a value that arrived.
+- A report names every run that appeared or disappeared. On each axis, it has one entry for the
+  value that left the cell and one for the value that arrived, and no others. If those two values
+  are equal, it has none.
 - Each of a report's lists is in the order row, column, diagonal, anti-diagonal.
-- A write returns the same report as its preview. A preview also has claims of its own, so what's
-  said of reports holds even if the write is never made.
+- A write returns the same report as its preview. A preview's report is right even if the write is
+  never made.
 - A write changes only its own cell of `cells`. A preview can't change the board, since it's only
   allowed to read it.
 - `get` gives what `cells` holds, and `length` counts both ends of a run.
 - `step` moves one cell, the way that its direction is named, and `first_from` looks the same way.
 
-These hold for turns. They're the claims in turns.stet, whose terms are in turn_definitions.stet.
+### Turns and slides
+These are the claims in turns.stet and proved.stet, whose terms are in turn_definitions.stet.
 
 - A turn fails if a step moves or slides from a cell that's empty by then, and only then. The
   failure gives the first such step and its cell, and the board is left as it was.
 - Otherwise each cell ends up with what the steps, taken in order, would leave in it. A cell that no
   step names is left alone.
 - The report lists exactly the changed cells, with their old and new contents, and exactly the runs
-  that ended and began, with their values. Each is listed once, in the order given above.
-- A preview gives the same report or failure, and is only allowed to read the board. What's said of
-  reports holds even if the turn is never made.
-- `undo_steps` has one step for each changed cell, which gives it its old contents. Made next, that
-  turn is never refused, and reports the same runs, exchanged, with the same or equal values. That
-  last claim is in proved.stet.
+  that ended and began, with their values. Each is listed once, in the order given under Turns.
+- A preview gives the same report or failure, and is only allowed to read the board. Its report is
+  right even if the turn is never made.
+- Taking a turn back, straight after making it, is never refused. It reports the same runs, with
+  `ended` and `begun` exchanged. Each changed cell gets its old contents. Any other cell ends up
+  equal to what it was, but may hold a different piece that compares equal (see Turns).
 - A slide stops where a walk from cell to cell would, on the board as the earlier steps left it. It
   never passes over a piece, replaces one or goes past its limit, and never stops while it could go
   on.
 - A turn with slides gives the same report or failure, and leaves the same value in each cell, as it
-  would with the matching moves. That's in proved.stet too.
+  would with the matching moves.
 
-The proofs go all the way down, through the three forms of line and the B+ tree, and assume only the
-claims of Stet's standard library. What the index relies on is stated as claims on its types. They
-also show that a line is only built again as a list if it has fewer than 32 cells, and that a tree's
-leaves are all at one depth, which for n keys is at most log2(n).
+### Panics
+On a board of Int, every call ends. Unless memory runs out, it can only panic if:
 
-Your own proofs can rest on these claims, and demo/proofs.stet has five that do. For the terms
-about steps and distances, import `games/lineboard/geometry`. Here the claims are proved for boards
-of Int, of F64, and of a record that holds a Set, a Map and floats. Stet proves them again for your
-type of value, which can take two minutes the first time. slow/release.sh tries that.
+- A call on a B+ tree doesn't fit on the stack.
+- A tree or a run has more than 2^56 cells, which no memory could hold.
+- You ask for the `length` of a run that you built yourself, and it doesn't fit in an Int.
 
-On a board of Int, every call ends, and none panics apart from these, which are checked at run time:
+### The index
+The proofs go all the way down, through the three forms of line and the B+ tree. They trust Stet
+itself and the claims of its standard library. They also show that a line is only built again as a
+list if it has fewer than 32 cells, and that a tree's leaves are all at one depth, which for n keys
+is at most log2(n).
 
-- That a call on a B+ tree fits on the stack.
-- That no tree and no run has more than 2^56 cells, which no memory could hold.
-- That a run's `length` fits in an Int, which only one that you built yourself could break.
+### Your own type
+The code is the same for every type of value, but your release doesn't prove all of these rules
+again for yours. It proves the two laws of `==` (see Values), what the index needs in order to work,
+and any rule that a claim of your own relies on. That can take a few minutes the first time.
+slow/release.sh tries such a release.
+
+Your proofs can rest on the claims in lineboard.stet and turns.stet, and demo/proofs.stet has five
+that do. For the terms about steps and distances, import `games/lineboard/geometry`. They can't rest
+on those in proved.stet, which say what taking a turn back reports, and that slides match moves.
 
 ## What's only tested
 The cost. test/costs.py counts the work of each call on each form of line. It fails if a wider gap
