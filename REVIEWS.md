@@ -52,3 +52,72 @@ fn main() {
   or much faster than its steps.
 - A caller's release for 37 types of value, of which 33 passed. The other four are named above.
 - README.md's three examples, which print what they say.
+
+## 2027-01-09, at 7f11e0d
+A second look at the same code, where the first didn't go. One more bug that stops a release. No
+call gave a wrong answer, panicked or was too slow.
+
+### Bug: a board of some ordinary records can't be released
+Add the package to a new program, as README.md says to, and run `stet release` on this:
+
+```stet
+import games/lineboard { Board, Point }
+
+data Vec { x: F64 = 0.0, y: F64 = 0.0 }
+
+data Unit {
+  name: Text = "",
+  speed: Vec = Vec {},
+  facing: Vec = Vec {},
+  health: F64 = 1.0,
+  armor: F32 = 1.0,
+  owner: Int? = none,
+  items: List<Text> = [],
+}
+
+fn main() {
+  var board = Board<Unit>.new()
+  board.place(Point(0, 0), Unit {})
+  Console.print("{board.cells.size}")
+}
+```
+
+- **The right answer** is a release that prints 1, as `stet run` does. README.md's "Values" rules
+  out a lawless `equals`, some recursive types and some optional types. `Unit` is none of those.
+- **What it did:** `release: FAILED: the claim at deps/games.lineboard/bit_line.stet:166 isn't
+  proved.` So it does with `--fresh`, with `--thorough`, and with `armor` as an F64.
+- **A second case stops somewhere else.** Add the fields `buffs: Map<Text, F64> = Map()` and
+  `tags: Set<Text> = Set()`, and the line `board.make_turn([:slide(Point(0, 0), :down, 5)])`. That
+  release stops at turns.stet:243.
+- **A caller can't foresee it.** The record releases without `armor`, without `owner` or without
+  `items`. So adding one field can stop a finished game from shipping, with an error about the
+  package's own proofs. The last review's bug stops at bit_line.stet:166 too, and is still open.
+
+### For the owner to decide
+1. **README.md's example of a slide goes wrong on a full column,** and callers will copy it. Its
+   `:place` replaces the top disc without warning. If that disc was red too, nothing has changed, so
+   `report.changed[0]` panics. To see that, fill `0..=6` in place of `4..=6`. The package follows
+   the ticket here. Should the example check that the top cell is empty?
+2. **Taking back a turn that isn't the latest can lose a piece and double another.** Move a rook
+   from (0, 0) to (1, 0). In a second turn, move it to (2, 0) and put a king at (0, 0). The first
+   turn's `undo_steps` then succeed, and leave two rooks and no king. README.md only proves taking
+   back "straight after", but doesn't warn of this under Turns. Should it?
+3. **A board that was once large stays costly to copy.** One that held a million pieces and now has
+   10 takes 7 ms to copy and write to, and one that never had more than 51 takes 2 µs. A search that
+   copies its board for each move would feel that. README.md's "Cost" doesn't cover copies.
+
+### What I tried
+- A caller's release for 64 types of value, of which 61 passed. The other three are named above. For
+  36 of them the caller had demo/proofs.stet's five claims, and those included five with their own
+  lawful `equals`, and std's decimals, dates and big integers. Four types in one program release
+  too. So does the package itself, and `stet prove deps` passes in a caller.
+- 15 types of value against a model that walks: about 14,000 turns each in an optimized build, and a
+  tenth of those in a `--dev` one, with slides, refusals and the board's corners. The types included
+  `()`, `Bool??`, `Text?`, trees and Maps. Whole games were taken back and then redone, and copies
+  made along the way were checked at the end. Every answer matched.
+- A board that's a `const`, and changing a board through `cells` or `get`, which doesn't compile.
+- Time and memory: a million pieces passing through boards of 20,000 to 131,072, ten million
+  through a board of 50, and turns of 200,000 slides with no limit on ten awkward shapes. The
+  slowest shape took 5 s to fill, slide, take back and empty. The small board's memory didn't grow.
+- `stet publish` passes, but says that importers will have to prove the claims that they rely on,
+  since some of the package's claims use the proofs folder.
