@@ -59,22 +59,17 @@ pub fn measure(run: Run) -> Int {
   run.length()
 }
 
-// Makes a turn and takes it back. That's never refused, it gives each cell its old contents or
-// equal ones, and it reports the same runs, exchanged.
+// Makes a turn and takes it back. That's never refused, it gives each cell the very contents that
+// it had, and it reports the same runs, exchanged.
 fn take_back<T: Equal + Copy + Owned>(
   edit board: Board<T>,
   steps: [Step<T>],
 ) -> (TurnReport<T>, TurnReport<T>) {
   claim fails == is_refused(old board.cells, steps)
-  claim every point: Point {
-    is_alike(board.cells.get(point), (old board.cells).get(point))
-  }
-
+  claim are_twins(board.cells, old board.cells)
   claim if succeeds {
     (made, undone) = result
-    are_same_runs(undone.ended, made.begun)
-      and are_same_runs(undone.begun, made.ended)
-      and every change in made.changed { identical(board.cells.get(change.point), change.before) }
+    identical(undone.ended, made.begun) and identical(undone.begun, made.ended)
   }
 
   made = board.make_turn(steps)
@@ -85,13 +80,20 @@ fn take_back<T: Equal + Copy + Owned>(
   (made, undone)
 }
 
-// Whether two values are equal, or are the same one, as a NaN may be.
-spec fn is_alike<T: Equal + Copy>(a: T?, b: T?) -> Bool { is_equal(a, b) or identical(a, b) }
+// Plays any number of turns, and takes back those that weren't refused, latest first. That leaves
+// the very same pieces in the very same cells.
+fn take_back_game<T: Equal + Copy + Owned>(edit board: Board<T>, turns: [List<Step<T>>]) {
+  claim succeeds and are_twins(board.cells, old board.cells)
 
-spec fn are_same_runs<T: Equal + Copy>(a: [RunOf<T>], b: [RunOf<T>]) -> Bool {
-  a.size == b.size and every i in 0..a.size {
-    a[i].run == b[i].run and is_alike(some(a[i].value), some(b[i].value))
-  }
+  steps = turns.first() else return
+  made = board.make_turn(steps) catch _ { TurnReport<T> {} }
+  take_back_game(edit board, turns[1..])
+  board.make_turn(made.undo_steps())
+}
+
+// Whether each cell has the very same contents on two boards, and not merely equal ones.
+spec fn are_twins<T: Copy>(a: Map<Point, T>, b: Map<Point, T>) -> Bool {
+  every point: Point { identical(a.get(point), b.get(point)) }
 }
 
 type Outcome<T> = made(TurnReport<T>) | refused(NothingToMove)
@@ -146,9 +148,11 @@ spec fn are_matching_moves<T: Copy>(
   }
 }
 
-// This has `slide_and_move` proved for boards of Int, as well as for the values below.
-pub fn slide_and_move_ints(edit slid: Board<Int>, edit moved: Board<Int>, steps: [Step<Int>]) {
-  _ = slide_and_move(edit slid, edit moved, steps, steps)
+// This has `take_back_game` and `slide_and_move` proved for boards of Int, as well as for the
+// values below.
+pub fn use_ints(edit board: Board<Int>, edit twin: Board<Int>, steps: List<Step<Int>>) {
+  take_back_game(edit board, [steps])
+  _ = slide_and_move(edit board, edit twin, steps, steps)
 }
 
 // A generic function is only proved for the types that it's used with, and a program can't be
@@ -176,6 +180,7 @@ fn use_value<T: Equal + Copy + Owned>(a: Point, b: Point, value: T, direction: D
   steps: List<Step<T>> = [:place(a, value), :move(a, b), :slide(b, direction, 9)]
   _ = board.preview_turn(steps)
   _ = take_back(edit board, steps)
+  take_back_game(edit board, [steps])
   var twin = copy board
   _ = slide_and_move(edit board, edit twin, steps, steps)
 }

@@ -45,10 +45,6 @@ proof fn matching_moves_keep_step<T: Equal + Copy>(
   }
 }
 
-spec fn are_twins<T: Copy>(a: Map<Point, T>, b: Map<Point, T>) -> Bool {
-  every point: Point { identical(a.get(point), b.get(point)) }
-}
-
 // Two turns that name the same cells, and leave the same contents in them, have the same report.
 proof fn only_one_report<T: Equal + Copy>(
   before: Map<Point, T>,

@@ -28,6 +28,15 @@ proof fn undo_restores_changes<T: Equal + Copy>(
   }
 }
 
+// Whether two values are equal, or are the same one, as a NaN may be.
+spec fn is_alike<T: Equal + Copy>(a: T?, b: T?) -> Bool { is_equal(a, b) or identical(a, b) }
+
+spec fn are_same_runs<T: Equal + Copy>(a: [RunOf<T>], b: [RunOf<T>]) -> Bool {
+  a.size == b.size and every i in 0..a.size {
+    a[i].run == b[i].run and is_alike(some(a[i].value), some(b[i].value))
+  }
+}
+
 spec fn are_alike<T: Equal + Copy>(a: Map<Point, T>, b: Map<Point, T>) -> Bool {
   every point: Point { is_alike(a.get(point), b.get(point)) }
 }

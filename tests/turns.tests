@@ -86,36 +86,6 @@ test "turns match a plain board" (field: Field, variety: Variety, seed: u32) {
   }
 }
 
-// A zero that replaced the other one isn't a change, so it isn't taken back.
-fn is_alike(a: F64, b: F64) -> Bool { a == b or (a.is_nan() and b.is_nan()) }
-
-fn expect_alike(a: [RunOf<F64>], b: [RunOf<F64>]) {
-  expect a.size == b.size
-  for i, entry in a {
-    expect entry.run == b[i].run and is_alike(entry.value, b[i].value)
-  }
-}
-
-test "taking a turn back restores the cells, and exchanges the runs" (
-  field: Field,
-  variety: Variety,
-  seed: u32,
-) {
-  set_time_limit(120s)
-  var board = Board<F64>.new(), rng = random.new(seed)
-  for _ in 0..30 {
-    steps = List.filled_by(rng.below(12), _ => any_step(edit rng, field, variety))
-    before = copy board.cells
-    report = board.make_turn(steps) catch NothingToMove { .. } { continue }
-    var restored = copy board
-    undone = restored.make_turn(report.undo_steps())
-    expect_alike(undone.ended, report.begun)
-    expect_alike(undone.begun, report.ended)
-    expect restored.cells.size == before.size
-    for point, value in before { expect is_alike(restored.cells[point], value) }
-  }
-}
-
 test "a NaN is a changed cell only if a step names it" {
   var board = Board<F64>.new()
   for x in 0..3 { board.place(Point(x, 0), 0.0 / 0.0) }
@@ -190,4 +160,41 @@ test "turns with slides match a plain board, and the matching moves" (
     play(edit board, edit plain, steps)
     expect_same_boards(board, plain, any_point(edit rng, field))
   }
+}
+
+fn bits_in(board: Board<F64>) -> Map<Point, u64> {
+  Map.of_pairs(board.cells.map((point, value) => (point, value.bits())))
+}
+
+fn expect_taken_back(edit board: Board<F64>, before: Map<Point, u64>, report: TurnReport<F64>) {
+  (made, undone) = (bits_of(report), bits_of(board.make_turn(report.undo_steps())))
+  expect bits_in(board) == before
+  expect undone.ended == made.begun and undone.begun == made.ended
+  expect undone.changed
+    == made.changed.map(change => Change { ..change, before: change.after, after: change.before })
+}
+
+test "taking turns back restores the very same cells, and exchanges the runs" (
+  field: Field,
+  variety: Variety,
+  seed: u32,
+) {
+  set_time_limit(120s)
+  var board = Board<F64>.new(), rng = random.new(seed)
+  var history = List<(Map<Point, u64>, TurnReport<F64>)>()
+  for _ in 0..30 {
+    steps = if rng.below(4) == 0 {
+      any_slides(edit rng, Plain { cells: board.cells }, field, variety).0
+    } else {
+      List.filled_by(rng.below(12), _ => any_step(edit rng, field, variety))
+    }
+
+    before = bits_in(board)
+    preview = board.preview_turn(steps) catch NothingToMove { .. } { continue }
+    history.push((before, board.make_turn(steps)))
+    var restored = copy board
+    expect_taken_back(edit restored, before, preview)
+  }
+
+  for _, (before, report) in reverse history { expect_taken_back(edit board, before, report) }
 }
