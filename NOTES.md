@@ -18,6 +18,8 @@ None.
 11. A slide never passes over a piece or replaces one, and never stops while it could go on.
 12. A turn with slides gives the same report or failure, and leaves the same board, as it would with
     the matching moves.
+13. Taking turns back, latest first, leaves the very same pieces in the very same cells as before
+    them.
 
 ## Other rules
 - A run that grows by one cell counts as joined, and one that loses an end cell, or its only cell,
@@ -39,6 +41,7 @@ None.
 - A run survives a turn if both boards have it and none of its cells changed. The others are listed
   once each, in order of axis and then of their first cell's y and x.
 - The value that's listed with a run is the one in its first cell.
-- Taking a turn back restores its changed cells, and reports its two lists of runs, exchanged.
+- Taking a turn back, by its report or its preview's, gives every cell that it named the very
+  contents that it had, and names no other cell. It reports the turn's two lists of runs, exchanged.
 - A turn's time is in proportion to its steps, times a logarithm, however long its runs are, and
   however many cells its slides cross, even ones that it emptied itself.

@@ -107,11 +107,13 @@ A move or a slide from a cell that's empty when its step comes refuses the whole
 A run survives if both boards have it, and none of its cells changed. Cells are in order of y and
 then x, and runs are in order of their axis and then their first cell.
 
-`report.undo_steps()` is a turn that gives each changed cell its old contents. If a step replaced a
-value by an equal one, such as 0.0 by -0.0, that cell isn't changed, so it keeps the new one. So if
-your type's own `equals` leaves out a field, such as a piece's id, taking a turn back can lose one
-piece and double another. A NaN isn't equal to itself, so its cell is changed by any step that names
-it.
+`report.undo_steps()` is a turn that gives every cell that a step named the very contents that it
+had, and names no other cell. A preview's report gives the same one.
+
+A cell that ends with an equal value isn't a changed one, though it may hold a different piece: -0.0
+for 0.0, or a teammate if your type's own `equals` leaves out an id. Taking back restores those too.
+The report keeps them in a fourth field, `unchanged`, which only `undo_steps` reads, and which `==`
+ignores. A NaN isn't equal to itself, so its cell is changed by any step that names it.
 
 ## Slides
 A slide sees the board as its turn's earlier steps left it, and stops at the nearest of these:
@@ -233,9 +235,10 @@ These are the claims in turns.stet and proved.stet, whose terms are in turn_defi
   that ended and began, with their values. Each is listed once, in the order given under Turns.
 - A preview gives the same report or failure, and is only allowed to read the board. Its report is
   right even if the turn is never made.
-- Taking a turn back, straight after making it, is never refused. It reports the same runs, with
-  `ended` and `begun` exchanged. Each changed cell gets its old contents. Any other cell ends up
-  equal to what it was, but may hold a different piece that compares equal (see Turns).
+- Taking a turn back, straight after making it, is never refused, and gives every cell the very
+  contents that it had. It reports the same runs, with `ended` and `begun` exchanged.
+- Taking back any number of turns, latest first, is never refused, and leaves the very same pieces
+  in the very same cells as before them.
 - A slide stops where a walk from cell to cell would, on the board as the earlier steps left it. It
   never passes over a piece, replaces one or goes past its limit, and never stops while it could go
   on.

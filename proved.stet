@@ -75,6 +75,7 @@ fn take_back<T: Equal + Copy + Owned>(
   made = board.make_turn(steps)
   spec after = board.cells
   undo = made.undo_steps()
+  proof undo_restores_named_cells(old board.cells, after, steps, made, undo, after)
   undone = board.make_turn(undo)
   proof undo_exchanges_runs(old board.cells, after, board.cells, steps, undo, made, undone)
   (made, undone)
@@ -82,13 +83,18 @@ fn take_back<T: Equal + Copy + Owned>(
 
 // Plays any number of turns, and takes back those that weren't refused, latest first. That leaves
 // the very same pieces in the very same cells.
+// allow(deep-input): this is only here to be proved, and no program calls it.
 fn take_back_game<T: Equal + Copy + Owned>(edit board: Board<T>, turns: [List<Step<T>>]) {
+  decreases turns.size
   claim succeeds and are_twins(board.cells, old board.cells)
 
   steps = turns.first() else return
-  made = board.make_turn(steps) catch _ { TurnReport<T> {} }
+  made = board.make_turn(steps) catch _ { return take_back_game(edit board, turns[1..]) }
+  spec after = board.cells
   take_back_game(edit board, turns[1..])
-  board.make_turn(made.undo_steps())
+  undo = made.undo_steps()
+  proof undo_restores_named_cells(old board.cells, after, steps, made, undo, board.cells)
+  board.make_turn(undo)
 }
 
 // Whether each cell has the very same contents on two boards, and not merely equal ones.

@@ -177,15 +177,17 @@ pub spec fn run_precedes(a: Run, b: Run) -> Bool {
   Int(a.axis) < Int(b.axis) or (a.axis == b.axis and cell_precedes(a.first, b.first))
 }
 
-// Whether a list has just the changed cells, once each and in order, with their contents.
-pub spec fn lists_changes<T: Equal + Copy>(
+pub spec fn Unchanged.list(self) -> [Change<T>] { @cells }
+
+// Whether a list has just the chosen cells, once each and in order, with their contents.
+pub spec fn lists_cells<T: Copy>(
   before: Map<Point, T>,
   after: Map<Point, T>,
-  steps: [Step<T>],
+  is_chosen: fn(Point) -> Bool,
   changes: [Change<T>],
 ) -> Bool {
   (every point: Point {
-    is_changed(before, after, steps, point) == any change in changes { change.point == point }
+    is_chosen(point) == any change in changes { change.point == point }
   })
     and (every change in changes {
       identical(change.before, before.get(change.point))
@@ -194,6 +196,29 @@ pub spec fn lists_changes<T: Equal + Copy>(
     and every i in 0..changes.size, j in i + 1..changes.size {
       cell_precedes(changes[i].point, changes[j].point)
     }
+}
+
+pub spec fn lists_changes<T: Equal + Copy>(
+  before: Map<Point, T>,
+  after: Map<Point, T>,
+  steps: [Step<T>],
+  changes: [Change<T>],
+) -> Bool {
+  lists_cells(before, after, point => is_changed(before, after, steps, point), changes)
+}
+
+pub spec fn lists_unchanged<T: Equal + Copy>(
+  before: Map<Point, T>,
+  after: Map<Point, T>,
+  steps: [Step<T>],
+  changes: [Change<T>],
+) -> Bool {
+  lists_cells(
+    before,
+    after,
+    point => is_named(before, steps, point) and not is_changed(before, after, steps, point),
+    changes,
+  )
 }
 
 // Whether a list has just the runs of one side of a turn that aren't survivors, once each and in
@@ -224,6 +249,7 @@ pub spec fn is_turn_report<T: Equal + Copy>(
   opaque
 
   lists_changes(before, after, steps, report.changed)
+    and lists_unchanged(before, after, steps, report.unchanged.list())
     and lists_runs(before, after, steps, before, report.ended)
     and lists_runs(before, after, steps, after, report.begun)
 }
@@ -241,9 +267,10 @@ pub spec fn foretells_turn<T: Equal + Copy>(
   }
 }
 
-// Whether there's a step for each changed cell, which gives it its old contents.
+// Whether there's a step for each cell that a turn named, which gives it its old contents.
 pub spec fn is_undo<T: Copy>(report: TurnReport<T>, steps: [Step<T>]) -> Bool {
-  steps.size == report.changed.size and every i, change in report.changed {
+  named = report.changed + report.unchanged.list()
+  steps.size == named.size and every i, change in named {
     match steps[i] {
       :place(cell, value) => cell == change.point and identical(change.before, some(value))
       :remove(cell) => cell == change.point and change.before is none

@@ -20,11 +20,22 @@ pub type Step<T> =
 // their axis and then their first cell.
 pub data TurnReport<T> {
   changed: List<Change<T>> = [],
-  ended: List<RunOf<T>> = [],  // The runs of the board before that didn't survive.
-  begun: List<RunOf<T>> = [],  // The runs of the board after that aren't survivors.
+  ended: List<RunOf<T>> = [],              // The runs of the board before that didn't survive.
+  begun: List<RunOf<T>> = [],              // The runs of the board after that aren't survivors.
+  unchanged: Unchanged<T> = Unchanged {},  // Only for `undo_steps`.
 }
 
-// A cell that a step named, and whose contents aren't equal to what they were.
+// The other cells that a step named. An equal value may still be a different piece, so taking the
+// turn back needs these too.
+pub type Unchanged<T> { cells: List<Change<T>> = [] }
+
+// They're no difference between the boards, so two reports are equal if their three lists are.
+pub Unchanged<T> is Equal {
+  fn equals(self, _other: Self) -> Bool { true }
+}
+
+// A cell that a step named, and its contents on each side of the turn. It's a changed cell if those
+// aren't equal.
 pub data Change<T> { point: Point, before: T?, after: T? }
 
 // A run, and the value in its first cell.
@@ -83,14 +94,19 @@ pub fn Board.preview_turn(self, steps: [Step<T>]) -> TurnReport<T> fails Nothing
   report
 }
 
-// Returns a turn that gives each changed cell its old contents again.
+// Returns a turn that gives each cell that this one named the very contents that it had. That
+// overwrites whatever has happened to them since, so take turns back latest first.
 pub fn TurnReport.undo_steps<T: Copy>(self) -> List<Step<T>> {
   claim is_undo(self, result)
 
-  @changed.map(change => match change.before {
-    some(value) => Step<T>.place(change.point, value)
-    none => Step<T>.remove(change.point)
-  })
+  @changed.map(change => change.undo_step()) + @unchanged.cells.map(change => change.undo_step())
+}
+
+fn Change.undo_step<T: Copy>(self) -> Step<T> {
+  match @before {
+    some(value) => :place(@point, value)
+    none => :remove(@point)
+  }
 }
 
 // Returns what a cell would hold after the writes.
@@ -104,26 +120,29 @@ fn Board.get_after(self, writes: Writes<T>, point: Point) -> read T? {
 fn Board.report_of(self, writes: Writes<T>) -> TurnReport<T> {
   claim reports_writes(@cells, writes, result)
 
-  changed = @changed_cells(writes)
+  changed = @written_cells(writes, are_changed: true)
+  unchanged = @written_cells(writes, are_changed: false)
   no_writes = Writes<T>()
   TurnReport {
-    changed: changed.map(point => Change {
-      point,
-      before: @cells.get(point),
-      after: writes[point],
-    }),
+    changed: changed.map(point => @change_at(writes, point)),
     ended: @runs_only_in(no_writes, writes, changed),
     begun: @runs_only_in(writes, no_writes, changed),
+    unchanged: Unchanged { cells: unchanged.map(point => @change_at(writes, point)) },
   }
 }
 
-fn Board.changed_cells(self, writes: Writes<T>) -> List<Point> {
-  claim are_changed_cells(@cells, writes, result)
+// Returns the cells that the writes change, or else the other ones that they name, in order.
+fn Board.written_cells(self, writes: Writes<T>, are_changed: Bool) -> List<Point> {
+  claim are_written_cells(@cells, writes, are_changed, result)
 
-  var changed = writes.keys()
-  changed.retain(point => writes[point] != @cells.get(point))
-  changed.sort_by(point => (point.y, point.x))
-  changed
+  var points = writes.keys()
+  points.retain(point => (writes[point] != @cells.get(point)) == are_changed)
+  points.sort_by(point => (point.y, point.x))
+  points
+}
+
+fn Board.change_at(self, writes: Writes<T>, point: Point) -> Change<T> {
+  Change { point, before: @cells.get(point), after: @get_after(writes, point) }
 }
 
 // The rest of this file compares the two sides of a turn. Each is the board with some writes laid

@@ -71,19 +71,24 @@ proof fn only_one_report<T: Equal + Copy>(
   }
 
   same_members_sorted(points, twin_points, (a, b) => cell_precedes(a, b))
+  same_members_sorted(
+    report.unchanged.list().map(change => change.point),
+    twin_report.unchanged.list().map(change => change.point),
+    (a, b) => cell_precedes(a, b),
+  )
 
   // The same runs survive both turns, so the same ones are listed.
   prove every run: Run {
     survives(before, after, steps, run) == survives(before, twin_after, twin_steps, run)
   } by {
-    alike_boards_share_runs(after, twin_after, run)
+    twins_share_runs(after, twin_after, run)
   }
 
-  alike_sides_list_the_same(
+  twin_sides_list_the_same(
     before, after, steps, before, report.ended, before, twin_after, twin_steps, before,
     twin_report.ended,
   )
-  alike_sides_list_the_same(
+  twin_sides_list_the_same(
     before, after, steps, after, report.begun, before, twin_after, twin_steps, twin_after,
     twin_report.begun,
   )

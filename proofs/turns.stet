@@ -23,16 +23,28 @@ spec fn are_writes_of<T: Copy>(
     }
 }
 
-spec fn are_changed_cells<T: Equal + Copy>(
+spec fn are_written_cells<T: Equal + Copy>(
   cells: Map<Point, T>,
   writes: Writes<T>,
-  changed: [Point],
+  are_changed: Bool,
+  points: [Point],
 ) -> Bool {
   (every point: Point {
-    changed.has(point) == (writes.has(point) and not is_equal(writes[point], cells.get(point)))
-  })
-    and every i in 0..changed.size, j in i + 1..changed.size {
-      cell_precedes(changed[i], changed[j])
+    points.has(point)
+      == (writes.has(point) and is_equal(writes[point], cells.get(point)) != are_changed)
+  }) and every i in 0..points.size, j in i + 1..points.size { cell_precedes(points[i], points[j]) }
+}
+
+spec fn lists_writes<T: Equal + Copy>(
+  cells: Map<Point, T>,
+  writes: Writes<T>,
+  are_changed: Bool,
+  changes: [Change<T>],
+) -> Bool {
+  are_written_cells(cells, writes, are_changed, changes.map(change => change.point))
+    and every change in changes {
+      identical(change.before, cells.get(change.point))
+        and identical(change.after, held_with(cells, writes, change.point))
     }
 }
 
@@ -45,11 +57,8 @@ spec fn reports_writes<T: Equal + Copy>(
   opaque
 
   changed = report.changed.map(change => change.point)
-  are_changed_cells(cells, writes, changed)
-    and (every change in report.changed {
-      identical(change.before, cells.get(change.point))
-        and identical(change.after, held_with(cells, writes, change.point))
-    })
+  lists_writes(cells, writes, true, report.changed)
+    and lists_writes(cells, writes, false, report.unchanged.list())
     and lists_lost_runs(cells, Writes<T>(), writes, changed, report.ended)
     and lists_lost_runs(cells, writes, Writes<T>(), changed, report.begun)
 }

@@ -1,53 +1,70 @@
-// Why taking a turn back reports the same runs, exchanged.
+// Why taking a turn back restores its cells, and reports the same runs, exchanged.
 
 part of proved
 
-proof fn undo_restores_changes<T: Equal + Copy>(
+// Taking a turn back restores the cells that it named, whatever board it's done on.
+proof fn undo_restores_named_cells<T: Equal + Copy>(
   before: Map<Point, T>,
   after: Map<Point, T>,
   steps: [Step<T>],
   made: TurnReport<T>,
   undo: [Step<T>],
-  done: Int,
+  later: Map<Point, T>,
 ) {
-  require is_turn_report(before, after, steps, made), is_undo(made, undo), 0 <= done <= undo.size
-  decreases done
+  require is_turn_report(before, after, steps, made), is_undo(made, undo)
+  claim every point: Point {
+    is_named(later, undo, point) == is_named(before, steps, point)
+  }
+
   claim every point: Point {
     identical(
-      held_after(after, undo, done, point),
-      if (any i in 0..done { made.changed[i].point == point }) {
+      held_after(later, undo, undo.size, point),
+      if is_named(before, steps, point) { before.get(point) } else { later.get(point) },
+    )
+  }
+
+  spec named = made.changed + made.unchanged.list()
+  prove every point: Point {
+    is_named(before, steps, point) == any i in 0..named.size { named[i].point == point }
+  }
+
+  undo_restores_in_order(before, made, undo, later, undo.size)
+}
+
+proof fn undo_restores_in_order<T: Equal + Copy>(
+  before: Map<Point, T>,
+  made: TurnReport<T>,
+  undo: [Step<T>],
+  later: Map<Point, T>,
+  done: Int,
+) {
+  spec named = made.changed + made.unchanged.list()
+
+  require is_undo(made, undo), 0 <= done <= undo.size
+  require every change in named { identical(change.before, before.get(change.point)) }
+  decreases done
+
+  claim every point: Point {
+    identical(
+      held_after(later, undo, done, point),
+      if (any i in 0..done { named[i].point == point }) {
         before.get(point)
       } else {
-        after.get(point)
+        later.get(point)
       },
     )
   }
 
-  if done > 0 {
-    undo_restores_changes(before, after, steps, made, undo, done - 1)
-  }
+  if done > 0 { undo_restores_in_order(before, made, undo, later, done - 1) }
 }
 
-// Whether two values are equal, or are the same one, as a NaN may be.
-spec fn is_alike<T: Equal + Copy>(a: T?, b: T?) -> Bool { is_equal(a, b) or identical(a, b) }
-
-spec fn are_same_runs<T: Equal + Copy>(a: [RunOf<T>], b: [RunOf<T>]) -> Bool {
-  a.size == b.size and every i in 0..a.size {
-    a[i].run == b[i].run and is_alike(some(a[i].value), some(b[i].value))
-  }
-}
-
-spec fn are_alike<T: Equal + Copy>(a: Map<Point, T>, b: Map<Point, T>) -> Bool {
-  every point: Point { is_alike(a.get(point), b.get(point)) }
-}
-
-proof fn alike_boards_share_runs<T: Equal + Copy>(a: Map<Point, T>, b: Map<Point, T>, run: Run) {
-  require are_alike(a, b)
+proof fn twins_share_runs<T: Equal + Copy>(a: Map<Point, T>, b: Map<Point, T>, run: Run) {
+  require are_twins(a, b)
   claim is_run(a, run) == is_run(b, run)
 }
 
-// Two turns with alike sides and the same survivors list the same runs.
-proof fn alike_sides_list_the_same<T: Equal + Copy>(
+// Two turns with twin sides and the same survivors list the same runs.
+proof fn twin_sides_list_the_same<T: Equal + Copy>(
   before: Map<Point, T>,
   after: Map<Point, T>,
   steps: [Step<T>],
@@ -61,17 +78,17 @@ proof fn alike_sides_list_the_same<T: Equal + Copy>(
 ) {
   require lists_runs(before, after, steps, side, entries),
     lists_runs(twin_before, twin_after, twin_steps, twin_side, twin_entries)
-  require are_alike(side, twin_side)
+  require are_twins(side, twin_side)
   require every run: Run {
     survives(before, after, steps, run) == survives(twin_before, twin_after, twin_steps, run)
   }
 
-  claim are_same_runs(entries, twin_entries)
+  claim identical(entries, twin_entries)
 
   spec runs = entries.map(entry => entry.run)
   spec twin_runs = twin_entries.map(entry => entry.run)
   prove every run: Run { runs.has(run) == twin_runs.has(run) } by {
-    alike_boards_share_runs(side, twin_side, run)
+    twins_share_runs(side, twin_side, run)
   }
 
   same_members_sorted(runs, twin_runs, (a, b) => run_precedes(a, b))
@@ -86,33 +103,29 @@ proof fn undo_exchanges_runs<T: Equal + Copy>(
   made: TurnReport<T>,
   undone: TurnReport<T>,
 ) {
-  require is_turn_report(before, after, steps, made), is_undo(made, undo)
-  require is_turn(after, restored, undo), is_turn_report(after, restored, undo, undone)
+  require is_turn_report(before, after, steps, made), is_turn_report(after, restored, undo, undone)
+  require are_twins(restored, before)
   require every point: Point {
-    is_named(before, steps, point) or identical(after.get(point), before.get(point))
+    is_named(after, undo, point) == is_named(before, steps, point)
   }
 
-  claim are_alike(restored, before)
-  claim every change in made.changed { identical(restored.get(change.point), change.before) }
-  claim are_same_runs(undone.ended, made.begun) and are_same_runs(undone.begun, made.ended)
+  claim identical(undone.ended, made.begun) and identical(undone.begun, made.ended)
 
-  undo_restores_changes(before, after, steps, made, undo, undo.size)
-
-  // The second turn changes the same cells as the first, since it names no others.
+  // The second turn changes the same cells as the first, since it names the same ones.
   prove every point: Point {
-    is_named(after, undo, point) == is_changed(before, after, steps, point)
+    is_changed(after, restored, undo, point) == is_changed(before, after, steps, point)
   }
 
   prove every run: Run {
     survives(after, restored, undo, run) == survives(before, after, steps, run)
   } by {
-    alike_boards_share_runs(restored, before, run)
+    twins_share_runs(restored, before, run)
   }
 
-  alike_sides_list_the_same(
+  twin_sides_list_the_same(
     after, restored, undo, after, undone.ended, before, after, steps, after, made.begun,
   )
-  alike_sides_list_the_same(
+  twin_sides_list_the_same(
     after, restored, undo, restored, undone.begun, before, after, steps, before, made.ended,
   )
 }

@@ -154,6 +154,12 @@ pub fn Plain.make_turn(edit self, steps: [Step<T>]) -> TurnReport<T> {
   report
 }
 
+// Returns what taking a turn back has to write: the contents that each named cell has now.
+pub fn Plain.contents_named_by(self, steps: [Step<T>]) -> Map<Point, T?> {
+  var after = copy self
+  Map.of(after.make_steps(steps).keys(), point => (point, copy @cells.get(point)))
+}
+
 // Lists every run of this board, and leaves out the survivors.
 fn Plain.runs_missing_from(self, other: Plain<T>, changed: [Point]) -> List<RunOf<T>> {
   var listed = List<RunOf<T>>()

@@ -40,10 +40,6 @@ fn uprights(x: Int, id: Int) -> List<(Run, Int)> {
   Axis.all[1..].map(axis => (Run { axis, first: Point(x, 0), last: Point(x, 0) }, id))
 }
 
-fn expect_empty_lists(report: TurnReport<Piece>) {
-  expect report.changed.is_empty() and report.ended.is_empty() and report.begun.is_empty()
-}
-
 test "a row that shifts" {
   var board = team_row()
   report = board.make_turn([2, 1, 0].map(x => Step<Piece>.slide(Point(x, 0), :right, 1)))
@@ -62,10 +58,10 @@ test "a swap of teammates is taken back, by its report or its preview's" {
   steps: List<Step<Piece>> = [:swap(Point(0, 0), Point(2, 0))]
   preview = board.preview_turn(steps)
   report = board.make_turn(steps)
-  expect_empty_lists(report)
+  expect report == TurnReport<Piece> {}
   expect ids(board) == [(Point(0, 0), 3), (Point(1, 0), 2), (Point(2, 0), 1)]
 
-  expect_empty_lists(board.make_turn(each(report, preview).undo_steps()))
+  expect board.make_turn(each(report, preview).undo_steps()) == TurnReport<Piece> {}
   expect ids(board) == team_ids
 }
 

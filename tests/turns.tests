@@ -65,15 +65,29 @@ fn expect_same_boards(board: Board<F64>, plain: Plain<F64>, probe: Point) {
   }
 }
 
+fn expect_writes(steps: [Step<F64>], contents: Map<Point, F64?>) {
+  written: List<(Point, u64?)> = steps.map(step => match step {
+    :place(point, value) => (point, some(value.bits()))
+    :remove(point) => (point, none)
+    else => panic("taking back only puts and empties")
+  })
+
+  expect written.size == contents.size
+  expect Map.of_pairs(written) == Map.of_pairs(contents.map((point, held) => (point, held?.bits())))
+}
+
 fn play(edit board: Board<F64>, edit plain: Plain<F64>, steps: [Step<F64>]) {
+  before = copy plain
   expected = plain.make_turn(steps) catch refusal {
     expect board.preview_turn(steps) fails refusal
     expect board.make_turn(steps) fails refusal
     return
   }
 
-  expect bits_of(board.preview_turn(steps)) == bits_of(expected)
-  expect bits_of(board.make_turn(steps)) == bits_of(expected)
+  for report in [board.preview_turn(steps), board.make_turn(steps)] {
+    expect bits_of(report) == bits_of(expected)
+    expect_writes(report.undo_steps(), before.contents_named_by(steps))
+  }
 }
 
 test "turns match a plain board" (field: Field, variety: Variety, seed: u32) {
