@@ -1,15 +1,35 @@
 #!/bin/sh
-# Adds the package to a new program, as README.md says to, and releases that. A release proves the
-# package's claims again for the program's type of value, which takes a few minutes.
+# Adds the package to some new programs, as README.md says to, and releases each. A release proves
+# some of the package's claims again for the program's type of value, which takes a few minutes.
+# Give a program's name to try just that one.
 set -eu
 package=$(cd "$(dirname "$0")/.." && pwd)
 folder=$(mktemp -d)
 trap 'rm -rf "$folder"' EXIT
+only=${1:-}
 
-cd "$folder"
-stet new . tool empty
-stet add "$package" games/lineboard
-cat > src/main.stet <<'END'
+# Releases the program on standard input, and prints the release's verdict or else what it prints.
+release() {
+  mkdir "$folder/$1"
+  cd "$folder/$1"
+  cat > "$folder/main.stet"
+  { stet new . tool empty && stet add "$package" games/lineboard; } > "$folder/log" 2>&1
+  cp "$folder/main.stet" src/main.stet
+  if stet release > "$folder/log" 2>&1; then out/main; else tail -n 1 "$folder/log"; fi
+}
+
+# Takes a program's name, and a pattern for what `release` should print.
+check() {
+  if [ -n "$only" ] && [ "$only" != "$1" ]; then return; fi
+  printed=$(release "$1")
+  echo "$1: $printed"
+  case $printed in
+    $2) ;;
+    *) cat "$folder/log"; exit 1 ;;
+  esac
+}
+
+check sets 2 <<'END'
 import games/lineboard { Board, Point }
 
 fn main() {
@@ -25,5 +45,65 @@ fn main() {
 }
 END
 
-stet release
-test "$(out/main)" = 2
+# Takes a name, the type of the unit's armor, any more fields, and any more calls.
+check_unit() {
+  check "$1" 1 <<END
+import games/lineboard { Board, Point }
+
+data Vec { x: F64 = 0.0, y: F64 = 0.0 }
+
+data Unit {
+  name: Text = "",
+  speed: Vec = Vec {},
+  facing: Vec = Vec {},
+  health: F64 = 1.0,
+  armor: $2 = 1.0,
+  owner: Int? = none,
+  items: List<Text> = [],$3
+}
+
+fn main() {
+  var board = Board<Unit>.new()
+  board.place(Point(0, 0), Unit {})$4
+  Console.print("{board.cells.size}")
+}
+END
+}
+
+more_fields='
+  buffs: Map<Text, F64> = Map(),
+  tags: Set<Text> = Set(),'
+
+check_unit seven_fields F32 '' ''
+check_unit wide_armor F64 '' ''
+check_unit nine_fields F32 "$more_fields" '
+  board.make_turn([:slide(Point(0, 0), :down, 5)])'
+check_unit every_call F32 "$more_fields" '
+  (a, b) = (Point(0, 0), Point(4, 0))
+  _ = board.preview_place(b, Unit {})
+  board.place(b, Unit {})
+  _ = board.get(b)
+  _ = board.first_from(a, :right)
+  _ = board.count_between(a, b)
+  _ = board.run_through(a, :row)?.length()
+  _ = board.preview_turn([:swap(a, b), :remove(a), :place(a, Unit {})])
+  board.make_turn(board.make_turn([:move(a, b), :slide(b, :down, 5)]).undo_steps())
+  _ = a.step(:right)
+  _ = board.preview_remove(b)
+  board.remove(b)'
+
+check nearly_equal 'release: FAILED*equality.stet*' <<'END'
+import games/lineboard { Board, Point }
+
+type Level { height: Int }
+
+Level is Equal {
+  fn equals(self, other: Self) -> Bool { (i128(@height) - other.height).abs() <= 1 }
+}
+
+fn main() {
+  var board = Board<Level>.new()
+  board.place(Point(0, 0), Level { height: 0 })
+  Console.print("{board.cells.size}")
+}
+END
