@@ -172,6 +172,29 @@ pub fn use_other_values(a: Point, b: Point, float: F64, crate: Crate, direction:
   use_value(a, b, crate, direction)
 }
 
+// These are large types, on which a proof runs out of time if it looks inside `==`.
+pub data Vec { x: F64, y: F64 }
+
+pub data Unit {
+  name: Text,
+  speed: Vec,
+  facing: Vec,
+  health: F64,
+  armor: F32,
+  owner: Int?,
+  items: List<Text>,
+  buffs: Map<Text, F64>,
+  tags: Set<Text>,
+}
+
+pub type Order = idle | go(Vec) | attack(Text, F32) | patrol(List<Vec>)
+pub data Squad { members: List<Unit>, leader: Unit?, orders: List<Order>, bounds: [Vec; 4] }
+
+pub fn use_large_values(a: Point, b: Point, unit: Unit, squad: Squad, direction: Direction) {
+  use_value(a, b, unit, direction)
+  use_value(a, b, squad, direction)
+}
+
 fn use_value<T: Equal + Copy + Owned>(a: Point, b: Point, value: T, direction: Direction) {
   var board = Board<T>.new()
   _ = board.preview_place(a, value)
