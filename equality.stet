@@ -1,24 +1,54 @@
 // What the proofs need to know about `==` on a board's values.
 //
-// Stet proves the board's claims again for each type of value. On a type such as a Set or a list of
-// floats, it can't work out the laws of `==` in the middle of a longer proof. So claims compare
-// values by `is_equal`, and its two laws are proved once for the type, and applied wherever it is.
+// Stet proves the board's claims again for each type of value. If a longer proof looked inside
+// `==`, its search would grow with the type until it ran out of time. So claims compare values by
+// `is_equal`, and code by `are_equal`. The two laws are proved once for the type, and applied
+// wherever `is_equal` is.
 
 // Whether two cells are both empty, or hold equal values.
 pub spec fn is_equal<T: Equal + Copy>(a: T?, b: T?) -> Bool {
+  opaque
+
   claim if a is none or b is none { result == (a is none and b is none) }
 
   a == b
 }
 
-// If a release stops at either of these, see "Values" in README.md.
+pub inline fn are_equal<T: Equal + Copy>(a: read T?, b: read T?) -> Bool {
+  claim result == is_equal(a, b)
+
+  a == b
+}
+
+// If a release stops in this file, see "Values" in README.md.
+
+proof fn values_are_symmetric<T: Equal + Copy>(a: T, b: T) {
+  require a == b
+  claim b == a
+}
+
+proof fn values_are_transitive<T: Equal + Copy>(a: T, b: T, c: T) {
+  require a == b, b == c
+  claim a == c
+}
 
 proof fn equality_is_symmetric<T: Equal + Copy>(a: T?, b: T?) {
   about is_equal(a, b)
   claim is_equal(a, b) == is_equal(b, a)
+
+  // A large type's laws are much quicker to prove of bare values, and one way at a time.
+  if a is some(first) and b is some(second) {
+    if first == second { values_are_symmetric(first, second) }
+    if second == first { values_are_symmetric(second, first) }
+  }
 }
 
 proof fn equality_is_transitive<T: Equal + Copy>(a: T?, b: T?, c: T?) {
   about is_equal(a, b), is_equal(b, c)
   claim if is_equal(a, b) and is_equal(b, c) { is_equal(a, c) }
+
+  // As above.
+  if a is some(first) and b is some(second) and c is some(third) {
+    if first == second and second == third { values_are_transitive(first, second, third) }
+  }
 }

@@ -2,7 +2,7 @@
 
 part proofs/index
 
-import ./equality { is_equal }
+import ./equality { are_equal, is_equal }
 import ./geometry {
   Axis, Direction, Point, ahead, along, cell_at, cell_on, in_line, line_number, moved, point_on,
   places_follow_steps,
@@ -208,11 +208,11 @@ pub fn Index.reaches_of_unlisted<T: Equal + Copy>(
 
   on_each_axis(axis => {
     var before = 0, after = 0
-    if moved(point, axis, -1) is some(previous) and cells.get(previous) == value {
+    if moved(point, axis, -1) is some(previous) and are_equal(cells.get(previous), value) {
       before = run_length(1 + @reach(point, axis, continues_run).before)
     }
 
-    if moved(point, axis, 1) is some(next) and cells.get(next) == value {
+    if moved(point, axis, 1) is some(next) and are_equal(cells.get(next), value) {
       after = run_length(1 + @reach(next, axis, continues_run).after)
     }
 

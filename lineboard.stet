@@ -11,7 +11,7 @@ part turns, drafts, definitions, turn_definitions
 part proofs/indexing, proofs/runs, proofs/reports, proofs/turns, proofs/turn_runs, proofs/slides
 
 import masks
-import ./equality { is_equal }
+import ./equality { are_equal, is_equal }
 import ./geometry {
   ahead, along, cell_at, cell_on, line_number, numbers_follow_lines, places_follow_steps, distance,
   in_line, is_ahead, moved, moved_up_to, shared_axis, steps_between, steps_to,
@@ -161,7 +161,7 @@ inline fn Board.store(edit self, point: Point, take value: T) -> Report<T> {
   proof admission_keeps_tags(@index, old @cells, @cells, old @palette, @palette, point)
   var broken = List<Split>()
   if previous is some(replaced) {
-    if replaced == @cells[point] {
+    if are_equal(replaced, @cells[point]) {
       proof equal_value_keeps_tags(@index, old @cells, @cells, @palette, point)
       return Report { previous }
     }
@@ -235,7 +235,7 @@ pub inline fn Board.preview_place(self, point: Point, value: T) -> Report<T> {
   proof cells_are_indexed(self)
   @prefetch(point)
   previous = @cells.get(point)
-  if previous == value { return Report { previous } }
+  if are_equal(previous, value) { return Report { previous } }
   broken = if previous is none { List<Split>() } else { @splits_of_cell(point) }
   reaches = if @palette.tag_of(value) is some(listed) {
     @index.reaches(point, listed, @cells)

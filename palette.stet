@@ -3,7 +3,7 @@
 // Most games have only a few values. The first few that a board sees are *listed*, and each has a
 // tag of its own. All the rest share two tags, which say where their runs start.
 
-import ./equality { is_equal }
+import ./equality { are_equal, is_equal }
 import ./tags { Tag }
 
 const max_listed = 5
@@ -72,7 +72,7 @@ pub inline fn Palette.tag_of(self, value: T) -> Tag? {
     invariant tag == if @listing(value) is some(own) and own <= i { own } else { 0 }
 
     if i < @listed.size {
-      tag = if @listed[i] == value { i + 1 } else { tag }
+      tag = if are_equal(@listed[i], value) { i + 1 } else { tag }
     }
   }
 
@@ -86,7 +86,7 @@ pub fn Palette.admit(edit self, value: T) -> Tag? {
   if @tag_of(value) is some(tag) { return tag }
 
   // A value such as NaN could never be found again.
-  if @listed.size == max_listed or value != value { return none }
+  if @listed.size == max_listed or not are_equal(value, value) { return none }
   @listed.push(value)
   @listed.size
 }

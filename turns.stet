@@ -136,7 +136,7 @@ fn Board.written_cells(self, writes: Writes<T>, are_changed: Bool) -> List<Point
   claim are_written_cells(@cells, writes, are_changed, result)
 
   var points = writes.keys()
-  points.retain(point => (writes[point] != @cells.get(point)) == are_changed)
+  points.retain(point => are_equal(@get_after(writes, point), @cells.get(point)) != are_changed)
   points.sort_by(point => (point.y, point.x))
   points
 }
@@ -194,7 +194,7 @@ fn Board.disturbed_cells(
     if @get_after(side, point) is not none { points.push(point) }
     value = @get_after(other, point) else continue
     for sign in [-1, 1] {
-      if moved(point, axis, sign) is some(next) and @get_after(side, next) == value {
+      if moved(point, axis, sign) is some(next) and are_equal(@get_after(side, next), value) {
         points.push(next)
       }
     }
@@ -266,7 +266,7 @@ fn Board.end_of_run(self, side: Writes<T>, stops: Stops, start: Point, sign: Int
 
   var end = start
   while moved(end, stops.axis, sign) is some(next)
-      and @get_after(side, next) == @get_after(side, end) {
+      and are_equal(@get_after(side, next), @get_after(side, end)) {
     invariant is_stretch(@cells, side, start, end, stops.axis, sign)
     decreases (1 << 64) - distance(start, end, stops.axis, sign)
 
