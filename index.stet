@@ -206,18 +206,28 @@ pub fn Index.reaches_of_unlisted<T: Equal + Copy>(
     @is_unlisted_reach(point, axis, value, cells, result[Int(axis)])
   }
 
-  on_each_axis(axis => {
-    var before = 0, after = 0
-    if moved(point, axis, -1) is some(previous) and are_equal(cells.get(previous), value) {
-      before = run_length(1 + @reach(point, axis, continues_run).before)
-    }
+  on_each_axis(axis => @reach_of_unlisted(point, axis, value, cells))
+}
 
-    if moved(point, axis, 1) is some(next) and are_equal(cells.get(next), value) {
-      after = run_length(1 + @reach(next, axis, continues_run).after)
-    }
+inline fn Index.reach_of_unlisted<T: Equal + Copy>(
+  self,
+  point: Point,
+  axis: Axis,
+  value: T,
+  cells: Map<Point, T>,
+) -> Reach {
+  claim @is_unlisted_reach(point, axis, value, cells, result)
 
-    Reach { before, after }
-  })
+  var before = 0, after = 0
+  if moved(point, axis, -1) is some(previous) and are_equal(cells.get(previous), value) {
+    before = run_length(1 + @reach(point, axis, continues_run).before)
+  }
+
+  if moved(point, axis, 1) is some(next) and are_equal(cells.get(next), value) {
+    after = run_length(1 + @reach(next, axis, continues_run).after)
+  }
+
+  Reach { before, after }
 }
 
 // The value has to be in `cells` already.

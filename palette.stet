@@ -26,6 +26,8 @@ pub spec fn Palette.listing(self, value: T) -> Tag? {
     every other in @listed { not is_equal(other, value) }
   }
 
+  claim every i in 0..@listed.size { is_equal(@listed[i], value) == (result == i + 1) }
+
   index = @listed.find_where(other => is_equal(other, value)) else return none
   index + 1
 }

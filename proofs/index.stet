@@ -67,6 +67,8 @@ pub spec fn Index.is_unlisted_reach<T: Equal + Copy>(
   cells: Map<Point, T>,
   reach: Reach,
 ) -> Bool {
+  opaque
+
   @starts_back(point, axis, holds(cells, cell_at(point, axis, -1), value), reach.before)
     and if holds(cells, cell_at(point, axis, 1), value) {
       reach.after > 0

@@ -52,6 +52,24 @@ spec fn agree_elsewhere<T: Equal + Copy>(a: Map<Point, T>, b: Map<Point, T>, poi
   every other: Point { other == point or identical(a.get(other), b.get(other)) }
 }
 
+// What `indexes` says of one place.
+proof fn tag_of_place<T: Equal + Copy + Owned>(
+  index: Index,
+  cells: Map<Point, T>,
+  hole: Point?,
+  palette: Palette<T>,
+  axis: Axis,
+  number: i128,
+  at: Int,
+) {
+  require indexes(index, cells, hole, palette)
+  claim index.tag(axis, number, at) == tag_for(
+    palette,
+    value_on(cells, hole, axis, number, at),
+    value_on(cells, hole, axis, number, at - 1),
+  )
+}
+
 // A cell is at just one place on each axis.
 proof fn has_one_place(point: Point) {
   claim every axis: Axis, number: i128, at: Int {
@@ -154,9 +172,11 @@ proof fn own_tags<T: Equal + Copy + Owned>(
     } else {
       own >= starts_run
     }
+  } by {
+    places_follow_steps(point, axis, 0)
+    tag_of_place(index, cells, none, palette, axis, line_number(point, axis), along(point, axis))
+    tags_follow_values(palette, cells[point])
   }
-
-  has_one_place(point)
 }
 
 proof fn removal_leaves_a_hole<T: Equal + Copy + Owned>(
@@ -174,8 +194,22 @@ proof fn removal_leaves_a_hole<T: Equal + Copy + Owned>(
 
   claim indexes(after, cells, point, palette)
 
-  has_one_place(point)
-  tags_follow_values(palette, cells[point])
+  prove every axis: Axis, number: i128, at: Int {
+    after.tag(axis, number, at) == tag_for(
+      palette,
+      value_on(cells, point, axis, number, at),
+      value_on(cells, point, axis, number, at - 1),
+    )
+  } by {
+    tag_of_place(before, cells, none, palette, axis, number, at)
+
+    // Only the tags of this cell and the next one can have changed.
+    if is_place_of(point, axis, number, at - 1) {
+      places_follow_steps(point, axis, 0)
+      prove cell_on(axis, number, at - 1) == point
+      tags_follow_values(palette, cells[point])
+    }
+  }
 }
 
 // An empty cell is as good as a hole, and what a hole holds makes no difference.
@@ -209,6 +243,15 @@ proof fn tags_by_a_hole<T: Equal + Copy + Owned>(
     }
   } by {
     places_follow_steps(point, axis, 1)
+    tag_of_place(
+      index,
+      cells,
+      point,
+      palette,
+      axis,
+      line_number(point, axis),
+      along(point, axis) + 1,
+    )
     tags_follow_values(palette, cells[point])
   }
 }
@@ -238,8 +281,6 @@ proof fn addition_fills_the_hole<T: Equal + Copy + Owned>(
 
   claim indexes(after, cells, none, palette)
 
-  has_one_place(point)
-  tags_follow_values(palette, cells[point])
   prove every axis: Axis, number: i128, at: Int {
     after.tag(axis, number, at) == tag_for(
       palette,
@@ -247,10 +288,46 @@ proof fn addition_fills_the_hole<T: Equal + Copy + Owned>(
       value_on(cells, none, axis, number, at - 1),
     )
   } by {
-    places_follow_steps(point, axis, -1)
-    places_follow_steps(point, axis, 1)
+    filled_hole_has_tag(before, cells, palette, point, axis, reaches[Int(axis)], number, at)
+  }
+}
 
-    // Only the tags of this cell and the next one can have changed.
-    cases is_place_of(point, axis, number, at), is_place_of(point, axis, number, at - 1)
+// The same, for one place.
+proof fn filled_hole_has_tag<T: Equal + Copy + Owned>(
+  index: Index,
+  cells: Map<Point, T>,
+  palette: Palette<T>,
+  point: Point,
+  axis: Axis,
+  reach: Reach,
+  number: i128,
+  at: Int,
+) {
+  spec listing = palette.listing(cells[point])
+  spec value = value_on(cells, none, axis, number, at)
+  spec previous = value_on(cells, none, axis, number, at - 1)
+
+  require indexes(index, cells, point, palette), cells.has(point)
+  require listing is not none or index.is_unlisted_reach(point, axis, cells[point], cells, reach)
+
+  claim tag_for(palette, value, previous)
+    == if listing is some(tag) {
+      if is_place_of(point, axis, number, at) { tag } else { index.tag(axis, number, at) }
+    } else {
+      index.tag_with(point, reach, axis, number, at)
+    }
+
+  tag_of_place(index, cells, point, palette, axis, number, at)
+
+  // Only the tags of this cell and the next one can have changed.
+  if is_place_of(point, axis, number, at) {
+    places_follow_steps(point, axis, -1)
+    prove cell_on(axis, number, at) == point
+    prove listing is not none or is_equal(previous, value) == (reach.before > 0)
+  } else if is_place_of(point, axis, number, at - 1) {
+    places_follow_steps(point, axis, 1)
+    prove cell_on(axis, number, at - 1) == point
+    tags_follow_values(palette, cells[point])
+    prove listing is not none or is_equal(previous, value) == (reach.after > 0)
   }
 }

@@ -156,6 +156,33 @@ proof fn listed_reach_is_walked<T: Equal + Copy + Owned>(
   streak_is_walked(cells, point, axis, value, reach)
 }
 
+// A place continues a run just if it and the one before it hold equal values that are unlisted.
+proof fn tag_tells_link<T: Equal + Copy + Owned>(
+  index: Index,
+  cells: Map<Point, T>,
+  hole: Point?,
+  palette: Palette<T>,
+  axis: Axis,
+  number: i128,
+  at: Int,
+) {
+  spec held = value_on(cells, hole, axis, number, at)
+  spec previous = value_on(cells, hole, axis, number, at - 1)
+  spec continues = index.tag(axis, number, at) == continues_run
+
+  require indexes(index, cells, hole, palette)
+
+  claim continues == (is_equal(previous, held) and is_unlisted(palette, held))
+  claim continues == (is_equal(previous, held) and is_unlisted(palette, previous))
+
+  tag_of_place(index, cells, hole, palette, axis, number, at)
+  if held is some(value) { tags_follow_values(palette, value) }
+}
+
+spec fn is_unlisted<T: Equal + Copy + Owned>(palette: Palette<T>, held: T?) -> Bool {
+  held is some(value) and palette.listing(value) is none
+}
+
 // Cells that each continue a run all hold the same value as the one before the first.
 proof fn continued_values_are_equal<T: Equal + Copy + Owned>(
   index: Index,
@@ -176,12 +203,67 @@ proof fn continued_values_are_equal<T: Equal + Copy + Owned>(
   claim every at in first..last + 1 { is_equal(value_on(cells, hole, axis, number, at), value) }
 
   if first < last {
-    prove is_equal(
-      value_on(cells, hole, axis, number, last - 1),
-      value_on(cells, hole, axis, number, last),
-    )
+    tag_tells_link(index, cells, hole, palette, axis, number, last)
     continued_values_are_equal(index, cells, hole, palette, axis, number, first, last - 1, value)
   }
+}
+
+// These two follow a run of an unlisted value from one end to the other, where it stops.
+
+proof fn unlisted_run_reaches_back<T: Equal + Copy + Owned>(
+  index: Index,
+  cells: Map<Point, T>,
+  hole: Point?,
+  palette: Palette<T>,
+  axis: Axis,
+  number: i128,
+  last: Int,
+  length: Int,
+  value: T,
+) {
+  spec first = last - length + 1
+
+  require indexes(index, cells, hole, palette), palette.listing(value) is none, length > 0
+  require hole is none or cell_on(axis, number, last + 1) == hole
+  require holds(cells, axis, number, last, value)
+  require every at in first + 1..last + 1 { index.tag(axis, number, at) == continues_run }
+  require index.tag(axis, number, first) != continues_run
+
+  claim every at in first..last + 1 { holds(cells, axis, number, at, value) }
+  claim not holds(cells, axis, number, first - 1, value)
+
+  continued_values_are_equal(index, cells, hole, palette, axis, number, first, last, value)
+  prove is_equal(value_on(cells, hole, axis, number, first), value)
+  tags_follow_values(palette, value)
+  tag_tells_link(index, cells, hole, palette, axis, number, first)
+}
+
+proof fn unlisted_run_reaches_on<T: Equal + Copy + Owned>(
+  index: Index,
+  cells: Map<Point, T>,
+  hole: Point?,
+  palette: Palette<T>,
+  axis: Axis,
+  number: i128,
+  first: Int,
+  length: Int,
+  value: T,
+) {
+  spec last = first + length - 1
+
+  require indexes(index, cells, hole, palette), palette.listing(value) is none, length > 0
+  require hole is none or cell_on(axis, number, first - 1) == hole
+  require holds(cells, axis, number, first, value)
+  require every at in first + 1..last + 1 { index.tag(axis, number, at) == continues_run }
+  require index.tag(axis, number, last + 1) != continues_run
+
+  claim every at in first..last + 1 { holds(cells, axis, number, at, value) }
+  claim not holds(cells, axis, number, last + 1, value)
+
+  continued_values_are_equal(index, cells, hole, palette, axis, number, first, last, value)
+  prove is_equal(value_on(cells, hole, axis, number, last), value)
+  tags_follow_values(palette, value)
+  tag_tells_link(index, cells, hole, palette, axis, number, last + 1)
 }
 
 proof fn unlisted_reach_is_walked<T: Equal + Copy + Owned>(
@@ -201,44 +283,56 @@ proof fn unlisted_reach_is_walked<T: Equal + Copy + Owned>(
 
   spec number = line_number(point, axis)
   spec here = along(point, axis)
-  tags_follow_values(palette, value)
+  places_follow_steps(point, axis, -1)
+  places_follow_steps(point, axis, 1)
 
-  // The next cell's tag can't say whether it's in the run, so its value does.
+  // The neighbors' tags can't say whether they're in the run, so their values do.
+  prove holds(cells, axis, number, here - 1, value) == (reach.before > 0)
   prove holds(cells, axis, number, here + 1, value) == (reach.after > 0)
   if reach.before > 0 {
-    continued_values_are_equal(
+    unlisted_run_reaches_back(
       index,
       cells,
       hole,
       palette,
       axis,
       number,
-      here - reach.before,
       here - 1,
+      reach.before,
       value,
     )
-    prove is_equal(value_on(cells, hole, axis, number, here - reach.before), value)
-    prove not holds(cells, axis, number, here - reach.before - 1, value)
   }
 
   if reach.after > 0 {
-    continued_values_are_equal(
-      index,
-      cells,
-      hole,
-      palette,
-      axis,
-      number,
-      here + 1,
-      here + reach.after,
-      value,
-    )
-    prove is_equal(value_on(cells, hole, axis, number, here + reach.after), value)
-    prove index.tag(axis, number, here + reach.after + 1) != continues_run
-    prove not holds(cells, axis, number, here + reach.after + 1, value)
+    unlisted_run_reaches_on(index, cells, hole, palette, axis, number, here + 1, reach.after, value)
   }
 
   streak_is_walked(cells, point, axis, value, reach)
+}
+
+// The tags around an unlisted value say which of its neighbors are equal to it.
+proof fn tags_link_neighbors<T: Equal + Copy + Owned>(
+  index: Index,
+  cells: Map<Point, T>,
+  palette: Palette<T>,
+  point: Point,
+  axis: Axis,
+) {
+  spec here = along(point, axis)
+
+  require indexes(index, cells, none, palette), cells.has(point)
+  require palette.listing(cells[point]) is none
+
+  claim (index.tag_by(point, axis, here) == continues_run)
+    == (cell_at(point, axis, -1) is some(previous) and is_equal(cells.get(previous), cells[point]))
+  claim (index.tag_by(point, axis, here + 1) == continues_run)
+    == (cell_at(point, axis, 1) is some(next) and is_equal(cells.get(next), cells[point]))
+
+  places_follow_steps(point, axis, -1)
+  places_follow_steps(point, axis, 0)
+  places_follow_steps(point, axis, 1)
+  tag_tells_link(index, cells, none, palette, axis, line_number(point, axis), here)
+  tag_tells_link(index, cells, none, palette, axis, line_number(point, axis), here + 1)
 }
 
 proof fn own_reach_is_walked<T: Equal + Copy + Owned>(
@@ -257,12 +351,11 @@ proof fn own_reach_is_walked<T: Equal + Copy + Owned>(
 
   own_tags(index, cells, palette, point)
   if palette.listing(cells[point]) is none {
-    tags_follow_values(palette, cells[point])
-    places_follow_steps(point, axis, -1)
-    places_follow_steps(point, axis, 0)
-    places_follow_steps(point, axis, 1)
-    prove (index.tag_by(point, axis, along(point, axis) + 1) == continues_run)
-      == holds(cells, axis, line_number(point, axis), along(point, axis) + 1, cells[point])
+    tags_link_neighbors(index, cells, palette, point, axis)
+    prove index.is_unlisted_reach(point, axis, cells[point], cells, reach) by {
+      unfold index.is_unlisted_reach(point, axis, cells[point], cells, reach)
+    }
+
     unlisted_reach_is_walked(index, cells, none, palette, point, axis, cells[point], reach)
   } else {
     listed_reach_is_walked(index, cells, none, palette, point, axis, cells[point], reach)
