@@ -130,7 +130,7 @@ pub fn Board.run_through(self, point: Point, axis: Axis) -> Run? {
   proof cells_are_indexed(self)
   reach = try @index.reach_of_cell(point, axis, @cells)
   proof own_reach_is_walked(@index, @cells, @palette, point, axis, reach)
-  proof walked_whole_is_a_run(@cells, point, axis)
+  proof walked_whole_is_a_run(@cells, @cells, point, axis, @cells[point])
   split_at(point, axis, reach).whole
 }
 
@@ -184,6 +184,16 @@ inline fn Board.store(edit self, point: Point, take value: T) -> Report<T> {
 
   proof addition_fills_the_hole(emptied, @index, @cells, @palette, point, reaches)
   proof added_reaches_are_walked(emptied, old @cells, @cells, @palette, point, reaches)
+
+  // These are the parts of `is_forecast`, which is slow to prove all at once.
+  prove not is_equal((old @cells).get(point), old value)
+  prove splits_of(point, reaches) == walked_splits(old @cells, point, old value)
+  prove if (old @cells).get(point) is some(held) {
+    broken == walked_splits(old @cells, point, held)
+  } else {
+    broken.is_empty()
+  }
+
   Report {
     previous,
     created: lone_runs(point, reaches),

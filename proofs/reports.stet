@@ -2,6 +2,115 @@
 
 part of lineboard
 
+// Whether a walk from the start meets only equal values as far as the end, and stops there.
+spec fn is_walk<T: Equal + Copy>(
+  cells: Map<Point, T>,
+  start: Point,
+  end: Point,
+  axis: Axis,
+  sign: Int,
+) -> Bool {
+  opaque
+
+  in_line(start, end, axis)
+    and distance(start, end, axis, sign) >= 0
+    and not is_linked(cells, end, axis, sign)
+    and every point: Point {
+      if is_ahead(start, point, axis, sign) and distance(point, end, axis, sign) >= 0 {
+        is_equal(cells.get(point), cells.get(start))
+      }
+    }
+}
+
+// A walk in each direction from an occupied cell finds its run.
+proof fn walks_make_a_run<T: Equal + Copy>(cells: Map<Point, T>, point: Point, run: Run) {
+  require cells.has(point)
+  require is_walk(cells, point, run.first, run.axis, -1),
+    is_walk(cells, point, run.last, run.axis, 1)
+  claim covers(run, point) and is_run(cells, run)
+
+  unfold is_walk(cells, point, run.first, run.axis, -1)
+  unfold is_walk(cells, point, run.last, run.axis, 1)
+  prove every cell: Point {
+    if covers(run, cell) and cell != point { is_equal(cells.get(cell), cells.get(point)) }
+  }
+}
+
+// Where a cell's run would end on one side, if it held the value.
+spec fn walked_end<T: Equal + Copy>(
+  cells: Map<Point, T>,
+  point: Point,
+  axis: Axis,
+  sign: Int,
+  value: T,
+) -> Point {
+  require sign == 1 or sign == -1
+
+  if cell_at(point, axis, sign) is some(near) and is_equal(cells.get(near), value) {
+    walk_to_end(cells, near, axis, sign)
+  } else {
+    point
+  }
+}
+
+proof fn joined_walk_ends<T: Equal + Copy>(
+  cells: Map<Point, T>,
+  joined: Map<Point, T>,
+  point: Point,
+  axis: Axis,
+  sign: Int,
+  value: T,
+) {
+  require sign == 1 or sign == -1
+  require agree_elsewhere(joined, cells, point), identical(joined.get(point), some(value))
+  claim is_walk(joined, point, walked_end(cells, point, axis, sign, value), axis, sign)
+
+  spec end = walked_end(cells, point, axis, sign, value)
+  prove not is_linked(joined, end, axis, sign)
+  unfold is_walk(joined, point, end, axis, sign)
+}
+
+// Without the value, its run is left in a part that starts beside the cell.
+proof fn parted_walk_ends<T: Equal + Copy>(
+  cells: Map<Point, T>,
+  parted: Map<Point, T>,
+  point: Point,
+  near: Point,
+  axis: Axis,
+  sign: Int,
+  value: T,
+) {
+  require sign == 1 or sign == -1, cell_at(point, axis, sign) == near
+  require agree_elsewhere(parted, cells, point)
+  require is_equal(cells.get(near), value), not is_equal(parted.get(point), value)
+
+  spec end = walk_to_end(cells, near, axis, sign)
+  claim parted.has(near)
+  claim is_walk(parted, near, end, axis, sign) and is_walk(parted, near, near, axis, -sign)
+
+  prove not is_linked(parted, end, axis, sign)
+  prove not is_linked(parted, near, axis, -sign)
+  unfold is_walk(parted, near, end, axis, sign)
+  unfold is_walk(parted, near, near, axis, -sign)
+}
+
+proof fn walked_whole_is_a_run<T: Equal + Copy>(
+  cells: Map<Point, T>,
+  joined: Map<Point, T>,
+  point: Point,
+  axis: Axis,
+  value: T,
+) {
+  require agree_elsewhere(joined, cells, point), identical(joined.get(point), some(value))
+
+  spec whole = walked_split(cells, point, axis, value).whole
+  claim whole.axis == axis and covers(whole, point) and is_run(joined, whole)
+
+  joined_walk_ends(cells, joined, point, axis, -1, value)
+  joined_walk_ends(cells, joined, point, axis, 1, value)
+  walks_make_a_run(joined, point, whole)
+}
+
 // A split that's found by walking is right, on either side of the write.
 proof fn walked_split_is_right<T: Equal + Copy>(
   cells: Map<Point, T>,
@@ -14,6 +123,18 @@ proof fn walked_split_is_right<T: Equal + Copy>(
   require agree_elsewhere(joined, cells, point), agree_elsewhere(parted, cells, point)
   require identical(joined.get(point), some(value)), not is_equal(parted.get(point), value)
   claim is_split(joined, parted, point, walked_split(cells, point, axis, value))
+
+  spec split = walked_split(cells, point, axis, value)
+  walked_whole_is_a_run(cells, joined, point, axis, value)
+  if split.leading is some(part) {
+    parted_walk_ends(cells, parted, point, part.last, axis, -1, value)
+    walks_make_a_run(parted, part.last, part)
+  }
+
+  if split.trailing is some(part) {
+    parted_walk_ends(cells, parted, point, part.first, axis, 1, value)
+    walks_make_a_run(parted, part.first, part)
+  }
 }
 
 proof fn forecast_has_each_axis<T: Equal + Copy>(
@@ -157,6 +278,18 @@ spec fn is_affected<T: Equal + Copy>(
       or (is_run(parted, run) and is_extended(joined, run, point)))
 }
 
+// A run that's on just one of two boards has the cell where they differ, or is extended by it.
+proof fn lost_run_is_affected<T: Equal + Copy>(
+  kept: Map<Point, T>,
+  lost: Map<Point, T>,
+  point: Point,
+  run: Run,
+) {
+  require agree_elsewhere(kept, lost, point), is_run(kept, run), not is_run(lost, run)
+  claim not is_equal(kept.get(point), lost.get(point))
+  claim is_affected(kept, lost, point, run) or is_affected(lost, kept, point, run)
+}
+
 proof fn change_is_named<T: Equal + Copy>(
   before: Map<Point, T>,
   after: Map<Point, T>,
@@ -170,7 +303,21 @@ proof fn change_is_named<T: Equal + Copy>(
   if is_run(before, run) != is_run(after, run) {
     // Either the old value or the new one touches the run, and the report has an entry for that
     // value on the run's axis.
-    prove is_affected(before, after, point, run) or is_affected(after, before, point, run)
+    if is_run(before, run) {
+      lost_run_is_affected(before, after, point, run)
+    } else {
+      lost_run_is_affected(after, before, point, run)
+    }
+
+    if is_affected(before, after, point, run)
+        and report.broken.first_where(split => split.whole.axis == run.axis) is some(split) {
+      split_names_its_runs(before, after, point, split, run)
+    }
+
+    if is_affected(after, before, point, run)
+        and report.joined.first_where(split => split.whole.axis == run.axis) is some(split) {
+      split_names_its_runs(after, before, point, split, run)
+    }
 
     // A created run acts as a split with no parts.
     if is_affected(after, before, point, run)
@@ -231,11 +378,43 @@ proof fn forecast_is_in_order<T: Equal + Copy>(
   require is_forecast(cells, point, value, report)
   claim is_in_order(report)
 
-  if cells.get(point) is some(previous) {
-    filters_keep_order(walked_splits(cells, point, previous))
+  spec changes = not is_equal(cells.get(point), value)
+  spec lost: [Split] = if changes and cells.get(point) is some(previous) {
+    walked_splits(cells, point, previous)
+  } else {
+    []
   }
 
-  if value is some(placed) { filters_keep_order(walked_splits(cells, point, placed)) }
+  spec gained: [Split] = if changes and value is some(placed) {
+    walked_splits(cells, point, placed)
+  } else {
+    []
+  }
+
+  lists_keep_order(lost, gained, report.broken, report.created, report.joined)
+}
+
+spec fn is_one_for_each_axis(splits: [Split]) -> Bool {
+  splits.size == 4 and every i, split in splits { Int(split.whole.axis) == i }
+}
+
+proof fn lists_keep_order(
+  lost: [Split],
+  gained: [Split],
+  broken: [Split],
+  created: [Run],
+  joined: [Split],
+) {
+  require lost.is_empty() or is_one_for_each_axis(lost),
+    gained.is_empty() or is_one_for_each_axis(gained)
+  require broken == lost, joined == gained.filter(split => has_parts(split))
+  require created == gained.filter(split => not has_parts(split)).map(split => split.whole)
+  claim are_in_order(created.map(run => run.axis))
+  claim are_in_order(joined.map(split => split.whole.axis))
+  claim are_in_order(broken.map(split => split.whole.axis))
+
+  if not lost.is_empty() { filters_keep_order(lost) }
+  if not gained.is_empty() { filters_keep_order(gained) }
 }
 
 proof fn filters_keep_order(splits: [Split]) {

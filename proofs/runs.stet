@@ -443,14 +443,3 @@ proof fn added_reaches_are_walked<T: Equal + Copy + Owned>(
   prove indexes(index, before, point, palette)
   new_reaches_are_walked(index, before, point, palette, point, after[point], reaches)
 }
-
-proof fn walked_whole_is_a_run<T: Equal + Copy + Owned>(
-  cells: Map<Point, T>,
-  point: Point,
-  axis: Axis,
-) {
-  require cells.has(point)
-
-  spec whole = walked_split(cells, point, axis, cells[point]).whole
-  claim whole.axis == axis and covers(whole, point) and is_run(cells, whole)
-}
