@@ -22,12 +22,15 @@ fn Board.writes_of(self, steps: [Step<T>]) -> Writes<T> fails NothingToMove {
     invariant marks_obstacles(@cells, draft.writes, draft.lanes)
       and has_lanes_for(draft.lanes, steps)
 
+    spec earlier = draft.writes
+    proof unfold are_writes_of(@cells, earlier, steps, position)
     match step {
       :place(point, value) => @write(edit draft, point, some(value))
       :remove(point) => @write(edit draft, point, none)
       :move(from, to) => {
         value = @lift(edit draft, from) else fail NothingToMove { step: position, point: from }
         @write(edit draft, to, some(value))
+        prove is_transfer(@cells, earlier, draft.writes, from, to, none)
       }
 
       :swap(a, b) => {
@@ -35,15 +38,20 @@ fn Board.writes_of(self, steps: [Step<T>]) -> Writes<T> fails NothingToMove {
         from_b = @lift(edit draft, b)
         @write(edit draft, a, from_b)
         @write(edit draft, b, from_a)
+        prove is_transfer(@cells, earlier, draft.writes, a, b, held_with(@cells, earlier, b))
       }
 
       :slide(from, direction, limit) => {
         value = @lift(edit draft, from) else fail NothingToMove { step: position, point: from }
         to = @slide_end(draft, from, direction, limit)
         proof only_one_slide(@cells, steps, position, from, direction, limit, to)
+        prove to == slid_to(@cells, steps, position, from, direction, limit)
         @write(edit draft, to, some(value))
+        prove is_transfer(@cells, earlier, draft.writes, from, to, none)
       }
     }
+
+    proof step_keeps_writes(@cells, steps, position, earlier, draft.writes)
   }
 
   draft.writes

@@ -137,6 +137,10 @@ fn Board.written_cells(self, writes: Writes<T>, are_changed: Bool) -> List<Point
 
   var points = writes.keys()
   points.retain(point => are_equal(@get_after(writes, point), @cells.get(point)) != are_changed)
+  prove every point: Point {
+    points.has(point) == is_written(@cells, writes, are_changed, point)
+  }
+
   points.sort_by(point => (point.y, point.x))
   points
 }
@@ -191,16 +195,33 @@ fn Board.disturbed_cells(
       points.has(cell) == is_disturbed(@cells, side, other, changed[..done], axis, cell)
     }
 
-    if @get_after(side, point) is not none { points.push(point) }
-    value = @get_after(other, point) else continue
-    for sign in [-1, 1] {
-      if moved(point, axis, sign) is some(next) and are_equal(@get_after(side, next), value) {
-        points.push(next)
-      }
-    }
+    proof change_disturbs_neighbors(@cells, side, other, changed, done, axis)
+    @add_disturbed(edit points, side, other, point, axis)
   }
 
   points
+}
+
+// Adds the cells that one changed cell disturbs.
+fn Board.add_disturbed(
+  self,
+  edit points: List<Point>,
+  side: Writes<T>,
+  other: Writes<T>,
+  point: Point,
+  axis: Axis,
+) {
+  claim every cell: Point {
+    points.has(cell) == ((old points).has(cell) or disturbs(@cells, side, other, point, axis, cell))
+  }
+
+  if @get_after(side, point) is not none { points.push(point) }
+  value = @get_after(other, point) else return
+  for sign in [-1, 1] {
+    if moved(point, axis, sign) is some(next) and are_equal(@get_after(side, next), value) {
+      points.push(next)
+    }
+  }
 }
 
 // Returns the runs that some occupied cells are in.
@@ -270,7 +291,10 @@ fn Board.end_of_run(self, side: Writes<T>, stops: Stops, start: Point, sign: Int
     invariant is_stretch(@cells, side, start, end, stops.axis, sign)
     decreases (1 << 64) - distance(start, end, stops.axis, sign)
 
-    end = if side.has(next) { next } else { @jump(stops, next, sign) }
+    far = if side.has(next) { next } else { @jump(stops, next, sign) }
+    prove is_stretch(@cells, side, next, far, stops.axis, sign)
+    proof stretches_join(@cells, side, start, end, next, far, stops.axis, sign)
+    end = far
   }
 
   end

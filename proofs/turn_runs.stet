@@ -50,6 +50,26 @@ spec fn is_stretch<T: Equal + Copy>(
   }
 }
 
+// Two stretches are one, if the first's end is linked to the second's start.
+proof fn stretches_join<T: Equal + Copy>(
+  cells: Map<Point, T>,
+  writes: Writes<T>,
+  start: Point,
+  end: Point,
+  next: Point,
+  far: Point,
+  axis: Axis,
+  sign: Int,
+) {
+  require sign == 1 or sign == -1, cell_at(end, axis, sign) == next
+  require is_stretch(cells, writes, start, end, axis, sign),
+    is_stretch(cells, writes, next, far, axis, sign)
+  require is_equal(held_with(cells, writes, next), held_with(cells, writes, end))
+  claim is_stretch(cells, writes, start, far, axis, sign)
+
+  prove is_equal(held_with(cells, writes, next), held_with(cells, writes, start))
+}
+
 // Two runs on one axis that share a cell are the same run.
 proof fn runs_with_never_overlap<T: Equal + Copy>(
   cells: Map<Point, T>,
@@ -90,6 +110,10 @@ spec fn is_disturbed<T: Equal + Copy>(
   axis: Axis,
   point: Point,
 ) -> Bool {
+  opaque
+
+  claim if result { held_with(cells, side, point) is not none }
+
   held = held_with(cells, side, point)
   held is not none
     and (changed.has(point)
@@ -99,6 +123,49 @@ spec fn is_disturbed<T: Equal + Copy>(
       or (cell_at(point, axis, 1) is some(beyond)
         and changed.has(beyond)
         and is_equal(held, held_with(cells, other, beyond))))
+}
+
+// Whether a change at the point disturbs a cell.
+spec fn disturbs<T: Equal + Copy>(
+  cells: Map<Point, T>,
+  side: Writes<T>,
+  other: Writes<T>,
+  point: Point,
+  axis: Axis,
+  cell: Point,
+) -> Bool {
+  held = held_with(cells, side, cell)
+  is_beside = cell_at(point, axis, -1) == cell or cell_at(point, axis, 1) == cell
+  held is not none
+    and (cell == point or (is_beside and is_equal(held, held_with(cells, other, point))))
+}
+
+// One more changed cell disturbs only itself and the neighbors that it extends.
+proof fn change_disturbs_neighbors<T: Equal + Copy>(
+  cells: Map<Point, T>,
+  side: Writes<T>,
+  other: Writes<T>,
+  changed: [Point],
+  done: Int,
+  axis: Axis,
+) {
+  require 0 <= done < changed.size
+
+  spec point = changed[done]
+  claim every cell: Point {
+    is_disturbed(cells, side, other, changed[..done + 1], axis, cell)
+      == (is_disturbed(cells, side, other, changed[..done], axis, cell)
+        or disturbs(cells, side, other, point, axis, cell))
+  } by {
+    prove every near: Point {
+      changed[..done + 1].has(near) == (changed[..done].has(near) or near == point)
+    }
+
+    prove (cell_at(point, axis, -1) == cell) == (cell_at(cell, axis, 1) == point)
+    prove (cell_at(point, axis, 1) == cell) == (cell_at(cell, axis, -1) == point)
+    unfold is_disturbed(cells, side, other, changed[..done + 1], axis, cell)
+    unfold is_disturbed(cells, side, other, changed[..done], axis, cell)
+  }
 }
 
 // Whether each cell that's said to be changed differs between the sides, and no other does.

@@ -13,6 +13,8 @@ spec fn are_writes_of<T: Copy>(
   steps: [Step<T>],
   done: Int,
 ) -> Bool {
+  opaque
+
   require 0 <= done <= steps.size
 
   (every point: Point {
@@ -23,6 +25,105 @@ spec fn are_writes_of<T: Copy>(
     }
 }
 
+// Whether `after` is `before` with the writes of one more step.
+spec fn is_drafted_step<T: Copy>(
+  cells: Map<Point, T>,
+  steps: [Step<T>],
+  position: Int,
+  before: Writes<T>,
+  after: Writes<T>,
+) -> Bool {
+  require 0 <= position < steps.size
+
+  match steps[position] {
+    :place(point, value) => is_write(before, after, point, some(some(value)))
+    :remove(point) => is_write(before, after, point, some(none))
+    :move(from, to) => is_transfer(cells, before, after, from, to, none)
+    :swap(a, b) => is_transfer(cells, before, after, a, b, held_with(cells, before, b))
+    :slide(from, direction, limit) => is_transfer(
+      cells,
+      before,
+      after,
+      from,
+      slid_to(cells, steps, position, from, direction, limit),
+      none,
+    )
+  }
+}
+
+// The same, for a step that takes one cell's contents to another, and puts `left` in their place.
+spec fn is_transfer<T: Copy>(
+  cells: Map<Point, T>,
+  before: Writes<T>,
+  after: Writes<T>,
+  from: Point,
+  to: Point,
+  left: T?,
+) -> Bool {
+  opaque
+
+  identical(after.get(to), some(held_with(cells, before, from)))
+    and (from == to or identical(after.get(from), some(left)))
+    and every point: Point {
+      point == from or point == to or identical(after.get(point), before.get(point))
+    }
+}
+
+proof fn step_keeps_writes<T: Copy>(
+  cells: Map<Point, T>,
+  steps: [Step<T>],
+  position: Int,
+  before: Writes<T>,
+  after: Writes<T>,
+) {
+  require 0 <= position < steps.size, are_writes_of(cells, before, steps, position)
+  require is_drafted_step(cells, steps, position, before, after)
+  claim are_writes_of(cells, after, steps, position + 1)
+
+  prove every point: Point {
+    after.has(point) == (before.has(point) or is_named_by(cells, steps, position, point))
+  }
+
+  prove every point: Point {
+    identical(held_with(cells, after, point), held_after(cells, steps, position + 1, point))
+  } by {
+    step_keeps_contents(cells, steps, position, before, after, point)
+  }
+}
+
+proof fn step_keeps_contents<T: Copy>(
+  cells: Map<Point, T>,
+  steps: [Step<T>],
+  position: Int,
+  before: Writes<T>,
+  after: Writes<T>,
+  point: Point,
+) {
+  require 0 <= position < steps.size, is_drafted_step(cells, steps, position, before, after)
+  require every cell: Point {
+    identical(held_with(cells, before, cell), held_after(cells, steps, position, cell))
+  }
+
+  claim identical(held_with(cells, after, point), held_after(cells, steps, position + 1, point))
+
+  spec held = held_after(cells, steps, position + 1, point)
+  if not is_named_by(cells, steps, position, point) {
+    prove identical(after.get(point), before.get(point))
+    prove identical(held, held_after(cells, steps, position, point))
+  } else {
+    prove identical(after.get(point), some(held)) by { cases steps[position] }
+  }
+}
+
+spec fn is_written<T: Equal + Copy>(
+  cells: Map<Point, T>,
+  writes: Writes<T>,
+  changes: Bool,
+  point: Point,
+) -> Bool {
+  writes.has(point) and is_equal(held_with(cells, writes, point), cells.get(point)) != changes
+}
+
 spec fn are_written_cells<T: Equal + Copy>(
   cells: Map<Point, T>,
   writes: Writes<T>,
@@ -30,8 +131,7 @@ spec fn are_written_cells<T: Equal + Copy>(
   points: [Point],
 ) -> Bool {
   (every point: Point {
-    points.has(point)
-      == (writes.has(point) and is_equal(writes[point], cells.get(point)) != are_changed)
+    points.has(point) == is_written(cells, writes, are_changed, point)
   }) and every i in 0..points.size, j in i + 1..points.size { cell_precedes(points[i], points[j]) }
 }
 
