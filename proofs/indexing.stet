@@ -155,6 +155,21 @@ proof fn equal_value_keeps_tags<T: Equal + Copy + Owned>(
   require indexes(index, before, none, palette), agree_elsewhere(before, after, point)
   require after.has(point), is_equal(before.get(point), after.get(point))
   claim indexes(index, after, none, palette)
+
+  prove palette.listing(before[point]) == palette.listing(after[point]) by {
+    tags_follow_values(palette, after[point])
+  }
+
+  prove every axis: Axis, number: i128, at: Int {
+    index.tag(axis, number, at) == tag_for(
+      palette,
+      value_on(after, none, axis, number, at),
+      value_on(after, none, axis, number, at - 1),
+    )
+  } by {
+    tag_of_place(index, before, none, palette, axis, number, at)
+    cases cell_on(axis, number, at) == point, cell_on(axis, number, at - 1) == point
+  }
 }
 
 proof fn own_tags<T: Equal + Copy + Owned>(

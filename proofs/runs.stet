@@ -131,6 +131,25 @@ proof fn streak_is_walked<T: Equal + Copy + Owned>(
   }
 }
 
+// A place has a listed value's tag just if it holds that value.
+proof fn tag_tells_value<T: Equal + Copy + Owned>(
+  index: Index,
+  cells: Map<Point, T>,
+  hole: Point?,
+  palette: Palette<T>,
+  axis: Axis,
+  number: i128,
+  at: Int,
+  value: T,
+) {
+  require indexes(index, cells, hole, palette), palette.listing(value) is not none
+  claim (index.tag(axis, number, at) == palette.listing(value))
+    == is_equal(value_on(cells, hole, axis, number, at), value)
+
+  tag_of_place(index, cells, hole, palette, axis, number, at)
+  tags_follow_values(palette, value)
+}
+
 proof fn listed_reach_is_walked<T: Equal + Copy + Owned>(
   index: Index,
   cells: Map<Point, T>,
@@ -146,11 +165,12 @@ proof fn listed_reach_is_walked<T: Equal + Copy + Owned>(
   claim is_on_board(point, axis, reach)
   claim split_of(point, axis, reach) == walked_split(cells, point, axis, value)
 
-  tags_follow_values(palette, value)
   prove every at: Int {
     at == along(point, axis)
       or holds(cells, axis, line_number(point, axis), at, value)
         == (index.tag_by(point, axis, at) == palette.listing(value))
+  } by {
+    tag_tells_value(index, cells, hole, palette, axis, line_number(point, axis), at, value)
   }
 
   streak_is_walked(cells, point, axis, value, reach)
