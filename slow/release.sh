@@ -92,6 +92,28 @@ check_unit every_call F32 "$more_fields" '
   _ = board.preview_remove(b)
   board.remove(b)'
 
+# Takes a name, a type that's to be optional, and a value of that type.
+check_optional() {
+  check "$1" '(2, 0) 3 2' <<END
+import games/lineboard { Board, Point }
+
+fn main() {
+  var board = Board<$2?>.new()
+  value: $2 = $3
+  board.place(Point(0, 0), none)
+  board.place(Point(1, 0), none)
+  board.place(Point(4, 0), some(value))
+  report = board.make_turn([:slide(Point(4, 0), :left, 9)])
+  length = board.run_through(Point(0, 0), :row)?.length() else 0
+  Console.print("{report.changed[0].point} {board.cells.size} {length}")
+}
+END
+}
+
+check_optional optional_text Text '"a"'
+check_optional optional_int Int 7
+check_optional optional_list 'List<Int>' '[1, 2]'
+
 check nearly_equal 'release: FAILED*equality.stet*' <<'END'
 import games/lineboard { Board, Point }
 
