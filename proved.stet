@@ -195,6 +195,14 @@ pub fn use_large_values(a: Point, b: Point, unit: Unit, squad: Squad, direction:
   use_value(a, b, squad, direction)
 }
 
+// A proof's numbers, texts and lists have no limits, so it has to show that they fit wherever
+// they're passed as a T. That's hardest if they're inside an optional.
+pub fn use_optional_values(a: Point, b: Point, number: Int?, text: Text?, list: List<Int>?) {
+  use_value(a, b, number, :right)
+  use_value(a, b, text, :right)
+  use_value(a, b, list, :right)
+}
+
 fn use_value<T: Equal + Copy + Owned>(a: Point, b: Point, value: T, direction: Direction) {
   var board = Board<T>.new()
   _ = board.preview_place(a, value)

@@ -74,6 +74,9 @@ class Types:
         cases = [f"case_{i}({self.any(depth - 1)[0]})" for i in range(self.rng.randint(1, 4))]
         return self.declare(f"type NAME = blank | {' | '.join(cases)}"), ":blank"
 
+    def optional(self, depth):
+        return f"({self.any(depth)[0]})?", "none"
+
     def holder(self, depth):
         kind, value = self.any(depth - 1)
         return self.rng.choice([
@@ -93,7 +96,7 @@ class Types:
 
 def program(seed, count):
     types = Types(seed)
-    boards = [types.record(3) for _ in range(count)]
+    boards = [types.optional(2) if i % 2 else types.record(3) for i in range(count)]
     uses = [f"use_board<{kind}>([{value}])" for kind, value in boards]
     return "\n".join([
         "import games/lineboard { Board, Point, Step, TurnReport, is_refused, is_turn_report }\n",
