@@ -151,9 +151,6 @@ laws of your type, in equality.stet. It stops there for two kinds of type:
 - A recursive one that holds floats, Sets or Maps, as a JSON tree does. It obeys the laws, but Stet
   can't prove that. Put an id on the board, and keep the values elsewhere.
 
-A release also stops for some optional types, such as `Int?`, `Text?` and `List<Int>?`, since the
-prover gets stuck on them. A variant such as `blank | number(Int)` does the same job.
-
 ## Cost
 With n occupied cells, each call takes O(log n) time, plus a few hash map operations, however far it
 looks. That's an average for writes, since now and then one grows a table, or turns a list of up to

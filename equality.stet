@@ -5,8 +5,9 @@
 // `is_equal`, and code by `are_equal`. The two laws are proved once for the type, and applied
 // wherever `is_equal` is.
 
-// Whether two cells are both empty, or hold equal values.
-pub spec fn is_equal<T: Equal + Copy>(a: T?, b: T?) -> Bool {
+// Whether two cells are both empty, or hold equal values. Without `Exact`, each use would have to
+// show that its values fit T, which the prover can't do in a type's claim if T is `Int?`.
+pub spec fn is_equal<T: Exact + Equal + Copy>(a: T?, b: T?) -> Bool {
   opaque
 
   claim if a is none or b is none { result == (a is none and b is none) }
@@ -22,17 +23,17 @@ pub inline fn are_equal<T: Equal + Copy>(a: read T?, b: read T?) -> Bool {
 
 // If a release stops in this file, see "Values" in README.md.
 
-proof fn values_are_symmetric<T: Equal + Copy>(a: T, b: T) {
+proof fn values_are_symmetric<T: Exact + Equal + Copy>(a: T, b: T) {
   require a == b
   claim b == a
 }
 
-proof fn values_are_transitive<T: Equal + Copy>(a: T, b: T, c: T) {
+proof fn values_are_transitive<T: Exact + Equal + Copy>(a: T, b: T, c: T) {
   require a == b, b == c
   claim a == c
 }
 
-proof fn equality_is_symmetric<T: Equal + Copy>(a: T?, b: T?) {
+proof fn equality_is_symmetric<T: Exact + Equal + Copy>(a: T?, b: T?) {
   about is_equal(a, b)
   claim is_equal(a, b) == is_equal(b, a)
 
@@ -43,7 +44,7 @@ proof fn equality_is_symmetric<T: Equal + Copy>(a: T?, b: T?) {
   }
 }
 
-proof fn equality_is_transitive<T: Equal + Copy>(a: T?, b: T?, c: T?) {
+proof fn equality_is_transitive<T: Exact + Equal + Copy>(a: T?, b: T?, c: T?) {
   about is_equal(a, b), is_equal(b, c)
   claim if is_equal(a, b) and is_equal(b, c) { is_equal(a, c) }
 
