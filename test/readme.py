@@ -1,0 +1,54 @@
+#!/usr/bin/env python3
+"""Runs the examples in README.md, since callers copy them."""
+import pathlib
+import re
+import subprocess
+import tempfile
+
+EXAMPLES = re.findall(r"```stet\n(.*?)```", pathlib.Path("README.md").read_text(), re.DOTALL)
+HEIGHT = 7
+
+
+def run(source):
+    """Returns the lines that a program prints. It's run inside the package, so it needn't add it."""
+    pathlib.Path("tmp").mkdir(exist_ok=True)
+    with tempfile.TemporaryDirectory(dir="tmp") as folder:
+        program = pathlib.Path(folder, "main.stet")
+        program.write_text(source.replace("games/lineboard", "lineboard"))
+        ran = subprocess.run(["stet", "run", program], stdout=subprocess.PIPE, text=True, check=True)
+    return ran.stdout.splitlines()
+
+
+def drop_on(columns):
+    """Runs the slide's example on each column of discs, which is listed from the bottom up.
+
+    After what the example prints, each run prints the number of discs, and then the column.
+    """
+    [example] = [example for example in EXAMPLES if "type Disc" in example]
+    start = r"fn main\(\) \{\n  var board = .*\n  for y in 4\.\.=6 .*\n"
+    example, count = re.subn(start, "fn example(edit board: Board<Disc>) {\n", example)
+    assert count == 1
+    lists = "".join(f"    [{', '.join(':' + disc for disc in column)}],\n" for column in columns)
+    return run(example + """
+fn main() {
+  columns: List<List<Disc>> = [
+LISTS  ]
+
+  for column in columns {
+    var board = Board<Disc>.new(), discs = ""
+    for i, disc in column { board.place(Point(3, 6 - i), disc) }
+    example(edit board)
+    for y in reverse 0..=6 { discs.add(" {board.get(Point(3, y))?.name else "none"}") }
+    Console.print("{board.cells.size}{discs}")
+  }
+}
+""".replace("LISTS", lists))
+
+
+def expected_lines(column):
+    return ["The column is full.", " ".join([str(HEIGHT), *column])]
+
+
+columns = [["red"] * 6 + [top] for top in ["yellow", "red"]]
+printed = drop_on(columns)
+assert printed == [line for column in columns for line in expected_lines(column)], printed
