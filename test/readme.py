@@ -1,5 +1,6 @@
 #!/usr/bin/env python3
 """Runs the examples in README.md, since callers copy them."""
+import itertools
 import pathlib
 import re
 import subprocess
@@ -46,9 +47,30 @@ LISTS  ]
 
 
 def expected_lines(column):
-    return ["The column is full.", " ".join([str(HEIGHT), *column])]
+    """A red disc lands on top of the others if there's room, and never harms one."""
+    if len(column) == HEIGHT:
+        said = ["The column is full."]
+    else:
+        wins = column[-3:] == ["red"] * 3
+        said = [f"(3, {HEIGHT - 1 - len(column)})", str(wins).lower()]
+        column = column + ["red"]
+    return said + [" ".join([str(len(column)), *column, *["none"] * (HEIGHT - len(column))])]
 
 
-columns = [["red"] * 6 + [top] for top in ["yellow", "red"]]
-printed = drop_on(columns)
-assert printed == [line for column in columns for line in expected_lines(column)], printed
+# Each example prints what its comments start with.
+assert len(EXAMPLES) == 3
+for example in EXAMPLES:
+    comments = re.findall(r"Console\.print\(.*\)  // (.*)", example)
+    for comment, line in zip(comments, run(example), strict=True):
+        assert comment == line or comment.startswith(line + ", "), (comment, line)
+
+columns = [
+    list(column)
+    for height in range(HEIGHT + 1)
+    for column in itertools.product(["red", "yellow"], repeat=height)
+]
+printed = iter(drop_on(columns))
+for column in columns:
+    for line in expected_lines(column):
+        assert next(printed) == line, (column, line)
+assert next(printed, None) is None
