@@ -131,11 +131,17 @@ fn main() {
   var board = Board<Disc>.new()
   for y in 4..=6 { board.place(Point(3, y), :red) }
 
-  report = board.make_turn([:place(Point(3, 0), :red), :slide(Point(3, 0), :down, 6)])
-  Console.print("{report.changed[0].point}")  // (3, 3), on top of the others
+  // A `:place` would replace any disc that's at the top already.
+  top = Point(3, 0)
+  if board.get(top) is none {
+    report = board.make_turn([:place(top, :red), :slide(top, :down, 6)])
+    Console.print("{report.changed[0].point}")  // (3, 3), on top of the others
 
-  wins = report.begun.any(entry => entry.run.length() >= 4)
-  Console.print("{wins}")  // true
+    wins = report.begun.any(entry => entry.run.length() >= 4)
+    Console.print("{wins}")  // true
+  } else {
+    Console.print("The column is full.")
+  }
 }
 ```
 
