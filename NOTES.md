@@ -44,5 +44,8 @@ None.
 - The value that's listed with a run is the one in its first cell.
 - Taking a turn back, by its report or its preview's, gives every cell that it named the very
   contents that it had, and names no other cell. It reports the turn's two lists of runs, exchanged.
+- Taking back a turn that isn't the latest is never refused. It overwrites that turn's cells,
+  whatever has happened to them since.
+- Two turn reports are equal if their three lists are, even if they'd be taken back differently.
 - A turn's time is in proportion to its steps, times a logarithm, however long its runs are, and
   however many cells its slides cross, even ones that it emptied itself.

@@ -110,6 +110,10 @@ then x, and runs are in order of their axis and then their first cell.
 `report.undo_steps()` is a turn that gives every cell that a step named the very contents that it
 had, and names no other cell. A preview's report gives the same one.
 
+**Take turns back latest first,** since taking one back overwrites its cells, whatever has happened
+to them since. Say that one turn moves a rook from (0, 0) to (1, 0), and a second moves it on and
+puts a king at (0, 0). Taking back only the first leaves two rooks and no king, with no warning.
+
 A cell that ends with an equal value isn't a changed one, though it may hold a different piece: -0.0
 for 0.0, or a teammate if your type's own `equals` leaves out an id. Taking back restores those too.
 The report keeps them in a fourth field, `unchanged`, which only `undo_steps` reads, and which `==`

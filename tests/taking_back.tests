@@ -82,3 +82,14 @@ test "two turns, latest first" {
   board.make_turn(first.undo_steps())
   expect ids(board) == team_ids
 }
+
+type Chessman = rook | king
+
+test "taking back an older turn overwrites its cells, whatever has happened to them since" {
+  var board = Board<Chessman>.new()
+  board.place(Point(0, 0), :rook)
+  first = board.make_turn([:move(Point(0, 0), Point(1, 0))])
+  board.make_turn([:move(Point(1, 0), Point(2, 0)), :place(Point(0, 0), :king)])
+  board.make_turn(first.undo_steps())
+  expect board.cells == Map.of_pairs([(Point(0, 0), Chessman.rook), (Point(2, 0), :rook)])
+}
