@@ -18,7 +18,8 @@ pub spec fn is_equal<T: Exact + Equal + Copy>(a: T?, b: T?) -> Bool {
 pub inline fn are_equal<T: Equal + Copy>(a: read T?, b: read T?) -> Bool {
   claim result == is_equal(a, b)
 
-  a == b
+  // An `==` of two optionals would be a call of its own, for a type such as Text.
+  if a is some(first) and b is some(second) { first == second } else { a is none and b is none }
 }
 
 // If a release stops in this file, see "Values" in README.md.
