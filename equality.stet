@@ -1,15 +1,13 @@
 // What the proofs need to know about `==` on a board's values.
 //
-// Stet proves the board's claims again for each type of value. If a longer proof looked inside
-// `==`, its search would grow with the type until it ran out of time. So claims compare values by
+// Stet proves the board's claims again for each type of value. If a longer proof had to take `==`
+// apart, its search would grow with the type until it ran out of time. So claims compare values by
 // `is_equal`, and code by `are_equal`. The two laws are proved once for the type, and applied
-// wherever `is_equal` is.
+// wherever `is_equal` is. It isn't `opaque`, since a caller's proofs need to get from it to `==`.
 
 // Whether two cells are both empty, or hold equal values. Without `Exact`, each use would have to
 // show that its values fit T, which the prover can't do in a type's claim if T is `Int?`.
 pub spec fn is_equal<T: Exact + Equal + Copy>(a: T?, b: T?) -> Bool {
-  opaque
-
   claim if a is none or b is none { result == (a is none and b is none) }
 
   a == b
