@@ -70,6 +70,17 @@ proof fn stretches_join<T: Equal + Copy>(
   prove is_equal(held_with(cells, writes, next), held_with(cells, writes, start))
 }
 
+proof fn run_has_no_inner_end<T: Equal + Copy>(
+  cells: Map<Point, T>,
+  writes: Writes<T>,
+  run: Run,
+  other: Run,
+) {
+  require is_run_with(cells, writes, run), is_run_with(cells, writes, other), run.axis == other.axis
+  claim if covers(run, other.first) { other.first == run.first }
+  claim if covers(run, other.last) { other.last == run.last }
+}
+
 // Two runs on one axis that share a cell are the same run.
 proof fn runs_with_never_overlap<T: Equal + Copy>(
   cells: Map<Point, T>,
@@ -81,6 +92,10 @@ proof fn runs_with_never_overlap<T: Equal + Copy>(
   require is_run_with(cells, writes, a), is_run_with(cells, writes, b)
   require a.axis == b.axis, covers(a, point), covers(b, point)
   claim a == b
+
+  // Otherwise one of them would have the other's end inside it.
+  run_has_no_inner_end(cells, writes, a, b)
+  run_has_no_inner_end(cells, writes, b, a)
 }
 
 // A run through a cell that's past an earlier run starts after that one does.
@@ -98,6 +113,11 @@ proof fn runs_keep_order<T: Equal + Copy>(
     not covers(earlier, point),
     not is_before(point, earlier.first, later.axis)
   claim is_before(earlier.first, later.first, later.axis)
+
+  // Otherwise they'd share a cell.
+  if covers(later, earlier.first) {
+    runs_with_never_overlap(cells, writes, earlier, later, earlier.first)
+  }
 }
 
 // Whether a cell is occupied on one side, and is changed or has a changed cell to extend it on the
