@@ -156,6 +156,7 @@ proof fn equal_value_keeps_tags<T: Equal + Copy + Owned>(
   require after.has(point), is_equal(before.get(point), after.get(point))
   claim indexes(index, after, none, palette)
 
+  // Equal values have the same listing, so neither this cell's tag nor the next one's changes.
   prove palette.listing(before[point]) == palette.listing(after[point]) by {
     tags_follow_values(palette, after[point])
   }
@@ -168,6 +169,8 @@ proof fn equal_value_keeps_tags<T: Equal + Copy + Owned>(
     )
   } by {
     tag_of_place(index, before, none, palette, axis, number, at)
+
+    // Without these cases, a large type's proof comes close to the prover's limit.
     cases cell_on(axis, number, at) == point, cell_on(axis, number, at - 1) == point
   }
 }
@@ -188,9 +191,7 @@ proof fn own_tags<T: Equal + Copy + Owned>(
       own >= starts_run
     }
   } by {
-    places_follow_steps(point, axis, 0)
     tag_of_place(index, cells, none, palette, axis, line_number(point, axis), along(point, axis))
-    tags_follow_values(palette, cells[point])
   }
 }
 

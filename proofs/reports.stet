@@ -29,8 +29,7 @@ proof fn walks_make_a_run<T: Equal + Copy>(cells: Map<Point, T>, point: Point, r
     is_walk(cells, point, run.last, run.axis, 1)
   claim covers(run, point) and is_run(cells, run)
 
-  unfold is_walk(cells, point, run.first, run.axis, -1)
-  unfold is_walk(cells, point, run.last, run.axis, 1)
+  // Each of the run's other cells is on one of the walks.
   prove every cell: Point {
     if covers(run, cell) and cell != point { is_equal(cells.get(cell), cells.get(point)) }
   }
@@ -67,7 +66,6 @@ proof fn joined_walk_ends<T: Equal + Copy>(
 
   spec end = walked_end(cells, point, axis, sign, value)
   prove not is_linked(joined, end, axis, sign)
-  unfold is_walk(joined, point, end, axis, sign)
 }
 
 // Without the value, its run is left in a part that starts beside the cell.
@@ -87,11 +85,6 @@ proof fn parted_walk_ends<T: Equal + Copy>(
   spec end = walk_to_end(cells, near, axis, sign)
   claim parted.has(near)
   claim is_walk(parted, near, end, axis, sign) and is_walk(parted, near, near, axis, -sign)
-
-  prove not is_linked(parted, end, axis, sign)
-  prove not is_linked(parted, near, axis, -sign)
-  unfold is_walk(parted, near, end, axis, sign)
-  unfold is_walk(parted, near, near, axis, -sign)
 }
 
 proof fn walked_whole_is_a_run<T: Equal + Copy>(
@@ -126,11 +119,14 @@ proof fn walked_split_is_right<T: Equal + Copy>(
 
   spec split = walked_split(cells, point, axis, value)
   walked_whole_is_a_run(cells, joined, point, axis, value)
+
+  // The part before the cell is a walk backward from its last cell.
   if split.leading is some(part) {
     parted_walk_ends(cells, parted, point, part.last, axis, -1, value)
     walks_make_a_run(parted, part.last, part)
   }
 
+  // The part after it is a walk forward from its first.
   if split.trailing is some(part) {
     parted_walk_ends(cells, parted, point, part.first, axis, 1, value)
     walks_make_a_run(parted, part.first, part)
@@ -314,6 +310,7 @@ proof fn change_is_named<T: Equal + Copy>(
       split_names_its_runs(before, after, point, split, run)
     }
 
+    // The new value's entry is either a joined run or a created one.
     if is_affected(after, before, point, run)
         and report.joined.first_where(split => split.whole.axis == run.axis) is some(split) {
       split_names_its_runs(after, before, point, split, run)

@@ -147,7 +147,6 @@ proof fn tag_tells_value<T: Equal + Copy + Owned>(
     == is_equal(value_on(cells, hole, axis, number, at), value)
 
   tag_of_place(index, cells, hole, palette, axis, number, at)
-  tags_follow_values(palette, value)
 }
 
 proof fn listed_reach_is_walked<T: Equal + Copy + Owned>(
@@ -303,12 +302,10 @@ proof fn unlisted_reach_is_walked<T: Equal + Copy + Owned>(
 
   spec number = line_number(point, axis)
   spec here = along(point, axis)
-  places_follow_steps(point, axis, -1)
-  places_follow_steps(point, axis, 1)
 
   // The neighbors' tags can't say whether they're in the run, so their values do.
-  prove holds(cells, axis, number, here - 1, value) == (reach.before > 0)
-  prove holds(cells, axis, number, here + 1, value) == (reach.after > 0)
+  prove holds(cells, axis, number, here - 1, value) == (reach.before > 0),
+    holds(cells, axis, number, here + 1, value) == (reach.after > 0)
   if reach.before > 0 {
     unlisted_run_reaches_back(
       index,
@@ -348,9 +345,6 @@ proof fn tags_link_neighbors<T: Equal + Copy + Owned>(
   claim (index.tag_by(point, axis, here + 1) == continues_run)
     == (cell_at(point, axis, 1) is some(next) and is_equal(cells.get(next), cells[point]))
 
-  places_follow_steps(point, axis, -1)
-  places_follow_steps(point, axis, 0)
-  places_follow_steps(point, axis, 1)
   tag_tells_link(index, cells, none, palette, axis, line_number(point, axis), here)
   tag_tells_link(index, cells, none, palette, axis, line_number(point, axis), here + 1)
 }
@@ -372,6 +366,8 @@ proof fn own_reach_is_walked<T: Equal + Copy + Owned>(
   own_tags(index, cells, palette, point)
   if palette.listing(cells[point]) is none {
     tags_link_neighbors(index, cells, palette, point, axis)
+
+    // So the reach by its own tag is the one that the value would have if it were placed there.
     prove index.is_unlisted_reach(point, axis, cells[point], cells, reach) by {
       unfold index.is_unlisted_reach(point, axis, cells[point], cells, reach)
     }

@@ -67,6 +67,7 @@ proof fn stretches_join<T: Equal + Copy>(
   require is_equal(held_with(cells, writes, next), held_with(cells, writes, end))
   claim is_stretch(cells, writes, start, far, axis, sign)
 
+  // Both stretches hold the same value.
   prove is_equal(held_with(cells, writes, next), held_with(cells, writes, start))
 }
 
@@ -95,7 +96,7 @@ proof fn runs_with_never_overlap<T: Equal + Copy>(
 
   // Otherwise one of them would have the other's end inside it.
   run_has_no_inner_end(cells, writes, a, b)
-  run_has_no_inner_end(cells, writes, b, a)
+  run_has_no_inner_end(cells, writes, b, a)  // It could be either way round.
 }
 
 // A run through a cell that's past an earlier run starts after that one does.
@@ -176,15 +177,6 @@ proof fn change_disturbs_neighbors<T: Equal + Copy>(
     is_disturbed(cells, side, other, changed[..done + 1], axis, cell)
       == (is_disturbed(cells, side, other, changed[..done], axis, cell)
         or disturbs(cells, side, other, point, axis, cell))
-  } by {
-    prove every near: Point {
-      changed[..done + 1].has(near) == (changed[..done].has(near) or near == point)
-    }
-
-    prove (cell_at(point, axis, -1) == cell) == (cell_at(cell, axis, 1) == point)
-    prove (cell_at(point, axis, 1) == cell) == (cell_at(cell, axis, -1) == point)
-    unfold is_disturbed(cells, side, other, changed[..done + 1], axis, cell)
-    unfold is_disturbed(cells, side, other, changed[..done], axis, cell)
   }
 }
 

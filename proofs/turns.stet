@@ -80,10 +80,12 @@ proof fn step_keeps_writes<T: Copy>(
   require is_drafted_step(cells, steps, position, before, after)
   claim are_writes_of(cells, after, steps, position + 1)
 
+  // The step writes just the cells that it names.
   prove every point: Point {
     after.has(point) == (before.has(point) or is_named_by(cells, steps, position, point))
   }
 
+  // Taking one cell at a time keeps this well within the prover's limit, whatever T is.
   prove every point: Point {
     identical(held_with(cells, after, point), held_after(cells, steps, position + 1, point))
   } by {

@@ -23,11 +23,6 @@ proof fn undo_restores_named_cells<T: Equal + Copy>(
     )
   }
 
-  spec named = made.changed + made.unchanged.list()
-  prove every point: Point {
-    is_named(before, steps, point) == any i in 0..named.size { named[i].point == point }
-  }
-
   undo_restores_in_order(before, made, undo, later, undo.size)
 }
 
