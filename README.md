@@ -154,12 +154,20 @@ piece that can't advance, or whose limit is 0 or less, moves to its own cell, wh
 
 ## Values
 A run only means something if `==` is symmetric and transitive, so your release proves those two
-laws of your type, in equality.stet. It stops there for two kinds of type:
+laws of your type, in equality.stet. Records, variants, tuples, optionals, Lists, Sets and Maps all
+pass, and can hold one another. A release stops for these kinds of type:
 
 - One whose own `equals` breaks a law, as "nearly equal" does. Tests and plain builds don't check
   the laws, and give wrong runs for such a type.
-- A recursive one that holds floats, Sets or Maps, as a JSON tree does. It obeys the laws, but Stet
-  can't prove that. Put an id on the board, and keep the values elsewhere.
+- One whose own `equals` might panic, as a sum of two Ints might, or is too intricate for Stet to
+  prove the laws of. Do the sum in an i128, or work out a key beforehand and compare just that.
+- A recursive one that holds floats, Sets, Maps, Deques or a type with its own `equals`, as a JSON
+  tree does. It obeys the laws, but Stet can't prove that.
+- A huge one, with about a thousand fields or more, counting those of the records inside it. Its
+  proofs take a long time, and may reach the prover's limit. An array or a List of floats is just
+  one field.
+
+For the last two, put an id on the board, and keep the values elsewhere.
 
 ## Cost
 With n occupied cells, each call takes O(log n) time, plus a few hash map operations, however far it
@@ -206,8 +214,9 @@ the most where many of them cross: a million, in all directions on the `wide` ga
 
 ## What's proved
 The rules below are proved for every call that returns, whatever is on the board and at any
-coordinates. Stet proves them for one type of value at a time. Here that's done for Int, for F64,
-and for a record that holds a Set, a Map and floats. For other types, see "Your own type" below.
+coordinates. Stet proves them for one type of value at a time. Here that's done for Int, F64, `Int?`,
+`Text?`, `List<Int>?`, and three records that hold floats, Lists, Sets, Maps and more. For
+other types, see "Your own type" below.
 
 ### Queries and writes
 These are the claims in lineboard.stet, whose terms are in definitions.stet and at the end of
@@ -269,11 +278,12 @@ is at most log2(n).
 The code is the same for every type of value, but your release doesn't prove all of these rules
 again for yours. It proves the two laws of `==` (see Values), what the index needs in order to work,
 and any rule that a claim of your own relies on. That can take a few minutes the first time.
-slow/release.sh tries such a release.
+That a release passes for your type is only tested: slow/release.sh tries some chosen types, and
+slow/any_type.py tries random ones.
 
 Your proofs can rest on the claims in lineboard.stet and turns.stet, and demo/proofs.stet has five
 that do. For the terms about steps and distances, import `games/lineboard/geometry`. They can't rest
-on those in proved.stet, which say what taking a turn back reports, and that slides match moves.
+on those in proved.stet, which say what taking a turn back does, and that slides match moves.
 
 ## What's only tested
 The cost. test/costs.py counts the work of each call on each form of line. It fails if a wider gap
@@ -287,4 +297,6 @@ The tests also compare every query and report with a board that walks from cell 
 (tests/walking.tests) and one that has no index (tests/plain.tests), in the middle of the board and
 at its edges. tests/turns.tests compares turns with the same changes made by single writes on the
 second of those, and slides with the matching moves. tests/values.tests compares runs and reports
-for other types of value, and test/games.sh checks the games' totals in an optimized build.
+for other types of value, and tests/taking_back.tests takes turns back with pieces that compare by
+team. test/games.sh checks the games' totals in an optimized build, and test/readme.py runs this
+page's examples.
