@@ -214,8 +214,8 @@ the most where many of them cross: a million, in all directions on the `wide` ga
 
 ## What's proved
 The rules below are proved for every call that returns, whatever is on the board and at any
-coordinates. Stet proves them for one type of value at a time. Here that's done for Int, F64, `Int?`,
-`Text?`, `List<Int>?`, and three records that hold floats, Lists, Sets, Maps and more. For
+coordinates. Stet proves them for one type of value at a time. Here that's done for Int, F64,
+`Int?`, `Text?`, `List<Int>?`, and three records that hold floats, Lists, Sets, Maps and more. For
 other types, see "Your own type" below.
 
 ### Queries and writes

@@ -29,7 +29,7 @@ pub data TurnReport<T> {
 // turn back needs these too.
 pub type Unchanged<T> { cells: List<Change<T>> = [] }
 
-// They're no difference between the boards, so two reports are equal if their three lists are.
+// The boards don't differ in those cells, so two reports are equal if their three lists are.
 pub Unchanged<T> is Equal {
   fn equals(self, _other: Self) -> Bool { true }
 }

@@ -11,13 +11,12 @@ HEIGHT = 7
 
 
 def run(source):
-    """Returns the lines that a program prints. It's run inside the package, so it needn't add it."""
+    """Returns the lines that a program prints. It runs inside the package's folder."""
     pathlib.Path("tmp").mkdir(exist_ok=True)
     with tempfile.TemporaryDirectory(dir="tmp") as folder:
         program = pathlib.Path(folder, "main.stet")
         program.write_text(source.replace("games/lineboard", "lineboard"))
-        ran = subprocess.run(["stet", "run", program], stdout=subprocess.PIPE, text=True, check=True)
-    return ran.stdout.splitlines()
+        return subprocess.check_output(["stet", "run", program], text=True).splitlines()
 
 
 def drop_on(columns):
