@@ -114,13 +114,15 @@ check_optional optional_text Text '"a"'
 check_optional optional_int Int 7
 check_optional optional_list 'List<Int>' '[1, 2]'
 
-check nearly_equal 'release: FAILED*equality.stet*' <<'END'
+# Takes a name, and the body of an `equals` that breaks a law.
+check_lawless() {
+  check "$1" 'release: FAILED*equality.stet*' <<END
 import games/lineboard { Board, Point }
 
 type Level { height: Int }
 
 Level is Equal {
-  fn equals(self, other: Self) -> Bool { (i128(@height) - other.height).abs() <= 1 }
+  fn equals(self, other: Self) -> Bool { $2 }
 }
 
 fn main() {
@@ -129,3 +131,7 @@ fn main() {
   Console.print("{board.cells.size}")
 }
 END
+}
+
+check_lawless nearly_equal '(i128(@height) - other.height).abs() <= 1'
+check_lawless one_sided '@height <= other.height'
