@@ -203,6 +203,26 @@ pub fn use_optional_values(a: Point, b: Point, number: Int?, text: Text?, list: 
   use_value(a, b, list, :right)
 }
 
+// The prover treats a tuple, an optional or a list differently if no record is around it, and again
+// if its `==` is more than a match of bits.
+pub type Piece { team: Int, id: Int }
+
+pub Piece is Equal {
+  fn equals(self, other: Self) -> Bool { @team == other.team }
+}
+
+pub fn use_nested_values(
+  a: Point,
+  b: Point,
+  pair: (Int, List<F64>),
+  floats: List<F64>?,
+  mixed: (Text?, Set<Text>, List<Piece>?)?,
+) {
+  use_value(a, b, pair, :right)
+  use_value(a, b, floats, :right)
+  use_value(a, b, mixed, :right)
+}
+
 fn use_value<T: Equal + Copy + Owned>(a: Point, b: Point, value: T, direction: Direction) {
   var board = Board<T>.new()
   _ = board.preview_place(a, value)

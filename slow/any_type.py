@@ -48,10 +48,21 @@ fn play<T: Equal + Copy + Owned>(edit board: Board<T>, steps: [Step<T>]) -> Turn
 }
 """
 
+PIECE = """
+pub type Piece { team: Int, id: Int }
+
+pub Piece is Equal {
+  fn equals(self, other: Self) -> Bool { @team == other.team }
+}
+"""
+
 # Each type comes with a value of it.
 SIMPLE = [
     ("Int", "1"), ("u8", "1"), ("F64", "1.0"), ("F32", "1.0"), ("Text", '"a"'), ("Bool", "true"),
 ]
+
+# The `==` of these is more than a match of bits.
+INEXACT = [("F64", "1.0"), ("Set<Text>", "Set()"), ("Piece", "Piece { team: 1, id: 2 }")]
 
 
 class Types:
@@ -88,6 +99,22 @@ class Types:
             (f"[{kind}; 2]", f"[{value}, {value}]"),
         ])
 
+    def nested(self, depth):
+        """Draws tuples, optionals and collections inside one another, with no record around them."""
+        if depth == 0:
+            return self.rng.choice(self.rng.choice([SIMPLE, INEXACT]))
+        kind, value = self.nested(depth - 1)
+        other, other_value = self.nested(self.rng.randrange(depth))
+        return self.rng.choice([
+            (f"({kind})?", "none"),
+            (f"List<{kind}>", "[]"),
+            (f"List<{kind}>?", "none"),
+            (f"({other}, {kind})", f"({other_value}, {value})"),
+            (f"({other}, List<{kind}>)", f"({other_value}, [])"),
+            (f"Map<Text, {kind}>", "Map()"),
+            (f"[{kind}; 2]", f"[{value}, {value}]"),
+        ])
+
     def any(self, depth):
         if depth == 0 or self.rng.random() < 0.4:
             return self.rng.choice(SIMPLE)
@@ -96,11 +123,13 @@ class Types:
 
 def program(seed, count):
     types = Types(seed)
-    boards = [types.optional(2) if i % 2 else types.record(3) for i in range(count)]
+    draws = [lambda: types.record(3), lambda: types.optional(2), lambda: types.nested(3)]
+    boards = [draws[i % 3]() for i in range(count)]
     uses = [f"use_board<{kind}>([{value}])" for kind, value in boards]
     return "\n".join([
         "import games/lineboard { Board, Point, Step, TurnReport, is_refused, is_turn_report }\n",
         *types.declarations,
+        PIECE,
         CALLS,
         "fn main() {",
         "  var pieces = 0",
@@ -110,7 +139,7 @@ def program(seed, count):
     ])
 
 
-def main(seed=0, count=4):
+def main(seed=0, count=6):
     package = pathlib.Path(__file__).resolve().parent.parent
     source = program(int(seed), int(count))
     print(source, flush=True)
