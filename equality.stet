@@ -5,13 +5,18 @@
 // `is_equal`, and code by `are_equal`. The two laws are proved once for the type, and applied
 // wherever `is_equal` is. It isn't `opaque`, since a caller's proofs need to get from it to `==`.
 
-// Whether two cells are both empty, or hold equal values. Without `Exact`, each use would have to
-// show that its values fit T, which the prover can't do in a type's claim if T is `Int?`.
-pub spec fn is_equal<T: Exact + Equal + Copy>(a: T?, b: T?) -> Bool {
+// Whether two cells are both empty, or hold equal values. T mustn't be `Exact`, since the prover
+// can't relate that `==` to the code's for a type such as `(Int, List<F64>)`.
+pub spec fn is_equal<T: Equal + Copy>(a: T?, b: T?) -> Bool {
   claim if a is none or b is none { result == (a is none and b is none) }
 
   a == b
 }
+
+// The contents of a cell that holds a value. Inside an `every`, an `any` or a closure, give
+// `is_equal` this, and not the value or `some(value)`. If T is a type such as `Int?`, the prover
+// can't show there that those fit `T?`, but it knows that a function's result does.
+pub spec fn filled<T: Copy>(value: T) -> T? { some(value) }
 
 pub inline fn are_equal<T: Equal + Copy>(a: read T?, b: read T?) -> Bool {
   claim result == is_equal(a, b)
@@ -22,17 +27,17 @@ pub inline fn are_equal<T: Equal + Copy>(a: read T?, b: read T?) -> Bool {
 
 // If a release stops in this file, see "Values" in README.md.
 
-proof fn values_are_symmetric<T: Exact + Equal + Copy>(a: T, b: T) {
+proof fn values_are_symmetric<T: Equal + Copy>(a: T, b: T) {
   require a == b
   claim b == a
 }
 
-proof fn values_are_transitive<T: Exact + Equal + Copy>(a: T, b: T, c: T) {
+proof fn values_are_transitive<T: Equal + Copy>(a: T, b: T, c: T) {
   require a == b, b == c
   claim a == c
 }
 
-proof fn equality_is_symmetric<T: Exact + Equal + Copy>(a: T?, b: T?) {
+proof fn equality_is_symmetric<T: Equal + Copy>(a: T?, b: T?) {
   about is_equal(a, b)
   claim is_equal(a, b) == is_equal(b, a)
 
@@ -43,7 +48,7 @@ proof fn equality_is_symmetric<T: Exact + Equal + Copy>(a: T?, b: T?) {
   }
 }
 
-proof fn equality_is_transitive<T: Exact + Equal + Copy>(a: T?, b: T?, c: T?) {
+proof fn equality_is_transitive<T: Equal + Copy>(a: T?, b: T?, c: T?) {
   about is_equal(a, b), is_equal(b, c)
   claim if is_equal(a, b) and is_equal(b, c) { is_equal(a, c) }
 

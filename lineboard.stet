@@ -11,7 +11,7 @@ part turns, drafts, definitions, turn_definitions
 part proofs/indexing, proofs/runs, proofs/reports, proofs/turns, proofs/turn_runs, proofs/slides
 
 import masks
-import ./equality { are_equal, is_equal }
+import ./equality { are_equal, filled, is_equal }
 import ./geometry {
   ahead, along, cell_at, cell_on, line_number, numbers_follow_lines, places_follow_steps, distance,
   in_line, is_ahead, moved, moved_up_to, shared_axis, steps_between, steps_to,

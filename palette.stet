@@ -3,7 +3,7 @@
 // Most games have only a few values. The first few that a board sees are *listed*, and each has a
 // tag of its own. All the rest share two tags, which say where their runs start.
 
-import ./equality { are_equal, is_equal }
+import ./equality { are_equal, filled, is_equal }
 import ./tags { Tag }
 
 const max_listed = 5
@@ -13,7 +13,7 @@ pub const continues_run: Tag = 7  // An unlisted value that is.
 // A value is never taken off the list, and it's listed at its first placement or never.
 pub type Palette<T: Equal + Copy + Owned> { listed: List<T> = [] } where listed.size <= max_listed
   claim every i in 0..@listed.size, j in 0..@listed.size {
-    is_equal(@listed[i], @listed[j]) == (i == j)
+    is_equal(filled(@listed[i]), filled(@listed[j])) == (i == j)
   }
 
 // A value's own tag, or none if it's unlisted.
@@ -23,12 +23,14 @@ pub spec fn Palette.listing(self, value: T) -> Tag? {
   claim if result is some(tag) {
     1 <= tag <= @listed.size and is_equal(@listed[tag - 1], value)
   } else {
-    every other in @listed { not is_equal(other, value) }
+    every other in @listed { not is_equal(filled(other), filled(value)) }
   }
 
-  claim every i in 0..@listed.size { is_equal(@listed[i], value) == (result == i + 1) }
+  claim every i in 0..@listed.size {
+    is_equal(filled(@listed[i]), filled(value)) == (result == i + 1)
+  }
 
-  index = @listed.find_where(other => is_equal(other, value)) else return none
+  index = @listed.find_where(other => is_equal(filled(other), filled(value))) else return none
   index + 1
 }
 
@@ -52,13 +54,13 @@ pub spec fn Palette.extends(self, earlier: Palette<T>) -> Bool {
 pub proof fn tags_follow_values<T: Equal + Copy + Owned>(palette: Palette<T>, value: T) {
   claim if palette.listing(value) is some(tag) { 0 < tag < starts_run }
   claim every other: T {
-    not is_equal(other, value) or palette.listing(other) == palette.listing(value)
+    not is_equal(filled(other), filled(value)) or palette.listing(other) == palette.listing(value)
   }
 
   claim every other: T {
     palette.listing(value) is none
       or palette.listing(other) != palette.listing(value)
-      or is_equal(other, value)
+      or is_equal(filled(other), filled(value))
   }
 }
 

@@ -219,7 +219,9 @@ proof fn continued_values_are_equal<T: Equal + Copy + Owned>(
   require is_equal(value_on(cells, hole, axis, number, first), value)
     or is_equal(value_on(cells, hole, axis, number, last), value)
   decreases last - first
-  claim every at in first..last + 1 { is_equal(value_on(cells, hole, axis, number, at), value) }
+  claim every at in first..last + 1 {
+    is_equal(value_on(cells, hole, axis, number, at), filled(value))
+  }
 
   if first < last {
     tag_tells_link(index, cells, hole, palette, axis, number, last)
