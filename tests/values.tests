@@ -74,3 +74,39 @@ Name is Equal {
 test "a type's own equals decides its runs" (seed: u32) {
   expect_plain_answers("aAbBcCdDeEfF".char_list().map(letter => Name { text: "{letter}" }), seed)
 }
+
+// Puts three values in a row, and slides the third up to the other two. slow/release.sh releases
+// the same rows.
+fn length_after_slide<T: Equal + Copy + Owned>(a: T, b: T, c: T) -> Int? {
+  var board = Board<T>.new()
+  board.place(Point(0, 0), a)
+  board.place(Point(1, 0), b)
+  board.place(Point(4, 0), c)
+  board.make_turn([:slide(Point(4, 0), :left, 9)])
+  expect board.cells.has(Point(2, 0)) and board.cells.size == 3
+  board.run_through(Point(0, 0), :row)?.length()
+}
+
+test "pairs make runs as their parts do" {
+  nan = 0.0 / 0.0
+  expect length_after_slide<(Int, List<F64>)>((1, [0.0]), (1, [-0.0]), (2, [0.0])) == 2
+  expect length_after_slide<(Int, List<F64>)>((1, [nan]), (1, [nan]), (1, [nan])) == 1
+}
+
+data Vec { x: F64, y: F64 }
+type Piece { team: Int, id: Int }
+
+Piece is Equal {
+  fn equals(self, other: Self) -> Bool { @team == other.team }
+}
+
+test "optional lists make runs as their items do" {
+  expect length_after_slide<List<F64>?>(some([0.0]), some([-0.0]), some([0.0])) == 3
+  expect length_after_slide<List<Vec>?>(none, some([]), some([Vec { x: 1.0, y: 2.0 }])) == 1
+
+  (ab, ba) = (Set<Text>.of(["a", "b"]), Set<Text>.of(["b", "a"]))
+  expect length_after_slide<List<Set<Text>>?>(some([ab]), some([ba]), none) == 2
+
+  team = [1, 2, 3].map(id => Piece { team: 1, id })
+  expect length_after_slide<List<Piece>?>(some([team[0]]), some([team[1]]), some([team[2]])) == 3
+}
