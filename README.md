@@ -119,6 +119,10 @@ for 0.0, or a teammate if your type's own `equals` leaves out an id. Taking back
 The report keeps them in a fourth field, `unchanged`, which only `undo_steps` reads, and which `==`
 ignores. A NaN isn't equal to itself, so its cell is changed by any step that names it.
 
+Because of that field, a turn's report can't be a Map's key or in a Set. Its lists `changed`,
+`ended` and `begun` can be, if your values can. A pattern of a report has to allow for the field, as
+`TurnReport { changed, ended, begun, .. }` does.
+
 ## Slides
 A slide sees the board as its turn's earlier steps left it, and stops at the nearest of these:
 

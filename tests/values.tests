@@ -110,3 +110,21 @@ test "optional lists make runs as their items do" {
   team = [1, 2, 3].map(id => Piece { team: 1, id })
   expect length_after_slide<List<Piece>?>(some([team[0]]), some([team[1]]), some([team[2]])) == 3
 }
+
+test "a turn report's lists can be a Map's key, or in a Set" {
+  var board = Board<Text>.new()
+  steps: List<Step<Text>> = [:place(Point(0, 0), "a")]
+  preview = board.preview_turn(steps)
+  made = board.make_turn(steps)
+
+  scores = Map.of_pairs([((preview.changed, preview.ended, preview.begun), 7)])
+  expect scores.get((made.changed, made.ended, made.begun)) == 7
+  expect Set.of([preview.changed, made.changed]).size == 1
+  expect Set.of([preview.begun, made.begun, made.ended]).size == 2
+}
+
+test "a pattern of a turn report allows for its fourth field" {
+  report = Board<Text>.new().preview_turn([:place(Point(0, 0), "a")])
+  TurnReport { changed, ended, begun, .. } = report
+  expect (changed.size, ended.size, begun.size) == (1, 0, 4)
+}
