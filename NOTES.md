@@ -21,6 +21,7 @@ None.
 13. Taking turns back, latest first, leaves the very same pieces in the very same cells as before
     them.
 14. A program whose values README.md allows can be released.
+15. A release gives the same answers as a plain build.
 
 ## Other rules
 - A run that grows by one cell counts as joined, and one that loses an end cell, or its only cell,

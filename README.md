@@ -158,8 +158,9 @@ piece that can't advance, or whose limit is 0 or less, moves to its own cell, wh
 
 ## Values
 A run only means something if `==` is symmetric and transitive, so your release proves those two
-laws of your type, in equality.stet. Records, variants, tuples, optionals, Lists, Sets and Maps all
-pass, and can hold one another. A release stops for these kinds of type:
+laws of your type, in equality.stet. Numbers, texts, records, variants, tuples, optionals, arrays,
+Lists, Sets and Maps all pass, and can hold one another in any order. A release only stops if your
+type is one of these, or holds one:
 
 - One whose own `equals` breaks a law, as "nearly equal" does. Tests and plain builds don't check
   the laws, and give wrong runs for such a type.
@@ -219,8 +220,9 @@ the most where many of them cross: a million, in all directions on the `wide` ga
 ## What's proved
 The rules below are proved for every call that returns, whatever is on the board and at any
 coordinates. Stet proves them for one type of value at a time. Here that's done for Int, F64,
-`Int?`, `Text?`, `List<Int>?`, and three records that hold floats, Lists, Sets, Maps and more. For
-other types, see "Your own type" below.
+`Int?`, `Text?`, `List<Int>?`, `List<F64>?`, `(Int, List<F64>)`, an optional tuple that holds pieces
+with their own `equals`, and three records that hold floats, Lists, Sets, Maps and more. For other
+types, see "Your own type" below.
 
 ### Queries and writes
 These are the claims in lineboard.stet, whose terms are in definitions.stet and at the end of
@@ -283,7 +285,8 @@ The code is the same for every type of value, but your release doesn't prove all
 again for yours. It proves the two laws of `==` (see Values), what the index needs in order to work,
 and any rule that a claim of your own relies on. That can take a few minutes the first time.
 That a release passes for your type is only tested: slow/release.sh tries some chosen types, and
-slow/any_type.py tries random ones.
+slow/any_type.py tries random ones. The first also checks that each release prints what a plain
+build does.
 
 Your proofs can rest on the claims in lineboard.stet and turns.stet, and demo/proofs.stet has five
 that do. For the terms about steps and distances, import `games/lineboard/geometry`. They can't rest
