@@ -186,6 +186,30 @@ check_row optional_sets 'List<Set<Text>>?' \
   'some([Set<Text>.of(["a", "b"])])' 'some([Set<Text>.of(["b", "a"])])' none 2
 check_row optional_pieces 'List<Piece>?' 'some([piece(1)])' 'some([piece(2)])' 'some([piece(3)])' 3
 
+# Takes a name, a number of groups, the number of fields in each, and those fields' type and default.
+check_large() {
+  check "$1" 1 <<END
+import games/lineboard { Board, Point }
+
+data Group {
+$(seq -f "  field_%g: $4," "$3")
+}
+
+data Large {
+$(seq -f "  group_%g: Group = Group {}," "$2")
+}
+
+fn main() {
+  var board = Board<Large>.new()
+  board.place(Point(0, 0), Large {})
+  board.make_turn([:slide(Point(0, 0), :down, 5)])
+  Console.print("{board.cells.size}")
+}
+END
+}
+
+check_large grouped_floats 28 32 'F64 = 0.0'
+
 # Takes a name, the body of an `equals` that breaks a law, a type that holds levels, and a value.
 check_lawless() {
   check "$1" 'release: FAILED*equality.stet*' <<END
