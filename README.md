@@ -168,9 +168,9 @@ type is one of these, or holds one:
   prove the laws of. Do the sum in an i128, or work out a key beforehand and compare just that.
 - A recursive one that holds floats, Sets, Maps, Deques or a type with its own `equals`, as a JSON
   tree does. It obeys the laws, but Stet can't prove that.
-- A huge one, with about a thousand fields or more, counting those of the records inside it. Its
-  proofs take a long time, and may reach the prover's limit. An array or a List of floats is just
-  one field.
+- A huge one, with more than 250 fields, counting those of the records and variants inside it, and
+  each Set or Map as ten. Its proofs take a long time, and may reach the prover's limit, though some
+  that are much larger pass. An array or a List of floats is just one field.
 
 For the last two, put an id on the board, and keep the values elsewhere.
 

@@ -210,6 +210,12 @@ END
 
 check_large grouped_floats 28 32 'F64 = 0.0'
 
+# These are as large as README.md allows, in the kinds of field that take the longest to prove.
+check_large most_optionals 1 250 'F64? = none'
+check_large most_lists 1 250 'List<F64> = []'
+check_large most_maps 1 25 'Map<Text, F64> = Map()'
+check_large most_sets 1 25 'Set<Text> = Set()'
+
 # Takes a name, the body of an `equals` that breaks a law, a type that holds levels, and a value.
 check_lawless() {
   check "$1" 'release: FAILED*equality.stet*' <<END
