@@ -37,22 +37,28 @@ proof fn values_are_transitive<T: Equal + Copy>(a: T, b: T, c: T) {
   claim a == c
 }
 
+proof fn equality_reverses<T: Equal + Copy>(a: T?, b: T?) {
+  require is_equal(a, b)
+  claim is_equal(b, a)
+
+  // A large type's laws are much quicker to prove of bare values.
+  if a is some(first) and b is some(second) { values_are_symmetric(first, second) }
+}
+
 proof fn equality_is_symmetric<T: Equal + Copy>(a: T?, b: T?) {
   about is_equal(a, b)
   claim is_equal(a, b) == is_equal(b, a)
 
-  // A large type's laws are much quicker to prove of bare values, and one way at a time.
-  if a is some(first) and b is some(second) {
-    if first == second { values_are_symmetric(first, second) }
-    if second == first { values_are_symmetric(second, first) }
-  }
+  // With both ways in one proof, a large type's search has to go through all of its fields.
+  if is_equal(a, b) { equality_reverses(a, b) }
+  if is_equal(b, a) { equality_reverses(b, a) }
 }
 
 proof fn equality_is_transitive<T: Equal + Copy>(a: T?, b: T?, c: T?) {
   about is_equal(a, b), is_equal(b, c)
   claim if is_equal(a, b) and is_equal(b, c) { is_equal(a, c) }
 
-  // As above.
+  // This law is also quicker to prove of bare values.
   if a is some(first) and b is some(second) and c is some(third) {
     if first == second and second == third { values_are_transitive(first, second, third) }
   }
