@@ -51,6 +51,8 @@ proof fn equality_is_symmetric<T: Equal + Copy>(a: T?, b: T?) {
 
   // With both ways in one proof, a large type's search has to go through all of its fields.
   if is_equal(a, b) { equality_reverses(a, b) }
+
+  // The other way is the same.
   if is_equal(b, a) { equality_reverses(b, a) }
 }
 

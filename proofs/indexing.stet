@@ -130,6 +130,7 @@ proof fn admission_keeps_tags<T: Equal + Copy + Owned>(
   require more.extends(fewer)
   claim indexes(index, before, none, more) and are_settled(after, more)
 
+  // Each value on the board was settled, so it keeps its listing.
   prove every _, value in before {
     more.is_settled(value) and more.listing(value) == fewer.listing(value)
   }

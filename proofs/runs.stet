@@ -371,6 +371,7 @@ proof fn own_reach_is_walked<T: Equal + Copy + Owned>(
 
     // So the reach by its own tag is the one that the value would have if it were placed there.
     prove index.is_unlisted_reach(point, axis, cells[point], cells, reach) by {
+      // It's opaque, so the search would otherwise look inside it last.
       unfold index.is_unlisted_reach(point, axis, cells[point], cells, reach)
     }
 

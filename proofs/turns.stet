@@ -89,6 +89,7 @@ proof fn step_keeps_writes<T: Copy>(
   prove every point: Point {
     identical(held_with(cells, after, point), held_after(cells, steps, position + 1, point))
   } by {
+    // A cell is either named by the step, or left alone.
     step_keeps_contents(cells, steps, position, before, after, point)
   }
 }
